@@ -1,0 +1,75 @@
+// Points and straight edges, in whole microns. z runs along the bar, away from the chuck, and r
+// runs outward from its axis. Column c is the strip from z = c to z = c + 1.
+
+// Ten meters. The work and the memory grow with each micron of length.
+pub const max_microns = 10_000_000
+
+pub type Coordinate = Int where -max_microns <= it <= max_microns
+pub type Length = Int where 0 <= it <= max_microns
+
+pub data Point { z: Coordinate, r: Coordinate }
+pub data Edge { left: Point, right: Point } where left.z <= right.z
+
+// The columns from `start` up to, but not including, `end`.
+pub data Span { start: Int, end: Int }
+
+pub fn Span.size(self) -> Int { @end - @start }
+
+pub fn Edge.between(a: Point, b: Point) -> Edge {
+  claim (result.left == a and result.right == b) or (result.left == b and result.right == a)
+
+  if a.z <= b.z { Edge { left: a, right: b } } else { Edge { left: b, right: a } }
+}
+
+pub fn Edge.width(self) -> Int { @right.z - @left.z }
+pub fn Edge.rise(self) -> Int { @right.r - @left.r }
+
+// The sides of a polygon, including the one from its last corner back to its first.
+pub fn sides(corners: [Point]) -> List<Edge> {
+  claim result.size == corners.size
+  claim every at in 0..corners.size {
+    result[at] == Edge.between(corners[at], corners[(at + 1) % corners.size])
+  }
+
+  List.filled_by(corners.size, at => Edge.between(corners[at], corners[(at + 1) % corners.size]))
+}
+
+// The columns between the leftmost and the rightmost of these edges.
+pub fn span_of(edges: [Edge]) -> Span {
+  require edges.size > 0
+  claim -max_microns <= result.start <= result.end <= max_microns
+  claim every edge in edges { result.start <= edge.left.z and edge.right.z <= result.end }
+
+  var span = Span { start: edges[0].left.z, end: edges[0].right.z }
+  for edge in edges {
+    span = Span { start: min(span.start, edge.left.z), end: max(span.end, edge.right.z) }
+  }
+
+  span
+}
+
+// How far the edge's line is above the point (z, r), times the edge's width so that it's exact.
+pub spec fn gap_above(edge: Edge, z: Int, r: Int) -> Int {
+  (edge.left.r - r) * (edge.right.z - edge.left.z)
+    + (edge.right.r - edge.left.r) * (z - edge.left.z)
+}
+
+// No point of the edge in this column is below `level`. An edge is straight, so it's enough to look
+// at the column's two sides.
+pub spec fn stays_above(edge: Edge, column: Int, level: Int) -> Bool {
+  if edge.left.z <= column < edge.right.z {
+    gap_above(edge, column, level) >= 0 and gap_above(edge, column + 1, level) >= 0
+  }
+}
+
+// No point of any of the edges in this column is below `level`.
+pub spec fn all_stay_above(edges: [Edge], column: Int, level: Int) -> Bool {
+  every edge in edges { stays_above(edge, column, level) }
+}
+
+test "a polygon is closed, and each side runs from left to right" {
+  (a, b, c) = (Point { z: 0, r: 0 }, Point { z: 4, r: 9 }, Point { z: -3, r: 7 })
+  expect sides([a, b, c])
+    == [Edge { left: a, right: b }, Edge { left: c, right: b }, Edge { left: c, right: a }]
+  expect span_of(sides([a, b, c])) == Span { start: -3, end: 4 }
+}
