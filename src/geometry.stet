@@ -62,6 +62,13 @@ pub spec fn stays_above(edge: Edge, column: Int, level: Int) -> Bool {
   }
 }
 
+// No point of the edge in this column is above `level`.
+pub spec fn stays_below(edge: Edge, column: Int, level: Int) -> Bool {
+  if edge.left.z <= column < edge.right.z {
+    gap_above(edge, column, level) <= 0 and gap_above(edge, column + 1, level) <= 0
+  }
+}
+
 // No point of any of the edges in this column is below `level`.
 pub spec fn all_stay_above(edges: [Edge], column: Int, level: Int) -> Bool {
   every edge in edges { stays_above(edge, column, level) }

@@ -1,0 +1,121 @@
+// The bar in its chuck, and the part that's to be left of it. The bar leaves the jaws at z = 0.
+import ./geometry { Edge, Length, Point, max_microns, stays_below }
+
+pub type Extent = Int where 1 <= it <= max_microns
+
+pub data Stock { radius: Extent, length: Extent }
+
+// The jaws reach back from z = 0, and the body goes on behind them without end.
+pub data Chuck { jaw_radius: Extent, jaw_length: Length, body_radius: Extent }
+
+// Each number is a point's place in the profile, counted from 0.
+pub type Mistake =
+  | no_length
+  | not_at_jaws
+  | runs_backward(Int)
+  | outside_stock(Int)
+  | jaws_inside_stock
+
+pub type Workpiece {
+  pub readonly stock: Stock,
+  pub readonly chuck: Chuck,
+  pub readonly profile: List<Point>,
+  pub readonly radii: List<Int>,  // The finished part's radius in each column of the stock.
+}
+  claim @radii.size == @stock.length
+  claim every column in 0..@radii.size { 0 <= @radii[column] <= @stock.radius }
+  claim every column in 0..@radii.size { is_rounded_up(@profile, column, @radii[column]) }
+
+// In this column, the line through the profile's points never rises above `level`.
+pub spec fn is_under(profile: [Point], column: Int, level: Int) -> Bool {
+  every at in 1..profile.size {
+    stays_below(Edge.between(profile[at - 1], profile[at]), column, level)
+  }
+}
+
+// This is the least whole radius that holds all of the part in this column.
+spec fn is_rounded_up(profile: [Point], column: Int, radius: Int) -> Bool {
+  is_under(profile, column, radius) and (radius == 0 or not is_under(profile, column, radius - 1))
+}
+
+pub fn Workpiece.new(profile: [Point], stock: Stock, chuck: Chuck) -> Workpiece {
+  claim if succeeds {
+    result.profile == profile and result.stock == stock and result.chuck == chuck
+  }
+
+  if chuck.jaw_radius < stock.radius { fail Mistake.jaws_inside_stock }
+  for at, point in profile {
+    if at == 0 and point.z != 0 { fail Mistake.not_at_jaws }
+    if at > 0 and point.z < profile[at - 1].z { fail Mistake.runs_backward(at) }
+    if not stock.holds(point) { fail Mistake.outside_stock(at) }
+  }
+
+  if profile.all(point => point.z == 0) { fail Mistake.no_length }
+  Workpiece { stock, chuck, profile, radii: column_radii(profile, stock) }
+}
+
+fn Stock.holds(self, point: Point) -> Bool { 0 <= point.z <= @length and 0 <= point.r <= @radius }
+
+pub fn Stock.area(self) -> Int { @radius * @length }
+
+fn column_radii(profile: [Point], stock: Stock) -> List<Int> {
+  require profile.size > 0, every point in profile { stock.holds(point) }
+  claim result.size == stock.length
+  claim every column in 0..result.size { 0 <= result[column] <= stock.radius }
+  claim every column in 0..result.size { is_rounded_up(profile, column, result[column]) }
+
+  var radii = List.filled(stock.length, 0)
+  for at in 1..profile.size {
+    invariant radii.size == stock.length
+    invariant every column in 0..radii.size { 0 <= radii[column] <= stock.radius }
+    invariant every column in 0..radii.size { is_rounded_up(profile[..at], column, radii[column]) }
+
+    spec before = radii
+    cover(edit radii, Edge.between(profile[at - 1], profile[at]))
+    prove every column in 0..radii.size { is_under(profile[..at], column, radii[column]) } by {
+      is_under_higher(profile[..at], column, before[column], radii[column])
+    }
+  }
+
+  radii
+}
+
+proof fn is_under_higher(profile: [Point], column: Int, level: Int, higher: Int) {
+  require is_under(profile, column, level), level <= higher
+  claim is_under(profile, column, higher)
+}
+
+// Raises each radius just enough to hold the edge.
+fn cover(edit radii: [Int], edge: Edge) {
+  require edge.left.z >= 0, edge.right.z <= radii.size
+  claim every column in 0..radii.size {
+    radii[column] >= old radii[column] and stays_below(edge, column, radii[column])
+  }
+
+  claim every column in 0..radii.size {
+    radii[column] == old radii[column] or not stays_below(edge, column, radii[column] - 1)
+  }
+
+  claim every column in 0..radii.size {
+    radii[column] <= max(old radii[column], max(edge.left.r, edge.right.r))
+  }
+
+  for column in edge.left.z..edge.right.z {
+    high_side = if edge.rise() > 0 { column + 1 } else { column }
+    radius = edge.left.r + (edge.rise() * (high_side - edge.left.z)).ceil_div(edge.width())
+    radii[column] = max(radii[column], radius)
+  }
+}
+
+// The radius of whatever no tool may enter in this column, or 0 if there's nothing there.
+pub fn Workpiece.keep_out(self, column: Int) -> Length {
+  if column < -@chuck.jaw_length {
+    @chuck.body_radius
+  } else if column < 0 {
+    @chuck.jaw_radius
+  } else if column < @stock.length {
+    @radii[column]
+  } else {
+    0
+  }
+}
