@@ -24,6 +24,11 @@ pub fn Edge.between(a: Point, b: Point) -> Edge {
 pub fn Edge.width(self) -> Int { @right.z - @left.z }
 pub fn Edge.rise(self) -> Int { @right.r - @left.r }
 
+// The edge as a mirror at z = 0 shows it.
+pub fn Edge.mirrored(self) -> Edge {
+  Edge { left: Point { z: -@right.z, r: @right.r }, right: Point { z: -@left.z, r: @left.r } }
+}
+
 // The sides of a polygon, including the one from its last corner back to its first.
 pub fn sides(corners: [Point]) -> List<Edge> {
   claim result.size == corners.size

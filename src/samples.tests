@@ -1,5 +1,6 @@
 // Small shapes that the tests share.
-import ./geometry { Point }
+import ./geometry { Point, sides }
+import ./tools { Tool }
 import ./workpiece { Chuck, Stock, Workpiece }
 
 pub fn points(pairs: [(Int, Int)]) -> List<Point> { pairs.map(((z, r)) => Point { z, r }) }
@@ -8,4 +9,48 @@ pub fn points(pairs: [(Int, Int)]) -> List<Point> { pairs.map(((z, r)) => Point 
 pub fn bar(radius: Int, length: Int, profile: [(Int, Int)]) -> Workpiece {
   chuck = Chuck { jaw_radius: radius, jaw_length: 0, body_radius: radius }
   Workpiece(points(profile), Stock { radius, length }, chuck)
+}
+
+pub fn tool(name: Str, cutter: [(Int, Int)], holder: [(Int, Int)]) -> Tool {
+  Tool { name, cutter: sides(points(cutter)), holder: sides(points(holder)) }
+}
+
+pub fn box(left: Int, bottom: Int, right: Int, top: Int) -> List<(Int, Int)> {
+  [(left, bottom), (right, bottom), (right, top), (left, top)]
+}
+
+// A square-ended blade that sticks out of a holder, which overhangs it on both sides.
+pub fn blade(name: Str, width: Int, stickout: Int, overhang: Int) -> Tool {
+  tool(name, box(0, 0, width, stickout), box(-overhang, stickout, width + overhang, stickout + 9))
+}
+
+// Generated shapes are small, so that every position and height can be tried.
+pub type Offset = Int where -6 <= it <= 6
+pub type Small = Int where 0 <= it <= 8
+pub type Corner = (Offset, Offset)
+
+// The corners are in any order, so an outline may be concave, or cross itself.
+pub data AnyTool { cutter: [Corner; 4], holder: [Corner; 4], stickout: Small }
+
+pub fn AnyTool.build(self, name: Str) -> Tool {
+  cutter = @cutter.map(((z, r)) => (Int(z), Int(r)))
+  tool(name, cutter, @holder.map(((z, r)) => (Int(z), r + 2 * @stickout)))
+}
+
+pub data AnyWork {
+  steps: [(Small, Small); 5],  // How far along each point is from the last, and its radius.
+  spare: Small,
+  jaws: (Small, Small),
+  body: Small,
+}
+
+pub fn AnyWork.build(self) -> Workpiece {
+  var profile: List<(Int, Int)> = [(0, Int(@body)), (1, Int(@spare))], z = 1
+  for (along, r) in @steps {
+    z += along / 2
+    profile.push((z, r))
+  }
+
+  chuck = Chuck { jaw_radius: 9 + @jaws.0, jaw_length: @jaws.1, body_radius: 1 + 3 * @body }
+  Workpiece(points(profile), Stock { radius: 9, length: z + @spare }, chuck)
 }

@@ -1,0 +1,83 @@
+import ./geometry { Point }
+import ./samples { AnyTool, AnyWork, bar, blade, box, tool }
+
+fn surface(work: Workpiece, cutter: Tool) -> List<Int> {
+  cutter.surface_after(work, cutter.deepest_path(work))
+}
+
+fn grooved() -> Workpiece { bar(9, 9, [(0, 8), (3, 8), (3, 2), (6, 2), (6, 8), (9, 8)]) }
+
+test "a blade fits a groove of its own width, and not one a micron narrower" {
+  expect surface(grooved(), blade("3", 3, 9, 0)) == [8, 8, 8, 2, 2, 2, 8, 8, 8]
+  expect surface(grooved(), blade("4", 4, 9, 0)) == [8, 8, 8, 8, 8, 8, 8, 8, 8]
+}
+
+test "the holder stops on the part, and on the chuck" {
+  expect surface(grooved(), blade("short", 1, 4, 2)) == [8, 8, 8, 4, 4, 4, 8, 8, 8]
+  expect surface(bar(9, 5, [(0, 2), (5, 2)]), blade("short", 1, 4, 2)) == [5, 5, 2, 2, 2]
+}
+
+test "a blunt tool passes the axis to face the end" {
+  blunt = tool("blunt", [(0, 2), (4, 0), (4, 20), (0, 20)], box(0, 20, 4, 30))
+  expect surface(bar(9, 8, [(0, 5), (5, 5)]), blunt)[5..] == [0, 0, 0]
+}
+
+// The rest is a slow model, which tries every height and compares edges as exact fractions.
+
+// The heights of a segment at a column's two sides, as fractions. It's empty if they don't meet.
+fn heights_in(a: Point, b: Point, column: Int) -> List<(Int, Int)> {
+  if not (a.z <= column < b.z) { return [] }
+  [column, column + 1].map(z => (a.r * (b.z - z) + b.r * (z - a.z), b.z - a.z))
+}
+
+// The top of the part or the chuck in a column, rounded up to a whole micron.
+fn model_metal(work: Workpiece, column: Int) -> Int {
+  if column + work.chuck.jaw_length < 0 { return work.chuck.body_radius }
+  if column < 0 { return work.chuck.jaw_radius }
+
+  var radius = 0
+  for at in 1..work.profile.size {
+    for (over, under) in heights_in(work.profile[at - 1], work.profile[at], column) {
+      while radius * under < over { radius += 1 }
+    }
+  }
+
+  radius
+}
+
+fn model_collides(work: Workpiece, cutter: Tool, z: Int, r: Int) -> Bool {
+  for edge in cutter.cutter + cutter.holder {
+    for column in edge.left.z..edge.right.z {
+      metal = model_metal(work, z + column)
+      for (over, under) in heights_in(edge.left, edge.right, column) {
+        if metal > 0 and over + r * under < metal * under { return true }
+      }
+    }
+  }
+
+  false
+}
+
+test "the path and the surface agree with a slow model" (any_work: AnyWork, any_tool: AnyTool) {
+  (work, cutter) = (any_work.build(), any_tool.build("any"))
+  path = cutter.deepest_path(work)
+  positions = cutter.positions(work)
+  top = any_tool.cutter.map(corner => corner.1).max() else panic("a cutter has corners")
+  var left = List.filled(work.stock.length, Int(work.stock.radius))
+
+  for z in -8..work.stock.length + 8 {
+    var r = 32
+    while r + top > 0 and not model_collides(work, cutter, z, r - 1) { r -= 1 }
+    if positions.start <= z < positions.end { expect path[z - positions.start] == r }
+
+    for edge in cutter.cutter {
+      for column in 0..left.size {
+        for (over, under) in heights_in(edge.left, edge.right, column - z) {
+          while left[column] > 0 and left[column] * under > over + r * under { left[column] -= 1 }
+        }
+      }
+    }
+  }
+
+  expect cutter.surface_after(work, path) == left
+}
