@@ -68,17 +68,90 @@ pub fn Tool.deepest_path(self, work: Workpiece) -> List<Int> {
   path
 }
 
+// At no position on this path is the cutter below `level` in this column.
+pub spec fn spares(work: Workpiece, tool: Tool, path: [Int], column: Int, level: Int) -> Bool {
+  every at in 0..path.size {
+    all_stay_above(tool.cutter, column - (tool.positions(work).start + at), level - path[at])
+  }
+}
+
 // The radius that's left in each column of fresh stock, once the cutter has gone in to `path` at
 // each of its positions.
 pub fn Tool.surface_after(self, work: Workpiece, path: [Int]) -> List<Int> {
   require path.size == @positions(work).size()
   claim result.size == work.stock.length
+  claim every column in 0..result.size { 0 <= result[column] <= work.stock.radius }
+  claim every column in 0..result.size {
+    result[column] == 0 or spares(work, self, path, column, result[column])
+  }
+
+  claim every column in 0..result.size {
+    result[column] == work.stock.radius or not spares(work, self, path, column, result[column] + 1)
+  }
 
   // The lowest that the cutter gets in a column is the sliding problem turned upside down: the
   // cutter's mirror image rests on the negated path.
   mirrored = @cutter.map(edge => edge.mirrored())
-  first = span_of(@cutter).end + 1
-  heights =
-    slide.resting_heights(mirrored, path.map(r => -r), first, work.stock.length, -work.stock.radius)
+  negated = path.map(r => -r)
+  first = 1 - @positions(work).start
+  heights = slide.resting_heights(mirrored, negated, first, work.stock.length, -work.stock.radius)
+  prove every column in 0..heights.size {
+    spares(work, self, path, column, -heights[column])
+      and (heights[column] == -work.stock.radius
+        or not spares(work, self, path, column, 1 - heights[column]))
+  } by {
+    upside_down(work, self, path, mirrored, negated, column, -heights[column])
+    upside_down(work, self, path, mirrored, negated, column, 1 - heights[column])
+  }
+
+  prove every column in 0..heights.size {
+    if heights[column] > 0 { not spares(work, self, path, column, 1) }
+  } by {
+    spares_lower(work, self, path, column, 1, 1 - heights[column])
+  }
+
   heights.map(height => max(-height, 0))
+}
+
+// What one tool can do by itself, on fresh stock.
+pub data Reach { tool: Tool, path: List<Int>, surface: List<Int> }
+
+// The surface is nowhere inside the finished part, or outside the stock.
+pub spec fn holds_part(work: Workpiece, surface: [Int]) -> Bool {
+  surface.size == work.radii.size and every column in 0..surface.size {
+    work.radii[column] <= surface[column] <= work.stock.radius
+  }
+}
+
+pub fn Tool.reach(self, work: Workpiece) -> Reach {
+  claim result.tool == self
+  claim holds_part(work, result.surface)
+
+  // The way in is safe too, and not only where the tool stops.
+  claim result.path.size == @positions(work).size()
+  claim every at in 0..result.path.size {
+    every r: Int {
+      if r >= result.path[at] { is_safe(work, self, @positions(work).start + at, r) }
+    }
+  }
+
+  path = @deepest_path(work)
+  surface = @surface_after(work, path)
+  prove every at in 0..path.size {
+    every r: Int {
+      if r >= path[at] { is_safe(work, self, @positions(work).start + at, r) }
+    }
+  } by {
+    safe_higher(work, self, @positions(work).start + at, path[at], r)
+  }
+
+  prove every column in 0..surface.size { work.radii[column] <= surface[column] } by {
+    if work.radii[column] > surface[column] {
+      prove work.keep_out(column) == work.radii[column]
+      prove spares(work, self, path, column, work.radii[column])
+      spares_lower(work, self, path, column, work.radii[column], surface[column] + 1)
+    }
+  }
+
+  Reach { tool: self, path, surface }
 }

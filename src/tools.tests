@@ -1,9 +1,7 @@
 import ./geometry { Point }
 import ./samples { AnyTool, AnyWork, bar, blade, box, tool }
 
-fn surface(work: Workpiece, cutter: Tool) -> List<Int> {
-  cutter.surface_after(work, cutter.deepest_path(work))
-}
+fn surface(work: Workpiece, cutter: Tool) -> List<Int> { cutter.reach(work).surface }
 
 fn grooved() -> Workpiece { bar(9, 9, [(0, 8), (3, 8), (3, 2), (6, 2), (6, 8), (9, 8)]) }
 

@@ -17,3 +17,53 @@ proof fn safe_clears(work: Workpiece, tool: Tool, ground: [Int], start: Int, z: 
     stays_above_air(edge, at - (z - start), air - r)
   }
 }
+
+proof fn safe_higher(work: Workpiece, tool: Tool, z: Int, r: Int, higher: Int) {
+  require is_safe(work, tool, z, r), higher >= r
+  claim is_safe(work, tool, z, higher)
+}
+
+proof fn spares_lower(
+  work: Workpiece,
+  tool: Tool,
+  path: [Int],
+  column: Int,
+  level: Int,
+  lower: Int,
+) {
+  claim if spares(work, tool, path, column, level) and lower <= level {
+    spares(work, tool, path, column, lower)
+  }
+}
+
+proof fn mirror_image(edges: [Edge], mirrored: [Edge], column: Int, level: Int) {
+  require mirrored == edges.map(edge => edge.mirrored())
+  claim all_stay_above(mirrored, -column - 1, level) == all_stay_above(edges, column, level)
+
+  prove every at in 0..edges.size {
+    stays_above(mirrored[at], -column - 1, level) == stays_above(edges[at], column, level)
+  }
+}
+
+proof fn upside_down(
+  work: Workpiece,
+  tool: Tool,
+  path: [Int],
+  mirrored: [Edge],
+  negated: [Int],
+  column: Int,
+  level: Int,
+) {
+  require mirrored == tool.cutter.map(edge => edge.mirrored())
+  require negated.size == path.size, every at in 0..path.size { negated[at] == -path[at] }
+  claim spares(work, tool, path, column, level)
+    == slide.clears(mirrored, negated, 1 - tool.positions(work).start + column, -level)
+
+  spec start = tool.positions(work).start
+  prove every at in 0..path.size {
+    all_stay_above(mirrored, at - (1 - start + column), negated[at] + level)
+      == all_stay_above(tool.cutter, column - (start + at), level - path[at])
+  } by {
+    mirror_image(tool.cutter, mirrored, column - (start + at), level - path[at])
+  }
+}
