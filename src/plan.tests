@@ -1,0 +1,69 @@
+import ./samples { AnyTool, AnyWork, Small, bar, blade }
+import ./tools { Tool }
+
+fn plan_for(work: Workpiece, rack: [Tool], tolerance: Length) -> Plan {
+  choose(work, rack.map(tool => tool.reach(work)), tolerance)
+}
+
+// A wide, deep groove, and a narrow, shallow one.
+fn two_grooves() -> Workpiece {
+  bar(10, 9, [(0, 9), (1, 9), (1, 1), (5, 1), (5, 9), (7, 9), (7, 7), (8, 7), (8, 9), (9, 9)])
+}
+
+test "the tool that removes the most goes first, and a needless one is left out" {
+  rack = [blade("fine", 1, 2, 3), blade("too wide", 5, 9, 0), blade("long", 3, 9, 0)]
+  plan = plan_for(two_grooves(), rack, 0)
+  expect plan.steps == [Step { tool: 2, removed: 41 }, Step { tool: 0, removed: 2 }]
+  expect plan.surface == two_grooves().radii
+}
+
+test "a tool isn't fetched for metal that's within the tolerance" {
+  rack = [blade("fine", 1, 2, 3), blade("long", 3, 9, 0)]
+  expect plan_for(two_grooves(), rack, 1).steps.map(step => Int(step.tool)) == [1, 0]
+  expect plan_for(two_grooves(), rack, 2).steps.map(step => Int(step.tool)) == [1]
+}
+
+test "of two tools that are alike, the first is used" {
+  rack = [blade("a", 1, 9, 0), blade("b", 1, 9, 0)]
+  expect plan_for(two_grooves(), rack, 0).steps == [Step { tool: 0, removed: 43 }]
+}
+
+test "with no tools, or nothing to remove, there are no steps" {
+  expect plan_for(two_grooves(), [], 0) == Plan { steps: [], surface: List.filled(9, 10) }
+  expect plan_for(bar(4, 3, [(0, 4), (3, 4)]), [blade("a", 1, 9, 0)], 0).steps == []
+}
+
+fn left_by(surfaces: [List<Int>], column: Int) -> Int {
+  surfaces.map(surface => surface[column]).min() else 9  // This is the generated stock's radius.
+}
+
+fn does_the_job(work: Workpiece, all: [List<Int>], used: [List<Int>], tolerance: Int) -> Bool {
+  for column, finished in work.radii {
+    (best, left) = (left_by(all, column), left_by(used, column))
+    if left > best + tolerance or best <= finished + tolerance < left { return false }
+  }
+
+  true
+}
+
+test "a plan does the job, needs each of its tools, and adds up" (
+  any_work: AnyWork,
+  rack: [AnyTool; 5],
+  slack: Small,
+) {
+  (work, tolerance) = (any_work.build(), slack / 3)
+  reaches = rack.map(tool => tool.build("any").reach(work))
+  plan = choose(work, reaches, tolerance)
+  all = reaches.map(reach => reach.surface)
+  used = plan.steps.map(step => all[step.tool])
+  area_after = List.filled_by(used.size + 1, count => {
+    List.filled_by(work.radii.size, column => left_by(used[..count], column)).sum()
+  })
+
+  expect does_the_job(work, all, used, tolerance)
+  expect plan.surface == List.filled_by(work.radii.size, column => left_by(used, column))
+  for at, step in plan.steps {
+    expect 0 < step.removed == area_after[at] - area_after[at + 1]
+    expect not does_the_job(work, all, used[..at] + used[at + 1..], tolerance)
+  }
+}
