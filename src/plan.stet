@@ -9,8 +9,85 @@ pub data Step { tool: Size, removed: Int }
 // `surface` is the radius that's left in each column after the last step.
 pub data Plan { steps: List<Step>, surface: List<Int> }
 
+// The plan's surface is the lowest of the stock's and its tools', in every column.
+pub spec fn is_what_remains(
+  work: Workpiece,
+  reaches: [Reach],
+  steps: [Step],
+  surface: [Int],
+) -> Bool {
+  every column in 0..surface.size {
+    (every step in steps { surface[column] <= reaches[step.tool].surface[column] })
+      and (surface[column] == work.stock.radius
+        or any step in steps { surface[column] == reaches[step.tool].surface[column] })
+  }
+}
+
+// Somewhere, the tool gets below the stock, and below every tool of the earlier steps.
+pub spec fn removes_new(work: Workpiece, reaches: [Reach], earlier: [Step], tool: Int) -> Bool {
+  any column in 0..work.radii.size {
+    reaches[tool].surface[column] < work.stock.radius and every step in earlier {
+      reaches[tool].surface[column] < reaches[step.tool].surface[column]
+    }
+  }
+}
+
 pub fn choose(work: Workpiece, reaches: [Reach], tolerance: Length) -> Plan {
-  sequence(work, reaches, needed_tools(work, reaches, tolerance))
+  proved require every reach in reaches { holds_part(work, reach.surface) }
+  claim holds_part(work, result.surface)
+  claim every step in result.steps { step.tool < reaches.size and step.removed > 0 }
+  claim is_what_remains(work, reaches, result.steps, result.surface)
+  claim result.steps.sum(step => step.removed) + result.surface.sum()
+    == work.stock.radius * work.stock.length
+  claim every at in 0..result.steps.size {
+    removes_new(work, reaches, result.steps[..at], result.steps[at].tool)
+  }
+
+  // No tool, used or not, would do better by more than the tolerance, or finish what the plan
+  // doesn't.
+  claim every reach in reaches {
+    every column, finished in work.radii {
+      result.surface[column] <= reach.surface[column] + tolerance
+        and if reach.surface[column] <= finished + tolerance {
+          result.surface[column] <= finished + tolerance
+        }
+    }
+  }
+
+  best = best_surface(work, reaches)
+  goals = List.filled_by(best.size, at => allowed_radius(work.radii[at], best[at], tolerance))
+  sequence(work, reaches, needed_tools(work, reaches, goals))
+}
+
+// What would be left if every tool were used.
+fn best_surface(work: Workpiece, reaches: [Reach]) -> List<Int> {
+  proved require every reach in reaches { holds_part(work, reach.surface) }
+  claim holds_part(work, result)
+  claim every reach in reaches {
+    every column in 0..result.size { result[column] <= reach.surface[column] }
+  }
+
+  claim every column in 0..result.size {
+    result[column] == work.stock.radius
+      or any reach in reaches { result[column] == reach.surface[column] }
+  }
+
+  var best = List.filled(work.stock.length, Int(work.stock.radius))
+  for done, reach in reaches {
+    invariant holds_part(work, best)
+    invariant every earlier in reaches[..done] {
+      every column in 0..best.size { best[column] <= earlier.surface[column] }
+    }
+
+    invariant every column in 0..best.size {
+      best[column] == work.stock.radius
+        or any other in reaches { best[column] == other.surface[column] }
+    }
+
+    cut(edit best, reach.surface)
+  }
+
+  best
 }
 
 // The most that may be left in a column where a tool could get down to `reached`. If that finishes
@@ -21,14 +98,22 @@ fn allowed_radius(finished: Int, reached: Int, tolerance: Length) -> Int {
 
 // Starts with every tool, and drops each that the rest can do without. Those that remove the least
 // go first, and of two that remove the same, the one that's listed later.
-fn needed_tools(work: Workpiece, reaches: [Reach], tolerance: Length) -> List<Size> {
-  var best = List.filled(work.stock.length, Int(work.stock.radius))
-  for reach in reaches { cut(edit best, reach.surface) }
-  goals = List.filled_by(best.size, at => allowed_radius(work.radii[at], best[at], tolerance))
+fn needed_tools(work: Workpiece, reaches: [Reach], goals: [Int]) -> List<Size> {
+  proved require goals.size == work.radii.size,
+    every reach in reaches { holds_part(work, reach.surface) }
+  proved require every column, goal in goals {
+    work.stock.radius <= goal or any reach in reaches { reach.surface[column] <= goal }
+  }
+
+  claim every tool in result { tool < reaches.size }
+  claim are_enough(work, reaches, result, goals)
 
   var kept = List.filled_by(reaches.size, tool => Size(tool))
   left_by = reaches.map(reach => reach.surface.sum())
   for tool in kept.sorted_by(each => (-left_by[each], -each)) {
+    invariant every each in kept { each < reaches.size }
+    invariant are_enough(work, reaches, kept, goals)
+
     others = kept.filter(other => other != tool)
     if meets_goals(work, reaches, others, goals) { kept = others }
   }
@@ -36,7 +121,19 @@ fn needed_tools(work: Workpiece, reaches: [Reach], tolerance: Length) -> List<Si
   kept
 }
 
+spec fn are_enough(work: Workpiece, reaches: [Reach], chosen: [Size], goals: [Int]) -> Bool {
+  every column, goal in goals {
+    work.stock.radius <= goal or any tool in chosen { reaches[tool].surface[column] <= goal }
+  }
+}
+
 fn meets_goals(work: Workpiece, reaches: [Reach], chosen: [Size], goals: [Int]) -> Bool {
+  proved require every tool in chosen {
+    tool < reaches.size and reaches[tool].surface.size == goals.size
+  }
+
+  claim result == are_enough(work, reaches, chosen, goals)
+
   for column, goal in goals {
     if work.stock.radius <= goal { continue }
     if not chosen.any(tool => reaches[tool].surface[column] <= goal) { return false }
@@ -47,8 +144,19 @@ fn meets_goals(work: Workpiece, reaches: [Reach], chosen: [Size], goals: [Int]) 
 
 // Roughs before it finishes: each step takes the tool that removes the most of what's left.
 fn sequence(work: Workpiece, reaches: [Reach], chosen: [Size]) -> Plan {
+  proved require every reach in reaches { holds_part(work, reach.surface) }
+  proved require every tool in chosen { tool < reaches.size }
+  claim every tool in chosen { is_nowhere_above(result.surface, reaches[tool].surface) }
+
   var surface = List.filled(work.stock.length, Int(work.stock.radius)), steps = List<Step>()
   loop {
+    invariant holds_part(work, surface)
+    invariant every done in steps { done.tool < reaches.size and done.removed > 0 }
+    invariant is_what_remains(work, reaches, steps, surface)
+    invariant steps.sum(done => done.removed) + surface.sum()
+      == work.stock.radius * work.stock.length
+    invariant every at in 0..steps.size { removes_new(work, reaches, steps[..at], steps[at].tool) }
+
     step = largest_step(surface, reaches, chosen) else break
     cut(edit surface, reaches[step.tool].surface)
     steps.push(step)
@@ -59,15 +167,40 @@ fn sequence(work: Workpiece, reaches: [Reach], chosen: [Size]) -> Plan {
 
 // Returns none if no tool would remove anything new.
 fn largest_step(surface: [Int], reaches: [Reach], chosen: [Size]) -> Step? {
+  proved require every tool in chosen {
+    tool < reaches.size and reaches[tool].surface.size == surface.size
+  }
+
+  claim if result is some(step) {
+    step.tool < reaches.size
+      and step.removed > 0
+      and step.removed == excess(surface, reaches[step.tool].surface)
+  }
+
+  claim if result is none {
+    every tool in chosen { is_nowhere_above(surface, reaches[tool].surface) }
+  }
+
   chosen
     .map(tool => Step { tool, removed: area_above(surface, reaches[tool].surface) })
     .filter(step => step.removed > 0)
     .max_by(step => step.removed)
 }
 
+spec fn is_nowhere_above(surface: [Int], other: [Int]) -> Bool {
+  every column in 0..surface.size { surface[column] <= other[column] }
+}
+
+spec fn excess(upper: [Int], lower: [Int]) -> Int {
+  range_list(0, upper.size).sum(column => max(upper[column] - lower[column], 0))
+}
+
 // The area that's under `upper` and over `lower`.
 pub fn area_above(upper: [Int], lower: [Int]) -> Int {
   require upper.size == lower.size
+  claim result >= 0
+  claim (result == 0) == is_nowhere_above(upper, lower)
+  claim result == excess(upper, lower)
 
   var area = 0
   for column, radius in upper { area += max(radius - lower[column], 0) }
@@ -77,6 +210,11 @@ pub fn area_above(upper: [Int], lower: [Int]) -> Int {
 // Takes a surface down to a tool's, wherever that's lower.
 pub fn cut(edit surface: [Int], reached: [Int]) {
   require surface.size == reached.size
+  claim every column in 0..surface.size {
+    surface[column] == min((old surface)[column], reached[column])
+  }
+
+  claim surface.sum() == (old surface).sum() - excess(old surface, reached)
 
   for column in 0..surface.size { surface[column] = min(surface[column], reached[column]) }
 }
