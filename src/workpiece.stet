@@ -1,12 +1,13 @@
 // The bar in its chuck, and the part that's to be left of it. The bar leaves the jaws at z = 0.
+import json { Json }
 import ./geometry { Edge, Length, Point, max_microns, stays_below }
 
 pub type Extent = Int where 1 <= it <= max_microns
 
-pub data Stock { radius: Extent, length: Extent }
+pub data Stock is Json { radius: Extent, length: Extent }
 
 // The jaws reach back from z = 0, and the body goes on behind them without end.
-pub data Chuck { jaw_radius: Extent, jaw_length: Length, body_radius: Extent }
+pub data Chuck is Json { jaw_radius: Extent, jaw_length: Length, body_radius: Extent }
 
 // Each number is a point's place in the profile, counted from 0.
 pub type Mistake =

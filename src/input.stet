@@ -1,0 +1,71 @@
+// Reads the part's file and the tools' file, which are JSON.
+import json { Json }
+import ./geometry { Coordinate, Length, Point, sides }
+import ./tools { Tool }
+import ./workpiece { Chuck, Mistake, Stock, Workpiece }
+
+// The message begins with the place in the file, as in `profile[2]`.
+pub data Invalid { message: Text }
+
+type Pairs = List<(Coordinate, Coordinate)>
+
+type Corners = Pairs where has_area(it), "needs three corners that aren't in a line"
+
+type Name = Text
+  where not it.is_blank() and not it.chars.any(c => c.is_unsafe_to_print()),
+    "can't be blank or have control characters"
+
+// Rounding to whole microns can leave 1 µm on a taper, which isn't worth a tool or a mention.
+data PartFile is Json { stock: Stock, chuck: Chuck, profile: Pairs, tolerance: Length = 1 }
+
+data ToolEntry is Json { name: Name, cutter: Corners, holder: Corners }
+data ToolsFile is Json { tools: List<ToolEntry> }
+
+pub data Job { work: Workpiece, tolerance: Length }
+
+pub fn read_job(source: [u8]) -> Job {
+  file = decode<PartFile>(source)
+  work = Workpiece(points(file.profile), file.stock, file.chuck) catch mistake {
+    fail Invalid { message: explain(mistake) }
+  }
+
+  Job { work, tolerance: file.tolerance }
+}
+
+pub fn read_tools(source: [u8]) -> List<Tool> {
+  var rack = List<Tool>()
+  for at, entry in decode<ToolsFile>(source).tools {
+    if rack.any(tool => tool.name == entry.name) {
+      fail Invalid { message: "tools[{at}].name: an earlier tool has this name" }
+    }
+
+    (cutter, holder) = (sides(points(entry.cutter)), sides(points(entry.holder)))
+    rack.push(Tool { name: entry.name, cutter, holder })
+  }
+
+  rack
+}
+
+fn decode<T: Json + Owned>(source: [u8]) -> T {
+  json.decode_strict<T>(source) catch e {
+    fail Invalid { message: if e.path.is_empty() { "{e.reason}" } else { "{e.path}: {e.reason}" } }
+  }
+}
+
+fn explain(mistake: Mistake) -> Text {
+  match mistake {
+    :no_length => "profile: needs two points at different z"
+    :not_at_jaws => "profile[0]: must be at z = 0, where the bar leaves the jaws"
+    :runs_backward(at) => "profile[{at}]: z is less than at the point before"
+    :outside_stock(at) => "profile[{at}]: is outside the stock"
+    :jaws_inside_stock => "chuck.jaw_radius: is less than the stock's radius"
+  }
+}
+
+fn points(pairs: Pairs) -> List<Point> { pairs.map(((z, r)) => Point { z, r }) }
+
+fn has_area(corners: [(Coordinate, Coordinate)]) -> Bool {
+  a = corners.first() else return false
+  b = corners.first_where(corner => corner != a) else return false
+  corners.any(c => (b.0 - a.0) * (c.1 - a.1) != (b.1 - a.1) * (c.0 - a.0))
+}
