@@ -86,3 +86,9 @@ fn kind_of(work: Workpiece, span: Span) -> Kind {
     :corner
   }
 }
+
+// Leftovers are lettered A to Z, then AA and so on, so that they aren't taken for steps.
+pub fn letters(index: Size) -> Text {
+  last = "{Char(u8(index % 26) + 'A')}"
+  if index < 26 { last } else { letters(index / 26 - 1) + last }
+}

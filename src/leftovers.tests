@@ -14,3 +14,5 @@ test "leftovers are measured and named" {
   ]
   expect find(work, work.radii, 0) == []
 }
+
+expect [0, 25, 26, 701, 702].map(index => letters(index)) == ["A", "Z", "AA", "ZZ", "AAA"]

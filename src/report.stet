@@ -1,0 +1,79 @@
+// Writes a survey as text.
+import unicode
+import ./leftovers { letters }
+import ./survey { Survey }
+import ./units { mm, square_mm }
+
+pub fn text(survey: Survey) -> Text {
+  [each_tool(survey), sequence(survey), out_of_reach(survey), areas(survey)].join("\n")
+}
+
+fn each_tool(survey: Survey) -> Text {
+  if survey.reaches.is_empty() { return "There are no tools.\n" }
+
+  part = survey.work.radii.sum()
+  var rows: List<List<Text>> = [["tool", "removes mm²", "leaves uncut mm²"]]
+  for reach in survey.reaches {
+    left = reach.surface.sum()
+    rows.push([reach.tool.name, square_mm(survey.work.stock.area() - left), square_mm(left - part)])
+  }
+
+  section("Each tool by itself", rows, [:left, :right, :right])
+}
+
+fn sequence(survey: Survey) -> Text {
+  if survey.plan.steps.is_empty() { return "No tool removes more than the tolerance.\n" }
+
+  var rows: List<List<Text>> = [["step", "tool", "removes mm²"]]
+  for at, step in survey.plan.steps {
+    rows.push(["{at + 1}", survey.reaches[step.tool].tool.name, square_mm(step.removed)])
+  }
+
+  section("Sequence", rows, [:right, :left, :right])
+}
+
+fn out_of_reach(survey: Survey) -> Text {
+  tolerance = "{mm(survey.tolerance)} mm"
+  if survey.leftovers.is_empty() { return "The whole part is reached, to within {tolerance}.\n" }
+
+  var rows: List<List<Text>> = [["", "place", "from z mm", "to z mm", "thickest mm", "uncut mm²"]]
+  for at, leftover in survey.leftovers {
+    (from, to) = (mm(leftover.span.start), mm(leftover.span.end))
+    rows.push([
+      letters(at),
+      leftover.kind.label,
+      from,
+      to,
+      mm(leftover.thickness),
+      square_mm(leftover.area),
+    ])
+  }
+
+  section("Out of every tool's reach, by more than {tolerance}", rows, [
+    :left,
+    :left,
+    :right,
+    :right,
+    :right,
+    :right,
+  ])
+}
+
+fn areas(survey: Survey) -> Text {
+  (remaining, part) = (survey.remaining_area(), survey.work.radii.sum())
+  rows: List<List<Text>> = [
+    ["stock", square_mm(survey.work.stock.area())],
+    ["removed", square_mm(survey.removed_area())],
+    ["remaining", square_mm(remaining)],
+    ["  finished part", square_mm(part)],
+    ["  uncut", square_mm(remaining - part)],
+  ]
+
+  section("Areas of the half section, in mm²", rows, [:left, :right])
+}
+
+fn section(title: Str, rows: [List<Text>], alignments: [unicode.Align]) -> Text {
+  var out = "{title}\n"
+  for line in unicode.format_table(rows, alignments).lines() { out.add("  {line}\n") }
+  out
+}
