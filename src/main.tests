@@ -1,5 +1,6 @@
 // These tests run the real main on a simulated machine.
 import server/scenarios { CommandResult, run_command, start_command, write_file }
+import ./sketch
 
 // A 10 mm pin from a bar of radius 5 mm, with a groove that's 2 mm wide and one that's 0.5 mm wide.
 const pin = """
@@ -46,8 +47,10 @@ test "the report on a pin, whose areas were worked out by hand" with scenarios {
 
     """
 
+  job = input.read_job(pin)
+  drawing = sketch.draw(Survey(job.work, input.read_tools(blades), job.tolerance))
   with_files(() => {
-    expect run_command("pin blades") == CommandResult { stdout: expected }
+    expect run_command("pin blades") == CommandResult { stdout: "{expected}\n{drawing}" }
   })
 }
 

@@ -1,11 +1,13 @@
 // Writes a survey as text.
 import unicode
 import ./leftovers { letters }
+import ./sketch
 import ./survey { Survey }
 import ./units { mm, square_mm }
 
 pub fn text(survey: Survey) -> Text {
-  [each_tool(survey), sequence(survey), out_of_reach(survey), areas(survey)].join("\n")
+  tables = [each_tool(survey), sequence(survey), out_of_reach(survey), areas(survey)]
+  "{tables.join("\n")}\n{sketch.draw(survey)}"
 }
 
 fn each_tool(survey: Survey) -> Text {
