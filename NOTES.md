@@ -2,7 +2,8 @@
 
 ## Open questions about the spec
 - **Should a holder also keep clear of metal that hasn't been cut?** The spec protects only the
-  finished part and the chuck, so only those two stop a tool.
+  finished part and the chuck, so only those two stop a tool. The report warns where a step's cut
+  can't be made without its holder entering stock that's still there when the step ends.
 - **Which cross-section is meant?** Areas are of the half section, from the axis outward, since
   that's what a profile describes. The stock's is its radius times its length.
 

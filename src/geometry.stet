@@ -29,14 +29,20 @@ pub fn Edge.mirrored(self) -> Edge {
   Edge { left: Point { z: -@right.z, r: @right.r }, right: Point { z: -@left.z, r: @left.r } }
 }
 
-// The sides of a polygon, including the one from its last corner back to its first.
-pub fn sides(corners: [Point]) -> List<Edge> {
-  claim result.size == corners.size
-  claim every at in 0..corners.size {
-    result[at] == Edge.between(corners[at], corners[(at + 1) % corners.size])
+// Its sides join each corner to the next, and the last back to the first.
+pub type Polygon { pub readonly corners: List<Point>, pub readonly sides: List<Edge> }
+  claim @sides.size == @corners.size and @corners.size >= 3
+  claim every at in 0..@corners.size {
+    @sides[at] == Edge.between(@corners[at], @corners[(at + 1) % @corners.size])
   }
 
-  List.filled_by(corners.size, at => Edge.between(corners[at], corners[(at + 1) % corners.size]))
+pub fn Polygon.new(corners: [Point]) -> Polygon {
+  require corners.size >= 3
+  claim result.corners == corners
+
+  sides =
+    List.filled_by(corners.size, at => Edge.between(corners[at], corners[(at + 1) % corners.size]))
+  Polygon { corners, sides }
 }
 
 // The columns between the leftmost and the rightmost of these edges.
@@ -81,7 +87,7 @@ pub spec fn all_stay_above(edges: [Edge], column: Int, level: Int) -> Bool {
 
 test "a polygon is closed, and each side runs from left to right" {
   (a, b, c) = (Point { z: 0, r: 0 }, Point { z: 4, r: 9 }, Point { z: -3, r: 7 })
-  expect sides([a, b, c])
+  expect Polygon([a, b, c]).sides
     == [Edge { left: a, right: b }, Edge { left: c, right: b }, Edge { left: c, right: a }]
-  expect span_of(sides([a, b, c])) == Span { start: -3, end: 4 }
+  expect span_of(Polygon([a, b, c]).sides) == Span { start: -3, end: 4 }
 }

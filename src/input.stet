@@ -1,6 +1,6 @@
 // Reads the part's file and the tools' file, which are JSON.
 import json { Json }
-import ./geometry { Coordinate, Length, Point, sides }
+import ./geometry { Coordinate, Length, Point, Polygon }
 import ./tools { Tool }
 import ./workpiece { Chuck, Mistake, Stock, Workpiece }
 
@@ -39,7 +39,7 @@ pub fn read_tools(source: [u8]) -> List<Tool> {
       fail Invalid { message: "tools[{at}].name: an earlier tool has this name" }
     }
 
-    (cutter, holder) = (sides(points(entry.cutter)), sides(points(entry.holder)))
+    (cutter, holder) = (Polygon(points(entry.cutter)), Polygon(points(entry.holder)))
     rack.push(Tool { name: entry.name, cutter, holder })
   }
 

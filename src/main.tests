@@ -87,3 +87,22 @@ test "a reader that goes away ends the tool with 141" with scenarios {
     expect process.wait_for_exit(1m) == 141
   })
 }
+
+test "the report warns of a holder that would meet uncut stock" with scenarios {
+  overhung = """
+    \{"tools": [\{"name": "overhung", "cutter": [[0, 0], [1000, 0], [1000, 500], [0, 500]],
+      "holder": [[-300, 500], [1000, 500], [1000, 9000], [-300, 9000]]}]}
+    """
+
+  with_files(() => {
+    write_file("overhung", overhung)
+    warning = "in step 1, the holder meets uncut stock while cutting from z 0.300 to 0.600 mm."
+    write_file("thick", pin.replace("5000", "6000"))
+    expect run_command("thick overhung").stdout.contains(warning)
+
+    // The holder fits into the wide groove, over a ledge that the blade can't get to.
+    expect run_command("pin overhung").stdout.contains("while cutting from z 2.300 to 2.600 mm.")
+    write_file("plain", pin.replace("2000, 2000], [4000, 2000", "2000, 4000], [4000, 4000"))
+    expect not run_command("plain overhung").stdout.contains("Warning")
+  })
+}

@@ -31,7 +31,15 @@ fn sequence(survey: Survey) -> Text {
     rows.push(["{at + 1}", survey.reaches[step.tool].tool.name, square_mm(step.removed)])
   }
 
-  section("Sequence", rows, [:right, :left, :right])
+  var out = section("Sequence", rows, [:right, :left, :right])
+  for rub in survey.rubs {
+    place = "from z {mm(rub.span.start)} to {mm(rub.span.end)} mm"
+    out.add(
+      "  Warning: in step {rub.step + 1}, the holder meets uncut stock while cutting {place}.\n"
+    )
+  }
+
+  out
 }
 
 fn out_of_reach(survey: Survey) -> Text {

@@ -1,5 +1,5 @@
 // Small shapes that the tests share.
-import ./geometry { Point, sides }
+import ./geometry { Point, Polygon }
 import ./tools { Tool }
 import ./workpiece { Chuck, Stock, Workpiece }
 
@@ -12,7 +12,7 @@ pub fn bar(radius: Int, length: Int, profile: [(Int, Int)]) -> Workpiece {
 }
 
 pub fn tool(name: Str, cutter: [(Int, Int)], holder: [(Int, Int)]) -> Tool {
-  Tool { name, cutter: sides(points(cutter)), holder: sides(points(holder)) }
+  Tool { name, cutter: Polygon(points(cutter)), holder: Polygon(points(holder)) }
 }
 
 pub fn box(left: Int, bottom: Int, right: Int, top: Int) -> List<(Int, Int)> {

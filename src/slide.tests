@@ -1,7 +1,7 @@
-import ./geometry { Point, sides }
+import ./geometry { Point, Polygon }
 
 fn vee() -> List<Edge> {
-  sides([Point { z: 0, r: 0 }, Point { z: 2, r: 5 }, Point { z: -2, r: 5 }])
+  Polygon([Point { z: 0, r: 0 }, Point { z: 2, r: 5 }, Point { z: -2, r: 5 }]).sides
 }
 
 test "a point drops into a slot until a flank meets the rim" {

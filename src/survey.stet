@@ -3,6 +3,7 @@ import parallel
 import ./geometry { Length }
 import ./leftovers { Leftover }
 import ./plan { Plan }
+import ./rubbing { Rub }
 import ./tools { Reach, Tool, holds_part }
 import ./workpiece { Workpiece }
 
@@ -12,6 +13,7 @@ pub data Survey {
   reaches: List<Reach>,
   plan: Plan,
   leftovers: List<Leftover>,
+  rubs: List<Rub>,
 }
 
 pub fn Survey.new(take work: Workpiece, rack: [Tool], tolerance: Length) -> Survey {
@@ -21,7 +23,8 @@ pub fn Survey.new(take work: Workpiece, rack: [Tool], tolerance: Length) -> Surv
   reaches = parallel.map(rack, tool => tool.reach(work))
   chosen = plan.choose(work, reaches, tolerance)
   found = leftovers.find(work, chosen.surface, tolerance)
-  Survey { work, tolerance, reaches, plan: chosen, leftovers: found }
+  rubs = rubbing.find(work, reaches, chosen.steps, tolerance)
+  Survey { work, tolerance, reaches, plan: chosen, leftovers: found, rubs }
 }
 
 // Areas are in square microns.

@@ -1,43 +1,43 @@
 // Slides one tool in from the side at every micron along the bar, and finds what it cuts.
-import ./geometry { Coordinate, Edge, Span, all_stay_above, max_microns, span_of, stays_above }
+import ./geometry {
+  Coordinate, Edge, Polygon, Span, all_stay_above, max_microns, span_of, stays_above,
+}
 import ./slide
 import ./workpiece { Workpiece }
 
 part proofs/tools
 
-pub type Outline = List<Edge> where it.size > 0
-
 // Both outlines are drawn around one origin, and a position says where that origin is. Only the
 // cutter removes metal.
-pub data Tool { name: Text, cutter: Outline, holder: Outline }
+pub data Tool { name: Text, cutter: Polygon, holder: Polygon }
 
 // With its origin at (z, r), no point of the cutter or the holder is inside the part or the chuck.
 pub spec fn is_safe(work: Workpiece, tool: Tool, z: Int, r: Int) -> Bool {
   every column: Int {
     if work.keep_out(column) > 0 {
-      all_stay_above(tool.cutter, column - z, work.keep_out(column) - r)
-        and all_stay_above(tool.holder, column - z, work.keep_out(column) - r)
+      all_stay_above(tool.cutter.sides, column - z, work.keep_out(column) - r)
+        and all_stay_above(tool.holder.sides, column - z, work.keep_out(column) - r)
     }
   }
 }
 
 // Each z from where the cutter meets one end of the stock until it has passed the other.
 pub fn Tool.positions(self, work: Workpiece) -> Span {
-  cutter = span_of(@cutter)
+  cutter = span_of(@cutter.sides)
   Span { start: -cutter.end, end: work.stock.length - cutter.start }
 }
 
 // Where nothing stops a tool, it goes in until its whole cutter has passed the axis.
 pub fn Tool.full_plunge(self) -> Coordinate {
-  var top = @cutter[0].left.r
-  for edge in @cutter { top = max(top, max(edge.left.r, edge.right.r)) }
+  var top = @cutter.sides[0].left.r
+  for edge in @cutter.sides { top = max(top, max(edge.left.r, edge.right.r)) }
   -top
 }
 
 // Ground for a column with no metal in it. It's too low for any tool to touch.
 const air = -2 * max_microns
 
-fn ground_level(radius: Int) -> Int {
+pub fn ground_level(radius: Int) -> Int {
   if radius > 0 { radius } else { air }
 }
 
@@ -51,7 +51,7 @@ pub fn Tool.deepest_path(self, work: Workpiece) -> List<Int> {
   }
 
   positions = @positions(work)
-  outline = @cutter + @holder
+  outline = @cutter.sides + @holder.sides
   span = span_of(outline)
   start = positions.start + span.start
   ground =
@@ -71,7 +71,7 @@ pub fn Tool.deepest_path(self, work: Workpiece) -> List<Int> {
 // At no position on this path is the cutter below `level` in this column.
 pub spec fn spares(work: Workpiece, tool: Tool, path: [Int], column: Int, level: Int) -> Bool {
   every at in 0..path.size {
-    all_stay_above(tool.cutter, column - (tool.positions(work).start + at), level - path[at])
+    all_stay_above(tool.cutter.sides, column - (tool.positions(work).start + at), level - path[at])
   }
 }
 
@@ -91,7 +91,7 @@ pub fn Tool.surface_after(self, work: Workpiece, path: [Int]) -> List<Int> {
 
   // The lowest that the cutter gets in a column is the sliding problem turned upside down: the
   // cutter's mirror image rests on the negated path.
-  mirrored = @cutter.map(edge => edge.mirrored())
+  mirrored = @cutter.sides.map(edge => edge.mirrored())
   negated = path.map(r => -r)
   first = 1 - @positions(work).start
   heights = slide.resting_heights(mirrored, negated, first, work.stock.length, -work.stock.radius)

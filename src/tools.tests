@@ -44,7 +44,7 @@ fn model_metal(work: Workpiece, column: Int) -> Int {
 }
 
 fn model_collides(work: Workpiece, cutter: Tool, z: Int, r: Int) -> Bool {
-  for edge in cutter.cutter + cutter.holder {
+  for edge in cutter.cutter.sides + cutter.holder.sides {
     for column in edge.left.z..edge.right.z {
       metal = model_metal(work, z + column)
       for (over, under) in heights_in(edge.left, edge.right, column) {
@@ -68,7 +68,7 @@ test "the path and the surface agree with a slow model" (any_work: AnyWork, any_
     while r + top > 0 and not model_collides(work, cutter, z, r - 1) { r -= 1 }
     if positions.start <= z < positions.end { expect path[z - positions.start] == r }
 
-    for edge in cutter.cutter {
+    for edge in cutter.cutter.sides {
       for column in 0..left.size {
         for (over, under) in heights_in(edge.left, edge.right, column - z) {
           while left[column] > 0 and left[column] * under > over + r * under { left[column] -= 1 }

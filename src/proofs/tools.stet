@@ -9,10 +9,12 @@ proof fn safe_clears(work: Workpiece, tool: Tool, ground: [Int], start: Int, z: 
   require is_safe(work, tool, z, r), r >= -max_microns
   require -4 * max_microns <= start <= 4 * max_microns, ground.size <= 8 * max_microns
   require every at in 0..ground.size { ground[at] == ground_level(work.keep_out(start + at)) }
-  claim slide.clears(tool.cutter + tool.holder, ground, z - start, r)
+  claim slide.clears(tool.cutter.sides + tool.holder.sides, ground, z - start, r)
 
   prove every at in 0..ground.size {
-    every edge in tool.cutter + tool.holder { stays_above(edge, at - (z - start), ground[at] - r) }
+    every edge in tool.cutter.sides + tool.holder.sides {
+      stays_above(edge, at - (z - start), ground[at] - r)
+    }
   } by {
     stays_above_air(edge, at - (z - start), air - r)
   }
@@ -54,7 +56,7 @@ proof fn upside_down(
   column: Int,
   level: Int,
 ) {
-  require mirrored == tool.cutter.map(edge => edge.mirrored())
+  require mirrored == tool.cutter.sides.map(edge => edge.mirrored())
   require negated.size == path.size, every at in 0..path.size { negated[at] == -path[at] }
   claim spares(work, tool, path, column, level)
     == slide.clears(mirrored, negated, 1 - tool.positions(work).start + column, -level)
@@ -62,8 +64,8 @@ proof fn upside_down(
   spec start = tool.positions(work).start
   prove every at in 0..path.size {
     all_stay_above(mirrored, at - (1 - start + column), negated[at] + level)
-      == all_stay_above(tool.cutter, column - (start + at), level - path[at])
+      == all_stay_above(tool.cutter.sides, column - (start + at), level - path[at])
   } by {
-    mirror_image(tool.cutter, mirrored, column - (start + at), level - path[at])
+    mirror_image(tool.cutter.sides, mirrored, column - (start + at), level - path[at])
   }
 }
