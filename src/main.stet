@@ -1,9 +1,10 @@
-// lathe PART TOOLS
+// lathe PART TOOLS [--svg FILE]
 //
 // This is the only module that touches files.
 import cli
 import io
 import system
+import ./drawing
 import ./input
 import ./report
 import ./survey { Survey }
@@ -12,6 +13,7 @@ import ./survey { Survey }
 data Options {
   part: cli.File,   // the profile, the stock and the chuck, as JSON in whole microns
   tools: cli.File,  // the outlines of the cutters and their holders, likewise
+  svg: cli.File?,   // also draw the result in this file
 }
 
 Options is cli.Cli { part as "PART", tools as "TOOLS" }
@@ -30,10 +32,32 @@ fn print(text: Str) {
   }
 }
 
+fn save(file: cli.File, text: Str) {
+  io.save_or_print(file.path(), add => add(text)) catch e {
+    fail Failure.write_failed(e.unquoted())
+  }
+}
+
+fn refuse_input(output: cli.File, options: Options) {
+  for source in [options.part, options.tools] {
+    is_same = io.is_same_file(output.path(), source.path()) catch e {
+      fail Failure.write_failed(e.unquoted())
+    }
+
+    if is_same {
+      fail Failure.bad_input("{output.text()}: is an input, so it won't be overwritten")
+    }
+  }
+}
+
 fn run(options: Options) {
   job = load(options.part, source => input.read_job(source))
   rack = load(options.tools, source => input.read_tools(source))
-  print(report.text(Survey(job.work, rack, job.tolerance)))
+  if options.svg is some(file) { refuse_input(file, options) }
+
+  survey = Survey(job.work, rack, job.tolerance)
+  if options.svg is some(file) { save(file, drawing.svg(survey)) }
+  print(report.text(survey))
 }
 
 fn report_error(exit_code: u8, message: Str) -> u8 {

@@ -1,5 +1,5 @@
 // These tests run the real main on a simulated machine.
-import server/scenarios { CommandResult, run_command, start_command, write_file }
+import server/scenarios { CommandResult, read_file, run_command, start_command, write_file }
 import ./sketch
 
 // A 10 mm pin from a bar of radius 5 mm, with a groove that's 2 mm wide and one that's 0.5 mm wide.
@@ -104,5 +104,16 @@ test "the report warns of a holder that would meet uncut stock" with scenarios {
     expect run_command("pin overhung").stdout.contains("while cutting from z 2.300 to 2.600 mm.")
     write_file("plain", pin.replace("2000, 2000], [4000, 2000", "2000, 4000], [4000, 4000"))
     expect not run_command("plain overhung").stdout.contains("Warning")
+  })
+}
+
+test "--svg saves a picture, but never over an input" with scenarios {
+  with_files(() => {
+    expect run_command("pin blades --svg out.svg") == run_command("pin blades")
+    expect read_file("out.svg") is some(picture)
+      and picture.contains("A: at z 7.000, 1.000 mm thick")
+    expect run_command("pin blades --svg ./pin").exit_code == 2
+    expect read_file("pin") == pin
+    expect run_command("pin blades --svg missing/out.svg").exit_code == 3
   })
 }

@@ -1,0 +1,66 @@
+// Turns microns into the shapes of an SVG.
+import markup
+import ./geometry { Point, Polygon, Span }
+
+// A window on the half section, and its size on the page in pixels.
+pub data View { columns: Span, radii: Span, width: Int, height: Int }
+
+pub fn View.x(self, z: Int) -> F64 { F64((z - @columns.start) * @width) / F64(@columns.size()) }
+pub fn View.y(self, r: Int) -> F64 { F64((@radii.end - r) * @height) / F64(@radii.size()) }
+
+// Places shapes on the page, and cuts off whatever lies outside the view.
+pub fn View.frame(self, left: Int, top: Int, shapes: [Html]) -> Html {
+  """
+    <svg x="{left}" y="{top}" width="{@width}" height="{@height}">
+    <rect width="100%" height="100%" fill="#fafaf7"/>
+    {shapes}</svg>
+
+    """
+}
+
+pub fn View.block(self, columns: Span, radius: Int, color: Str) -> Html {
+  outline =
+    "M{px(@x(columns.start))} {px(@y(0))}V{px(@y(radius))}H{px(@x(columns.end))}V{px(@y(0))}"
+  "<path d='{outline}' fill='{color}'/>\n"
+}
+
+// Fills from the axis up to a radius for each column. It takes the highest in each half pixel, so
+// the file's size doesn't depend on the part's.
+pub fn View.surface(self, radii: [Int], color: Str) -> Html {
+  (start, end) = (max(@columns.start, 0), min(@columns.end, radii.size))
+  stride = @columns.size().ceil_div(2 * @width)
+  var outline = "M{px(@x(start))} {px(@y(0))}", level = 0, column = start
+  while column < end {
+    next = min(column + stride, end)
+    highest = radii[column..next].max() else panic("a stride isn't empty")
+    if highest != level { outline.add("H{px(@x(column))}V{px(@y(highest))}") }
+    (level, column) = (highest, next)
+  }
+
+  outline.add("H{px(@x(end))}V{px(@y(0))}")
+  "<path d='{outline}' fill='{color}'/>\n"
+}
+
+// Draws a polygon with its origin at (z, r).
+pub fn View.polygon(self, polygon: Polygon, z: Int, r: Int, color: Str) -> Html {
+  corners = polygon.corners.map(corner => "{px(@x(corner.z + z))},{px(@y(corner.r + r))}")
+  "<polygon points='{corners.join(" ")}' fill='{color}' stroke='#333' stroke-width='0.5'/>\n"
+}
+
+pub fn px(pixels: F64) -> Text { pixels.to_fixed(1) }
+
+const doubled = View {
+  columns: Span { start: -1, end: 4 },
+  radii: Span { start: 0, end: 5 },
+  width: 10,
+  height: 10,
+}
+
+test "a surface is drawn as steps, with the axis at the bottom" {
+  expect doubled.surface([4, 4, 1], "red").text().contains("M2.0 10.0H2.0V2.0H6.0V8.0H8.0V10.0")
+}
+
+test "a polygon is moved to its position" {
+  vee = Polygon([Point { z: 0, r: 0 }, Point { z: 1, r: 2 }, Point { z: -1, r: 2 }])
+  expect doubled.polygon(vee, 1, 3, "red").text().contains("4.0,4.0 6.0,0.0 2.0,0.0")
+}
