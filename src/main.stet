@@ -1,4 +1,4 @@
-// lathe PART TOOLS [--svg FILE]
+// lathe PART TOOLS [--svg FILE | --path TOOL]
 //
 // This is the only module that touches files.
 import cli
@@ -6,6 +6,7 @@ import io
 import system
 import ./drawing
 import ./input
+import ./path_csv
 import ./report
 import ./survey { Survey }
 
@@ -14,9 +15,10 @@ data Options {
   part: cli.File,   // the profile, the stock and the chuck, as JSON in whole microns
   tools: cli.File,  // the outlines of the cutters and their holders, likewise
   svg: cli.File?,   // also draw the result in this file
-}
+  path: Text?,      // print one tool's deepest safe positions as CSV, in place of the report
+} where svg is none or path is none, "--svg and --path can't be used together"
 
-Options is cli.Cli { part as "PART", tools as "TOOLS" }
+Options is cli.Cli { part as "PART", tools as "TOOLS", path as "--path TOOL" }
 
 // Each holds the message for the user.
 type Failure = bad_input(Text) | write_failed(Text)
@@ -53,6 +55,12 @@ fn refuse_input(output: cli.File, options: Options) {
 fn run(options: Options) {
   job = load(options.part, source => input.read_job(source))
   rack = load(options.tools, source => input.read_tools(source))
+  if options.path is some(name) {
+    tool = rack.first_where(each => each.name == name)
+      else fail Failure.bad_input("{options.tools.text()}: has no tool named {name}")
+    return print(path_csv.text(tool.positions(job.work).start, tool.deepest_path(job.work)))
+  }
+
   if options.svg is some(file) { refuse_input(file, options) }
 
   survey = Survey(job.work, rack, job.tolerance)

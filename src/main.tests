@@ -117,3 +117,15 @@ test "--svg saves a picture, but never over an input" with scenarios {
     expect run_command("pin blades --svg missing/out.svg").exit_code == 3
   })
 }
+
+test "--path lists one tool's deepest positions" with scenarios {
+  with_files(() => {
+    // The blade rides on the chuck, drops to the pin, and fits the wide groove from 2000 to 3000.
+    // At 9999 it's over the stock's last column, so the path ends there.
+    expect run_command("pin blades --path narrow")
+      == CommandResult { stdout: "z,r\n-1000,5000\n0,4000\n2000,2000\n3001,4000\n9999,4000\n" }
+    expect run_command("pin blades --path other")
+      == CommandResult { exit_code: 2, stderr: "lathe: blades: has no tool named other\n" }
+    expect run_command("pin blades --path narrow --svg out.svg").exit_code == 2
+  })
+}
