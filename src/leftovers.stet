@@ -61,7 +61,24 @@ pub table Kind | label: Str {
 pub data Leftover { kind: Kind, span: Span, thickness: Int, area: Int }
 
 pub fn find(work: Workpiece, surface: [Int], tolerance: Length) -> List<Leftover> {
-  stretches(surface, work.radii, tolerance).map(span => measure(work, surface, span))
+  require surface.size == work.radii.size
+  claim every column, finished in work.radii {
+    if surface[column] > finished + tolerance {
+      any leftover in result { leftover.span.start <= column < leftover.span.end }
+    }
+  }
+
+  claim every leftover in result { is_stretch(surface, work.radii, tolerance, leftover.span) }
+
+  spans = stretches(surface, work.radii, tolerance)
+  var found = List<Leftover>()
+  for at, span in spans {
+    invariant found.size == at and every done in 0..at { found[done].span == spans[done] }
+
+    found.push(measure(work, surface, span))
+  }
+
+  found
 }
 
 fn measure(work: Workpiece, surface: [Int], span: Span) -> Leftover {

@@ -23,12 +23,19 @@ pub spec fn is_safe(work: Workpiece, tool: Tool, z: Int, r: Int) -> Bool {
 
 // Each z from where the cutter meets one end of the stock until it has passed the other.
 pub fn Tool.positions(self, work: Workpiece) -> Span {
+  // From any other z, the cutter would miss the stock.
+  claim every edge in @cutter.sides {
+    result.start + edge.right.z <= 0 and result.end + edge.left.z >= work.stock.length
+  }
+
   cutter = span_of(@cutter.sides)
   Span { start: -cutter.end, end: work.stock.length - cutter.start }
 }
 
 // Where nothing stops a tool, it goes in until its whole cutter has passed the axis.
 pub fn Tool.full_plunge(self) -> Coordinate {
+  claim every edge in @cutter.sides { edge.left.r + result <= 0 and edge.right.r + result <= 0 }
+
   var top = @cutter.sides[0].left.r
   for edge in @cutter.sides { top = max(top, max(edge.left.r, edge.right.r)) }
   -top
@@ -124,7 +131,8 @@ pub spec fn holds_part(work: Workpiece, surface: [Int]) -> Bool {
 }
 
 pub fn Tool.reach(self, work: Workpiece) -> Reach {
-  claim result.tool == self
+  claim result.tool == self and result.path == @deepest_path(work)
+  claim result.surface == @surface_after(work, result.path)
   claim holds_part(work, result.surface)
 
   // The way in is safe too, and not only where the tool stops.
