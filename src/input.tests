@@ -43,3 +43,11 @@ test "a mistake in a tool says where it is" {
   expect tools_error([vee.replace("[0,9]", "[0,4]")])
     == "tools[0].holder: needs three corners that aren't in a line"
 }
+
+test "a damaged file is read or refused, without a panic" (position: u16, new_byte: u8?) {
+  var source = copy each(part_with(`"profile": [[0, 4], [2, 2]]`), "\{\"tools\": [{vee}]}").bytes
+  index = Int(position) % source.size
+  if new_byte is some(byte) { source[index] = byte } else { source.truncate(index) }
+  _ = read_job(source) catch _ {}
+  _ = read_tools(source) catch _ {}
+}

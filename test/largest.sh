@@ -1,0 +1,42 @@
+#!/bin/sh
+# Runs the built program, $PROGRAM, at the limits: a bar 10 m long and 10 m in radius with 1,000
+# grooves, and a bar of one micron under a tool that's 20 m across.
+set -eu
+
+awk 'BEGIN {
+  printf "{\"stock\": {\"radius\": 10000000, \"length\": 10000000},\n"
+  printf "\"chuck\": {\"jaw_radius\": 10000000, \"jaw_length\": 10000000, \"body_radius\": 10000000},\n"
+  printf "\"profile\": [[0, 9000000],\n"
+  for (z = 4000; z < 10000000; z += 10000) {
+    printf "[%d, 9000000], [%d, 8998000], [%d, 8998000], [%d, 9000000],\n", z, z, z + 1000, z + 1000
+  }
+  printf "[10000000, 9000000]]}\n"
+}' > long.json
+
+cat > blade.json <<'END'
+{"tools": [{"name": "blade", "cutter": [[0, 0], [2000, 0], [2000, 10000000], [0, 10000000]],
+            "holder": [[0, 9000000], [10000000, 9000000], [10000000, 10000000]]}]}
+END
+
+# The blade turns the bar down by 1 m, and misses every groove, each of 2 square millimeters.
+"$PROGRAM" long.json blade.json --svg long.svg > report
+test "$(grep -c ' groove ' report)" = 1000
+grep -E '^  removed +10000000\.000000$' report
+grep -E '^  remaining +90000000\.000000$' report
+grep -E '^    uncut +2000\.000000$' report
+test "$(grep -c '<circle' long.svg)" = 1000
+
+cat > speck.json <<'END'
+{"stock": {"radius": 2, "length": 1}, "chuck": {"jaw_radius": 2, "jaw_length": 0, "body_radius": 2},
+ "tolerance": 0, "profile": [[0, 1], [1, 1]]}
+END
+
+cat > wedge.json <<'END'
+{"tools": [{"name": "wedge", "cutter": [[0, -10000000], [10000000, 10000000], [-10000000, 10000000]],
+            "holder": [[-10000000, 10000000], [10000000, 9999999], [10000000, 10000000]]}]}
+END
+
+"$PROGRAM" speck.json wedge.json --svg speck.svg | grep -E '^  removed +0\.000001$'
+
+"$PROGRAM" long.json blade.json --path blade > path
+printf 'z,r\n-2000,10000000\n0,9000000\n9999999,9000000\n' | diff - path
