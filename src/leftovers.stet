@@ -22,13 +22,6 @@ pub fn stretches(upper: [Int], lower: [Int], tolerance: Length) -> List<Span> {
         and every at in spans[spans.size - 1].start..column { upper[at] > lower[at] }
     }
 
-    invariant every span in spans { is_stretch(upper, lower, tolerance, span) }
-    invariant every at in 0..column {
-      if upper[at] > lower[at] + tolerance {
-        any span in spans { span.start <= at < span.end }
-      }
-    }
-
     thickness = upper[column] - lower[column]
     if thickness <= 0 { is_open = false }
     if thickness <= tolerance { continue }

@@ -35,13 +35,8 @@ pub fn resting_heights(
 
   var heights = List.filled(count, floor)
   for done, edge in outline {
-    invariant heights.size == count
     invariant every at in 0..count {
       heights[at] >= floor and clears(outline[..done], ground, first + at, heights[at])
-    }
-
-    invariant every at in 0..count {
-      heights[at] == floor or not clears(outline, ground, first + at, heights[at] - 1)
     }
 
     // An upright edge covers no column, and its ends belong to its neighbors.

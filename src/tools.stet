@@ -155,8 +155,6 @@ pub fn Tool.reach(self, work: Workpiece) -> Reach {
 
   prove every column in 0..surface.size { work.radii[column] <= surface[column] } by {
     if work.radii[column] > surface[column] {
-      prove work.keep_out(column) == work.radii[column]
-      prove spares(work, self, path, column, work.radii[column])
       spares_lower(work, self, path, column, work.radii[column], surface[column] + 1)
     }
   }

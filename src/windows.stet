@@ -13,15 +13,12 @@ pub fn maxima(values: [Int], width: Int) -> List<Int> {
   // The windows that begin in one block of `width` items all hold the block's last item. So a scan
   // to each side of that item serves them all.
   while start < count {
-    invariant 0 <= start and largest.size == count
     invariant every at in 0..min(start, count) { is_largest(largest[at], values, at, at + width) }
 
     end = start + width
     var best = values[end - 1]
     for at in reverse start..end {
-      invariant largest.size == count
       invariant is_largest(best, values, min(at, end - 1), end)
-      invariant every done in 0..start { is_largest(largest[done], values, done, done + width) }
       invariant every done in at..min(end, count) { is_largest(largest[done], values, done, end) }
 
       best = max(best, values[at])
@@ -30,10 +27,7 @@ pub fn maxima(values: [Int], width: Int) -> List<Int> {
 
     best = values[end - 1]
     for at in start..min(end, count) {
-      invariant largest.size == count
       invariant is_largest(best, values, end - 1, max(at + width - 1, end))
-      invariant every done in 0..at { is_largest(largest[done], values, done, done + width) }
-      invariant every next in at..min(end, count) { is_largest(largest[next], values, next, end) }
 
       best = max(best, values[at + width - 1])
       largest[at] = max(largest[at], best)

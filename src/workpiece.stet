@@ -67,10 +67,6 @@ fn column_radii(profile: [Point], stock: Stock) -> List<Int> {
 
   var radii = List.filled(stock.length, 0)
   for at in 1..profile.size {
-    invariant radii.size == stock.length
-    invariant every column in 0..radii.size { 0 <= radii[column] <= stock.radius }
-    invariant every column in 0..radii.size { is_rounded_up(profile[..at], column, radii[column]) }
-
     spec before = radii
     cover(edit radii, Edge.between(profile[at - 1], profile[at]))
     prove every column in 0..radii.size { is_under(profile[..at], column, radii[column]) } by {
