@@ -3,9 +3,14 @@
 ## Open questions about the spec
 - **Should a holder also keep clear of metal that hasn't been cut?** The spec protects only the
   finished part and the chuck, so only those two stop a tool. The report warns where a step's cut
-  can't be made without its holder entering stock that's still there when the step ends.
+  can't be made without its holder entering stock that's still there when the step ends. That cut
+  still counts as removed.
 - **Which cross-section is meant?** Areas are of the half section, from the axis outward, since
   that's what a profile describes. The stock's is its radius times its length.
+- **Should a tool's purpose count?** Only its shape does, so a parting blade may be chosen to rough,
+  and a threading tool to nibble at a groove that no tool can finish.
+- **How large can a part be?** The spec gives no limit. Numbers beyond 10 m are refused, because
+  time and memory grow with each micron of length.
 
 ## Rules that must always hold
 1. Neither a tool nor its holder ever enters the finished part or the chuck.
@@ -13,3 +18,21 @@
 3. The area removed and the area remaining add up exactly to the starting stock.
 4. A tool is in the sequence only if it removes something new.
 5. Keeping the sequence short never leaves metal, beyond the tolerance, that some tool could remove.
+
+## Other rules
+- Touching isn't entering, so a blade fits a groove of exactly its own width.
+- Tools come in only along the radius, and aren't turned or flipped. There's no boring or undercut.
+- The jaws reach back from z = 0 by `jaw_length`, and the chuck's body goes on behind them without
+  end. Jaws can't be narrower than the stock.
+- Where there's no part, a cutter may pass the axis. A profile may touch the axis anywhere.
+- A line of no thickness, in a profile or a polygon, isn't metal.
+- A polygon needs three corners that aren't in a line. It may be concave or cross itself.
+- Tools' names have to differ, and an unknown field in either file is refused.
+- Tools are dropped while the rest can do without them, beginning with those that remove least, and
+  of two that are alike the later one. Each step then takes the tool that removes most.
+- Thickness and tolerance are measured along the radius.
+- A leftover is "by the chuck" if it starts at z = 0, a "groove" if the part rises on both sides of
+  it, and otherwise a "corner". Thinner metal between two thick places joins them into one.
+- The uncut total includes metal within the tolerance, so it can be more than the listed places'.
+- The sketch, and the SVG of a very slender or very flat part, aren't to scale. Close-ups are.
+- `--svg` never overwrites an input.
