@@ -7,32 +7,51 @@ import ./rubbing { Rub }
 import ./tools { Reach, Tool, holds_part }
 import ./workpiece { Workpiece }
 
-pub data Survey {
-  work: Workpiece,
-  tolerance: Length,
-  reaches: List<Reach>,
-  plan: Plan,
-  leftovers: List<Leftover>,
-  rubs: List<Rub>,
+// The report and the pictures are made from a survey. The rules are claimed of its type, so they
+// hold of whichever survey they're given.
+pub type Survey {
+  pub readonly work: Workpiece,
+  pub readonly tolerance: Length,
+  pub readonly reaches: List<Reach>,
+  pub readonly plan: Plan,
+  pub readonly leftovers: List<Leftover>,
+  pub readonly rubs: List<Rub>,
 }
+  claim every reach in @reaches { holds_part(@work, reach.surface) }
+  claim holds_part(@work, @plan.surface)
+  claim every step in @plan.steps { step.tool < @reaches.size and step.removed > 0 }
 
-pub fn Survey.new(take work: Workpiece, rack: [Tool], tolerance: Length) -> Survey {
-  claim result.work == old work and result.reaches.size == rack.size
-  claim every at, tool in rack { result.reaches[at] == tool.reach(result.work) }
-  claim holds_part(result.work, result.plan.surface)
-  claim result.removed_area() + result.remaining_area() == result.work.stock.area()
+  // What remains is what the listed steps leave, and it adds up with what they remove.
+  claim plan.is_what_remains(@work, @reaches, @plan.steps, @plan.surface)
+  claim @plan.steps.sum(step => step.removed) + @plan.surface.sum()
+    == @work.stock.radius * @work.stock.length
+
+  // Each step removes metal that no earlier one did.
+  claim every at in 0..@plan.steps.size {
+    plan.removes_new(@work, @reaches, @plan.steps[..at], @plan.steps[at].tool)
+  }
+
+  // No tool, used or not, would do better by more than the tolerance.
+  claim every reach in @reaches {
+    every column, left in @plan.surface { left <= reach.surface[column] + @tolerance }
+  }
 
   // Nothing that's left out of tolerance goes unlisted, and no tool could have finished it.
-  claim every column, finished in result.work.radii {
-    if result.plan.surface[column] > finished + tolerance {
-      (any leftover in result.leftovers { leftover.span.start <= column < leftover.span.end })
-        and every reach in result.reaches { reach.surface[column] > finished + tolerance }
+  claim every column, finished in @work.radii {
+    if @plan.surface[column] > finished + @tolerance {
+      (any leftover in @leftovers { leftover.span.start <= column < leftover.span.end })
+        and every reach in @reaches { reach.surface[column] > finished + @tolerance }
     }
   }
 
-  claim every leftover in result.leftovers {
-    leftovers.is_stretch(result.plan.surface, result.work.radii, tolerance, leftover.span)
+  claim every leftover in @leftovers {
+    leftovers.is_stretch(@plan.surface, @work.radii, @tolerance, leftover.span)
   }
+
+pub fn Survey.new(take work: Workpiece, rack: [Tool], tolerance: Length) -> Survey {
+  claim result.work == old work and result.tolerance == tolerance
+  claim result.reaches.size == rack.size
+  claim every at, tool in rack { result.reaches[at] == tool.reach(result.work) }
 
   reaches = parallel.map(rack, tool => tool.reach(work))
   chosen = plan.choose(work, reaches, tolerance)
@@ -42,5 +61,14 @@ pub fn Survey.new(take work: Workpiece, rack: [Tool], tolerance: Length) -> Surv
 }
 
 // Areas are in square microns.
-pub fn Survey.removed_area(self) -> Int { @plan.steps.sum(step => step.removed) }
-pub fn Survey.remaining_area(self) -> Int { @plan.surface.sum() }
+pub fn Survey.removed_area(self) -> Int {
+  claim result + @remaining_area() == @work.stock.area()
+
+  @plan.steps.sum(step => step.removed)
+}
+
+pub fn Survey.remaining_area(self) -> Int {
+  claim @work.radii.sum() <= result <= @work.stock.area()
+
+  @plan.surface.sum()
+}
