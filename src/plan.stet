@@ -32,6 +32,26 @@ pub spec fn removes_new(work: Workpiece, reaches: [Reach], earlier: [Step], tool
   }
 }
 
+// The radius in this column once these steps are done.
+spec fn radius_after(work: Workpiece, reaches: [Reach], steps: [Step], column: Int) -> Int {
+  last = steps.last() else return work.stock.radius
+  before = radius_after(work, reaches, steps[..steps.size - 1], column)
+  min(before, radius_by(work, reaches, last.tool, column))
+}
+
+// A tool that isn't there leaves the stock as it is.
+spec fn radius_by(work: Workpiece, reaches: [Reach], tool: Int, column: Int) -> Int {
+  reach = reaches.get(tool) else return work.stock.radius
+  reach.surface.get(column) else work.stock.radius
+}
+
+// The area that the step's tool takes from what the earlier steps left.
+pub spec fn new_area(work: Workpiece, reaches: [Reach], earlier: [Step], tool: Int) -> Int {
+  range_list(0, work.radii.size).sum(column => {
+    max(radius_after(work, reaches, earlier, column) - radius_by(work, reaches, tool, column), 0)
+  })
+}
+
 pub fn choose(work: Workpiece, reaches: [Reach], tolerance: Length) -> Plan {
   proved require every reach in reaches { holds_part(work, reach.surface) }
   claim holds_part(work, result.surface)
@@ -41,6 +61,10 @@ pub fn choose(work: Workpiece, reaches: [Reach], tolerance: Length) -> Plan {
     == work.stock.radius * work.stock.length
   claim every at in 0..result.steps.size {
     removes_new(work, reaches, result.steps[..at], result.steps[at].tool)
+  }
+
+  claim every at, step in result.steps {
+    step.removed == new_area(work, reaches, result.steps[..at], step.tool)
   }
 
   // No tool, used or not, would do better by more than the tolerance, or finish what the plan
@@ -156,8 +180,13 @@ fn sequence(work: Workpiece, reaches: [Reach], chosen: [Size]) -> Plan {
     invariant steps.sum(done => done.removed) + surface.sum()
       == work.stock.radius * work.stock.length
     invariant every at in 0..steps.size { removes_new(work, reaches, steps[..at], steps[at].tool) }
+    invariant every column, left in surface { left == radius_after(work, reaches, steps, column) }
+    invariant every at, done in steps {
+      done.removed == new_area(work, reaches, steps[..at], done.tool)
+    }
 
     step = largest_step(surface, reaches, chosen) else break
+    prove step.removed == new_area(work, reaches, steps, step.tool)
     cut(edit surface, reaches[step.tool].surface)
     steps.push(step)
   }

@@ -31,6 +31,11 @@ pub type Survey {
     plan.removes_new(@work, @reaches, @plan.steps[..at], @plan.steps[at].tool)
   }
 
+  // A step is credited with just that metal.
+  claim every at, step in @plan.steps {
+    step.removed == plan.new_area(@work, @reaches, @plan.steps[..at], step.tool)
+  }
+
   // No tool, used or not, would do better by more than the tolerance.
   claim every reach in @reaches {
     every column, left in @plan.surface { left <= reach.surface[column] + @tolerance }
