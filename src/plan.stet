@@ -52,6 +52,35 @@ pub spec fn new_area(work: Workpiece, reaches: [Reach], earlier: [Step], tool: I
   })
 }
 
+// Without the step at `skipped`, some column would be left more than the tolerance above what a
+// tool could reach, or unfinished though a tool could finish it.
+pub spec fn is_needed(
+  work: Workpiece,
+  reaches: [Reach],
+  tolerance: Int,
+  steps: [Step],
+  skipped: Int,
+) -> Bool {
+  any column, finished in work.radii {
+    any reach in reaches {
+      falls_short(work.stock.radius, finished, reach.surface[column], tolerance)
+        and every at, step in steps {
+          at == skipped
+            or falls_short(
+              reaches[step.tool].surface[column],
+              finished,
+              reach.surface[column],
+              tolerance,
+            )
+        }
+    }
+  }
+}
+
+spec fn falls_short(left: Int, finished: Int, reachable: Int, tolerance: Int) -> Bool {
+  left > reachable + tolerance or reachable <= finished + tolerance < left
+}
+
 pub fn choose(work: Workpiece, reaches: [Reach], tolerance: Length) -> Plan {
   proved require every reach in reaches { holds_part(work, reach.surface) }
   claim holds_part(work, result.surface)
@@ -67,6 +96,8 @@ pub fn choose(work: Workpiece, reaches: [Reach], tolerance: Length) -> Plan {
     step.removed == new_area(work, reaches, result.steps[..at], step.tool)
   }
 
+  claim every at in 0..result.steps.size { is_needed(work, reaches, tolerance, result.steps, at) }
+
   // No tool, used or not, would do better by more than the tolerance, or finish what the plan
   // doesn't.
   claim every reach in reaches {
@@ -80,7 +111,17 @@ pub fn choose(work: Workpiece, reaches: [Reach], tolerance: Length) -> Plan {
 
   best = best_surface(work, reaches)
   goals = List.filled_by(best.size, at => allowed_radius(work.radii[at], best[at], tolerance))
-  sequence(work, reaches, needed_tools(work, reaches, goals))
+  needed = needed_tools(work, reaches, goals)
+  plan = sequence(work, reaches, needed)
+  prove every at in 0..plan.steps.size { is_needed(work, reaches, tolerance, plan.steps, at) } by {
+    prove needed.has(plan.steps[at].tool)
+    prove is_essential(work, reaches, needed, goals, plan.steps[at].tool)
+    prove every other, step in plan.steps {
+      needed.has(step.tool) and (other == at or step.tool != plan.steps[at].tool)
+    }
+  }
+
+  plan
 }
 
 // What would be left if every tool were used.
@@ -131,12 +172,17 @@ fn needed_tools(work: Workpiece, reaches: [Reach], goals: [Int]) -> List<Size> {
 
   claim every tool in result { tool < reaches.size }
   claim are_enough(work, reaches, result, goals)
+  claim every tool in result { is_essential(work, reaches, result, goals, tool) }
 
   var kept = List.filled_by(reaches.size, tool => Size(tool))
   left_by = reaches.map(reach => reach.surface.sum())
-  for tool in kept.sorted_by(each => (-left_by[each], -each)) {
+  order = kept.sorted_by(each => (-left_by[each], -each))
+  for done, tool in order {
     invariant every each in kept { each < reaches.size }
     invariant are_enough(work, reaches, kept, goals)
+    invariant every each in kept {
+      order[done..].has(each) or is_essential(work, reaches, kept, goals, each)
+    }
 
     others = kept.filter(other => other != tool)
     if meets_goals(work, reaches, others, goals) { kept = others }
@@ -148,6 +194,20 @@ fn needed_tools(work: Workpiece, reaches: [Reach], goals: [Int]) -> List<Size> {
 spec fn are_enough(work: Workpiece, reaches: [Reach], chosen: [Size], goals: [Int]) -> Bool {
   every column, goal in goals {
     work.stock.radius <= goal or any tool in chosen { reaches[tool].surface[column] <= goal }
+  }
+}
+
+// In some column, none of the others meets the goal.
+spec fn is_essential(
+  work: Workpiece,
+  reaches: [Reach],
+  chosen: [Size],
+  goals: [Int],
+  tool: Int,
+) -> Bool {
+  any column, goal in goals {
+    work.stock.radius > goal
+      and every other in chosen { other == tool or reaches[other].surface[column] > goal }
   }
 }
 
@@ -171,6 +231,19 @@ fn sequence(work: Workpiece, reaches: [Reach], chosen: [Size]) -> Plan {
   proved require every reach in reaches { holds_part(work, reach.surface) }
   proved require every tool in chosen { tool < reaches.size }
   claim every tool in chosen { is_nowhere_above(result.surface, reaches[tool].surface) }
+  claim holds_part(work, result.surface)
+  claim every step in result.steps { chosen.has(step.tool) and step.removed > 0 }
+  claim is_what_remains(work, reaches, result.steps, result.surface)
+  claim result.steps.sum(step => step.removed) + result.surface.sum()
+    == work.stock.radius * work.stock.length
+  claim every at, step in result.steps {
+    removes_new(work, reaches, result.steps[..at], step.tool)
+      and step.removed == new_area(work, reaches, result.steps[..at], step.tool)
+  }
+
+  claim every at, step in result.steps {
+    every earlier in 0..at { result.steps[earlier].tool != step.tool }
+  }
 
   var surface = List.filled(work.stock.length, Int(work.stock.radius)), steps = List<Step>()
   loop {
@@ -202,6 +275,7 @@ fn largest_step(surface: [Int], reaches: [Reach], chosen: [Size]) -> Step? {
 
   claim if result is some(step) {
     step.tool < reaches.size
+      and chosen.has(step.tool)
       and step.removed > 0
       and step.removed == excess(surface, reaches[step.tool].surface)
   }

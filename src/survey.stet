@@ -36,6 +36,11 @@ pub type Survey {
     step.removed == plan.new_area(@work, @reaches, @plan.steps[..at], step.tool)
   }
 
+  // No step could be left out.
+  claim every at in 0..@plan.steps.size {
+    plan.is_needed(@work, @reaches, @tolerance, @plan.steps, at)
+  }
+
   // No tool, used or not, would do better by more than the tolerance.
   claim every reach in @reaches {
     every column, left in @plan.surface { left <= reach.surface[column] + @tolerance }
