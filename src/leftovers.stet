@@ -13,6 +13,7 @@ pub fn stretches(upper: [Int], lower: [Int], tolerance: Length) -> List<Span> {
   }
 
   claim every span in result { is_stretch(upper, lower, tolerance, span) }
+  claim every at in 1..result.size { are_apart(upper, lower, result[at - 1], result[at]) }
 
   var spans = List<Span>(), is_open = false
   for column in 0..upper.size {
@@ -20,6 +21,10 @@ pub fn stretches(upper: [Int], lower: [Int], tolerance: Length) -> List<Span> {
       spans.size > 0
         and spans[spans.size - 1].end <= column
         and every at in spans[spans.size - 1].start..column { upper[at] > lower[at] }
+    }
+
+    invariant if not is_open and spans.size > 0 {
+      any at in spans[spans.size - 1].end..column { upper[at] <= lower[at] }
     }
 
     thickness = upper[column] - lower[column]
@@ -44,6 +49,11 @@ pub spec fn is_stretch(upper: [Int], lower: [Int], tolerance: Int, span: Span) -
     and every column in span.start..span.end { upper[column] > lower[column] }
 }
 
+// The second comes after the first, with a bare column between them.
+pub spec fn are_apart(upper: [Int], lower: [Int], first: Span, second: Span) -> Bool {
+  any column in first.end..second.start { upper[column] <= lower[column] }
+}
+
 pub table Kind | label: Str {
   groove       | "groove"
   corner       | "corner"
@@ -53,6 +63,14 @@ pub table Kind | label: Str {
 // Metal that stays on the part. Its thickness is measured along the radius, where it's greatest.
 pub data Leftover { kind: Kind, span: Span, thickness: Int, area: Int }
 
+// The thickness and the area are those of the metal that's over the part in the leftover's columns.
+pub spec fn is_measured(work: Workpiece, surface: [Int], leftover: Leftover) -> Bool {
+  (start, end) = (leftover.span.start, leftover.span.end)
+  (every column in start..end { surface[column] - work.radii[column] <= leftover.thickness })
+    and (any column in start..end { surface[column] - work.radii[column] == leftover.thickness })
+    and leftover.area == surface[start..end].sum() - work.radii[start..end].sum()
+}
+
 pub fn find(work: Workpiece, surface: [Int], tolerance: Length) -> List<Leftover> {
   require surface.size == work.radii.size
   claim every column, finished in work.radii {
@@ -61,12 +79,20 @@ pub fn find(work: Workpiece, surface: [Int], tolerance: Length) -> List<Leftover
     }
   }
 
-  claim every leftover in result { is_stretch(surface, work.radii, tolerance, leftover.span) }
+  claim every leftover in result {
+    is_stretch(surface, work.radii, tolerance, leftover.span)
+      and is_measured(work, surface, leftover)
+  }
+
+  claim every at in 1..result.size {
+    are_apart(surface, work.radii, result[at - 1].span, result[at].span)
+  }
 
   spans = stretches(surface, work.radii, tolerance)
   var found = List<Leftover>()
   for at, span in spans {
     invariant found.size == at and every done in 0..at { found[done].span == spans[done] }
+    invariant every leftover in found { is_measured(work, surface, leftover) }
 
     found.push(measure(work, surface, span))
   }
@@ -75,8 +101,16 @@ pub fn find(work: Workpiece, surface: [Int], tolerance: Length) -> List<Leftover
 }
 
 fn measure(work: Workpiece, surface: [Int], span: Span) -> Leftover {
+  proved require 0 <= span.start < span.end <= min(surface.size, work.radii.size)
+  proved require surface[span.start] > work.radii[span.start]
+  claim result.span == span and is_measured(work, surface, result)
+
   var thickness = 0, area = 0
   for column in span.start..span.end {
+    invariant area == surface[span.start..column].sum() - work.radii[span.start..column].sum()
+    invariant (column == span.start and thickness == 0)
+      or any at in span.start..column { surface[at] - work.radii[at] == thickness }
+
     extra = surface[column] - work.radii[column]
     thickness = max(thickness, extra)
     area += extra

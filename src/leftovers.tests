@@ -15,4 +15,14 @@ test "leftovers are measured and named" {
   expect find(work, work.radii, 0) == []
 }
 
+test "a groove needs the part to rise on both sides, and the chuck is at z = 0 alone" {
+  work = bar(9, 7, [(0, 6), (2, 6), (2, 2), (5, 2), (5, 6), (7, 6)])
+  expect find(work, [6, 6, 3, 3, 3, 6, 6], 0).map(leftover => leftover.kind) == [:groove]
+  expect find(work, [6, 6, 3, 2, 3, 6, 6], 0).map(leftover => leftover.kind) == [:corner, :corner]
+  expect find(work, [6, 7, 2, 2, 2, 6, 7], 0).map(leftover => leftover.kind) == [:corner, :corner]
+
+  // Metal that laps over the rims still lies in a groove.
+  expect find(work, [6, 7, 7, 7, 7, 7, 6], 0).map(leftover => leftover.kind) == [:groove]
+}
+
 expect [0, 25, 26, 701, 702].map(index => letters(index)) == ["A", "Z", "AA", "ZZ", "AAA"]
