@@ -23,9 +23,23 @@ pub type Workpiece {
   pub readonly profile: List<Point>,
   pub readonly radii: List<Int>,  // The finished part's radius in each column of the stock.
 }
+  claim is_valid(@profile, @stock, @chuck)
   claim @radii.size == @stock.length
   claim every column in 0..@radii.size { 0 <= @radii[column] <= @stock.radius }
   claim every column in 0..@radii.size { is_rounded_up(@profile, column, @radii[column]) }
+
+// The profile starts at the jaws, has some length, never runs backward and stays inside the stock,
+// and the jaws are no narrower than the stock.
+pub spec fn is_valid(profile: [Point], stock: Stock, chuck: Chuck) -> Bool {
+  profile.size > 0
+    and profile[0].z == 0
+    and (any point in profile { point.z > 0 })
+    and (every at in 1..profile.size { profile[at - 1].z <= profile[at].z })
+    and (every point in profile {
+      0 <= point.z <= stock.length and 0 <= point.r <= stock.radius
+    })
+    and chuck.jaw_radius >= stock.radius
+}
 
 // In this column, the line through the profile's points never rises above `level`.
 pub spec fn is_under(profile: [Point], column: Int, level: Int) -> Bool {
@@ -40,6 +54,7 @@ spec fn is_rounded_up(profile: [Point], column: Int, radius: Int) -> Bool {
 }
 
 pub fn Workpiece.new(profile: [Point], stock: Stock, chuck: Chuck) -> Workpiece {
+  claim succeeds == is_valid(profile, stock, chuck)
   claim if succeeds {
     result.profile == profile and result.stock == stock and result.chuck == chuck
   }
