@@ -23,6 +23,8 @@ pub spec fn is_safe(work: Workpiece, tool: Tool, z: Int, r: Int) -> Bool {
 
 // Each z from where the cutter meets one end of the stock until it has passed the other.
 pub fn Tool.positions(self, work: Workpiece) -> Span {
+  claim -max_microns <= result.start and result.end <= 2 * max_microns
+
   // From any other z, the cutter would miss the stock.
   claim every edge in @cutter.sides {
     result.start + edge.right.z <= 0 and result.end + edge.left.z >= work.stock.length

@@ -1,0 +1,59 @@
+// The first rule in a machinist's terms: no point of a tool is ever inside the part or the chuck.
+// The other claims speak of columns and rounded radii, through helpers that the code shares. This
+// one uses only the outlines that the user gave, and covers the points between whole microns too.
+import ./geometry { Edge, gap_above, max_microns, stays_above, stays_below }
+import ./tools { Tool, is_safe }
+import ./workpiece { Workpiece }
+
+part proofs/clearance
+
+// The point (z / scale, r / scale), in microns.
+pub spec data Spot { z: Int, r: Int, scale: Int }
+
+// The r of the edge's line at the spot's z, times the edge's width and the spot's scale.
+spec fn line_at(edge: Edge, spot: Spot) -> Int {
+  edge.left.r * (edge.right.z * spot.scale - spot.z)
+    + edge.right.r * (spot.z - edge.left.z * spot.scale)
+}
+
+// An upright side is left out, since no area of a polygon is lower than its other sides.
+pub spec fn lies_on(spot: Spot, side: Edge) -> Bool {
+  side.left.z < side.right.z
+    and side.left.z * spot.scale <= spot.z <= side.right.z * spot.scale
+    and spot.r * (side.right.z - side.left.z) == line_at(side, spot)
+}
+
+// The part spins, so a spot that has gone past the axis under this piece of profile has entered it.
+spec fn is_in_part(spot: Spot, piece: Edge) -> Bool {
+  piece.left.z * spot.scale < spot.z < piece.right.z * spot.scale
+    and line_at(piece, spot) > 0
+    and spot.r * (piece.right.z - piece.left.z) < line_at(piece, spot)
+}
+
+spec fn is_in_chuck(spot: Spot, work: Workpiece) -> Bool {
+  back = -work.chuck.jaw_length * spot.scale
+  (back < spot.z < 0 and spot.r < work.chuck.jaw_radius * spot.scale)
+    or (spot.z < back and spot.r < work.chuck.body_radius * spot.scale)
+}
+
+// Where a spot on a tool is, once the tool's origin is at (z, r).
+spec fn moved(spot: Spot, z: Int, r: Int) -> Spot {
+  Spot { z: spot.z + z * spot.scale, r: spot.r + r * spot.scale, scale: spot.scale }
+}
+
+// The tool's origin is at (z, r), which is anywhere from its deepest position outward.
+pub proof fn never_enters(work: Workpiece, tool: Tool, z: Int, r: Int, side: Edge, spot: Spot) {
+  require tool.positions(work).start <= z < tool.positions(work).end
+  require r >= tool.deepest_path(work)[z - tool.positions(work).start]
+  require tool.cutter.sides.has(side) or tool.holder.sides.has(side)
+  require spot.scale > 0, lies_on(spot, side)
+  claim not is_in_chuck(moved(spot, z, r), work)
+  claim every at in 1..work.profile.size {
+    not is_in_part(moved(spot, z, r), Edge { left: work.profile[at - 1], right: work.profile[at] })
+  }
+
+  spec at = z - tool.positions(work).start
+  prove 0 <= at < tool.deepest_path(work).size
+  prove is_safe(work, tool, z, tool.deepest_path(work)[at])
+  safe_is_outside(work, tool, z, r, side, spot)
+}
