@@ -1,5 +1,6 @@
 // Small shapes that the tests share.
 import ./geometry { Point, Polygon }
+import ./survey { Survey }
 import ./tools { Tool }
 import ./workpiece { Chuck, Stock, Workpiece }
 
@@ -53,4 +54,32 @@ pub fn AnyWork.build(self) -> Workpiece {
 
   chuck = Chuck { jaw_radius: 9 + @jaws.0, jaw_length: @jaws.1, body_radius: 1 + 3 * @body }
   Workpiece(points(profile), Stock { radius: 9, length: z + @spare }, chuck)
+}
+
+pub data AnyJob {
+  work: AnyWork,
+  rack: [AnyTool; 2],
+  blades: [Small; 3],
+  missing: Small,
+  slack: Small,
+}
+
+// Tools are named after their places in the rack, which may be empty. Random outlines seldom make a
+// sequence of several steps, so there are also blades, of which the wider tend to reach deeper.
+pub fn AnyJob.survey(self) -> Survey {
+  var rack = List<Tool>()
+  for at, extra in @blades {
+    rack.push(blade("tool{at}", 1 + at, 1 + 2 * at + extra / 4, 3))
+  }
+
+  for any_tool in @rack { rack.push(any_tool.build("tool{rack.size}")) }
+  Survey(@work.build(), rack.first_items(8 - @missing), @slack / 4)
+}
+
+// An 8 mm pin with a groove 1 mm wide and 2 mm deep. Both holders overhang by 2 mm, so the chuck
+// stops the blades at radii of 17 and 15 mm beside it. Only the narrow blade fits the groove.
+pub fn pin_by_chuck() -> Survey {
+  profile = [(0, 8000), (3000, 8000), (3000, 6000), (4000, 6000), (4000, 8000), (8000, 8000)]
+  rack = [blade("narrow", 1000, 3000, 2000), blade("wide", 3000, 5000, 2000)]
+  Survey(bar(20_000, 8000, profile), rack, 10)
 }

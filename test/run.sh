@@ -8,4 +8,8 @@ examples="$(dirname "$0")/../examples"
 # The circlip groove is 1.2 mm deep, and the threader's flank takes 2 µm from the column at each wall.
 grep -E 'groove +40\.000 +41\.100 +1\.198 ' report
 
+# The sequence isn't in the order of the tools' file, and has no use for the rougher.
+sed -n 's/^ *\([0-9]\)  \(.*[a-z]\)  *[0-9.]*$/\1 \2/p' report > steps
+printf '1 3 mm parting blade\n2 35° finisher\n3 60° threader\n4 2 mm groover\n' | diff - steps
+
 "$PROGRAM" --help | grep usage

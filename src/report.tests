@@ -1,0 +1,106 @@
+import ./samples { AnyJob, pin_by_chuck }
+
+test "a report of two steps that each have a warning, worked out by hand" {
+  expect text(pin_by_chuck()).cut_text("What remains").0 == """
+    Each tool by itself
+      tool    removes mm²  leaves uncut mm²
+      narrow    80.000000         18.000000
+      wide      82.000000         16.000000
+
+    Sequence
+      step  tool    removes mm²
+         1  wide      82.000000
+         2  narrow     2.000000
+      Warning: in step 1, the holder meets uncut stock while cutting from z 2.000 to 4.000 mm.
+      Warning: in step 2, the holder meets uncut stock while cutting from z 3.000 to 4.000 mm.
+
+    Out of every tool's reach, by more than 0.010 mm
+         place         from z mm  to z mm  thickest mm  uncut mm²
+      A  by the chuck      0.000    2.000        7.000  14.000000
+
+    Areas of the half section, in mm²
+      stock            160.000000
+      removed           84.000000
+      remaining         76.000000
+        finished part   62.000000
+        uncut           14.000000
+
+
+    """
+}
+
+// These don't use the units module, so that a slip there shows. Generated parts are under 1 mm.
+fn length(microns: Int) -> Text { "0.{microns.zero_pad(3)}" }
+fn area(square_microns: Int) -> Text { "0.{square_microns.zero_pad(6)}" }
+
+// One of the report's blocks, with single spaces between the words of each line.
+fn block(survey: Survey, index: Size) -> List<Text> {
+  blocks = text(survey).split_text("\n\n").list()
+  blocks[index].lines().map(line => line.words().list().join(" "))
+}
+
+test "each tool's row is its own" (job: AnyJob) {
+  survey = job.survey()
+  rows = List.filled_by(survey.reaches.size, at => {
+    surface = survey.reaches[at].surface
+    removed = surface.sum(radius => survey.work.stock.radius - radius)
+    "tool{at} {area(removed)} {area(surface.sum() - survey.work.radii.sum())}"
+  })
+
+  if rows.is_empty() {
+    expect block(survey, 0) == ["There are no tools."]
+  } else {
+    expect block(survey, 0)[2..] == rows
+  }
+}
+
+test "each step names its tool, and each warning its step" (job: AnyJob) {
+  survey = job.survey()
+  var rows = List<Text>()
+  for at, step in survey.plan.steps { rows.push("{at + 1} tool{step.tool} {area(step.removed)}") }
+  for rub in survey.rubs {
+    place = "from z {length(rub.span.start)} to {length(rub.span.end)} mm"
+    rows.push(
+      "Warning: in step {rub.step + 1}, the holder meets uncut stock while cutting {place}."
+    )
+  }
+
+  if rows.is_empty() {
+    expect block(survey, 1) == ["No tool removes more than the tolerance."]
+  } else {
+    expect block(survey, 1)[2..] == rows
+  }
+}
+
+test "each leftover has a row, and a part is only called reached if it is" (job: AnyJob) {
+  survey = job.survey()
+  var rows = List<Text>()
+  for at, leftover in survey.leftovers {
+    place = "{leftover.kind.label} {length(leftover.span.start)} {length(leftover.span.end)}"
+    rows.push("{Char(u8(at) + 'A')} {place} {length(leftover.thickness)} {area(leftover.area)}")
+  }
+
+  if rows.is_empty() {
+    expect block(survey, 2)
+      == ["The whole part is reached, to within {length(survey.tolerance)} mm."]
+  } else {
+    expect block(survey, 2)[2..] == rows
+  }
+}
+
+// The last word of a line, as a whole number of square microns.
+fn figure(line: Str) -> Int {
+  word = line.words().last() else panic("a row isn't blank")
+  word.replace(".", "").to_int() else panic("a row ends with a number")
+}
+
+test "the printed areas add up exactly" (job: AnyJob) {
+  survey = job.survey()
+  rows = block(survey, 3)[1..].map(line => figure(line))
+  [stock, removed, remaining, part, uncut] = rows else panic("there are five areas")
+  steps = block(survey, 1).filter(line => line.bytes[0].is_digit())
+  expect stock == survey.work.stock.radius * survey.work.stock.length
+  expect part == survey.work.radii.sum()
+  expect steps.sum(line => figure(line)) == removed
+  expect removed + remaining == stock and part + uncut == remaining
+}
