@@ -1,4 +1,4 @@
-import ./samples { bar, blade }
+import ./samples { AnyJob, bar, blade, heights_in }
 import ./tools { Tool }
 
 fn rubs(rack: [Tool]) -> List<Rub> {
@@ -16,4 +16,56 @@ test "a holder that overhangs stock which its blade can't reach is reported" {
 
 test "there's no warning once an earlier step has cleared the way" {
   expect rubs([blade("slim", 1, 4, 0), blade("stubby", 1, 4, 2)]) == []
+}
+
+// The rest is a slow model, which backs the tool out a micron at a time until its holder is free.
+
+fn holder_meets(metal: [Int], tool: Tool, z: Int, r: Int) -> Bool {
+  for column, radius in metal {
+    for edge in tool.holder.sides {
+      for (over, under) in heights_in(edge.left, edge.right, column - z) {
+        if radius > 0 and over + r * under < radius * under { return true }
+      }
+    }
+  }
+
+  false
+}
+
+// What a step would leave of `before` if its holder had to stay out of `after`.
+fn cut_freely(work: Workpiece, reach: Reach, before: [Int], after: [Int]) -> List<Int> {
+  var left = copy before
+  for at, deepest in reach.path {
+    z = reach.tool.positions(work).start + at
+    var r = deepest
+    while holder_meets(after, reach.tool, z, r) { r += 1 }
+    for edge in reach.tool.cutter.sides {
+      for column in 0..left.size {
+        for (over, under) in heights_in(edge.left, edge.right, column - z) {
+          while left[column] > 0 and left[column] * under > over + r * under { left[column] -= 1 }
+        }
+      }
+    }
+  }
+
+  left
+}
+
+test "a survey's warnings agree with a slow model" (job: AnyJob) {
+  survey = job.survey()
+  var expected = List<Rub>(), before = survey.work.radii.map(_ => Int(survey.work.stock.radius))
+  for at, step in survey.plan.steps {
+    reach = survey.reaches[step.tool]
+    after = List.filled_by(before.size, column => min(before[column], reach.surface[column]))
+    left = cut_freely(survey.work, reach, before, after)
+
+    // Finding the stretches is proved.
+    for span in leftovers.stretches(left, after, survey.tolerance) {
+      expected.push(Rub { step: at, span })
+    }
+
+    before = after
+  }
+
+  expect survey.rubs == expected
 }

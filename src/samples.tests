@@ -25,6 +25,12 @@ pub fn blade(name: Str, width: Int, stickout: Int, overhang: Int) -> Tool {
   tool(name, box(0, 0, width, stickout), box(-overhang, stickout, width + overhang, stickout + 9))
 }
 
+// The heights of a segment at a column's two sides, as fractions. It's empty if they don't meet.
+pub fn heights_in(a: Point, b: Point, column: Int) -> List<(Int, Int)> {
+  if not (a.z <= column < b.z) { return [] }
+  [column, column + 1].map(z => (a.r * (b.z - z) + b.r * (z - a.z), b.z - a.z))
+}
+
 // Generated shapes are small, so that every position and height can be tried.
 pub type Offset = Int where -6 <= it <= 6
 pub type Small = Int where 0 <= it <= 8

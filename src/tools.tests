@@ -1,5 +1,4 @@
-import ./geometry { Point }
-import ./samples { AnyTool, AnyWork, bar, blade, box, tool }
+import ./samples { AnyTool, AnyWork, bar, blade, box, heights_in, tool }
 
 fn surface(work: Workpiece, cutter: Tool) -> List<Int> { cutter.reach(work).surface }
 
@@ -21,12 +20,6 @@ test "a blunt tool passes the axis to face the end" {
 }
 
 // The rest is a slow model, which tries every height and compares edges as exact fractions.
-
-// The heights of a segment at a column's two sides, as fractions. It's empty if they don't meet.
-fn heights_in(a: Point, b: Point, column: Int) -> List<(Int, Int)> {
-  if not (a.z <= column < b.z) { return [] }
-  [column, column + 1].map(z => (a.r * (b.z - z) + b.r * (z - a.z), b.z - a.z))
-}
 
 // The top of the part or the chuck in a column, rounded up to a whole micron.
 fn model_metal(work: Workpiece, column: Int) -> Int {
