@@ -1,4 +1,5 @@
-import ./samples { AnyTool, AnyWork, bar, blade }
+import ./picture { Frame, Picture, Scale }
+import ./samples { AnyJob, AnyTool, AnyWork, bar, blade, pin_by_chuck }
 
 test "a tool's name can't break the picture" {
   picture = svg(Survey(bar(8, 4, [(0, 7), (4, 7)]), [blade("<b> & co", 2, 9, 0)], 0))
@@ -14,4 +15,158 @@ test "each leftover gets a ring and a close-up, and each tool a panel" (
   picture = svg(survey)
   expect picture.count("<circle") == survey.leftovers.size
   expect picture.count("<svg x=") == 1 + survey.leftovers.size + 2
+}
+
+// The colors that the picture's own key gives: the part's, uncut metal's, and then each step's.
+fn key_colors(picture: Picture) -> List<Text> { picture.keys.map(key => key.fill) }
+
+// The surface that goes with each of those colors.
+fn layers(survey: Survey) -> List<List<Int>> {
+  var before = survey.work.radii.map(_ => Int(survey.work.stock.radius))
+  var found: List<List<Int>> = [survey.work.radii, survey.plan.surface]
+  for step in survey.plan.steps {
+    found.push(before)
+    reached = survey.reaches[step.tool].surface
+    before = List.filled_by(before.size, column => min(before[column], reached[column]))
+  }
+
+  found
+}
+
+// Looks at the middle of each square of `grain` microns, in and around the stock. It's part if it's
+// under the first surface, or else uncut if it's under the second. Otherwise it belongs to the last
+// step that began with metal there.
+fn check_colors(
+  frame: Frame,
+  scale: Scale,
+  work: Workpiece,
+  surfaces: [List<Int>],
+  colors: [Text],
+  grain: Int,
+) {
+  half = F64(grain) / 2.0
+  for column in 0..work.stock.length + grain by grain {
+    for r in 0..work.stock.radius + grain by grain {
+      spot = scale.pixel(F64(column) + half, F64(r) + half)
+      if not frame.shows(spot) { continue }
+
+      over = surfaces.map(surface => r < (surface.get(column) else 0))
+      layer = over[..2].find(true) else over.find_last_where(is_over => is_over)
+      expect frame.color_at(spot) == if layer is some(at) { colors[at] } else { "none" }
+    }
+  }
+}
+
+fn shows_stock(frame: Frame, scale: Scale, work: Workpiece) -> Bool {
+  scale.across > 0.0
+    and scale.up > 0.0
+    and frame.shows(scale.pixel(-0.5, 0.0))
+    and frame.shows(scale.pixel(F64(work.stock.length), F64(work.stock.radius)))
+}
+
+fn check_overview(survey: Survey, grain: Int) {
+  picture = Picture.parse(svg(survey))
+  (frame, colors) = (picture.frames[0], key_colors(picture))
+  scale = frame.stretched_scale(survey.work)
+  expect shows_stock(frame, scale, survey.work)
+  expect Set.of(colors).size == colors.size
+  check_colors(frame, scale, survey.work, layers(survey), colors, grain)
+}
+
+test "the overview paints each spot as its key says" (job: AnyJob) {
+  check_overview(job.survey(), 1)
+}
+
+test "the key names each step's tool, and gives the areas" {
+  expect Picture.parse(svg(pin_by_chuck())).keys.map(key => key.label) == [
+    "finished part: 62.000000 mm²",
+    "uncut: 14.000000 mm²",
+    "step 1, wide: 82.000000 mm²",
+    "step 2, narrow: 2.000000 mm²",
+  ]
+}
+
+test "the chuck is drawn where tools are kept out" (job: AnyJob) {
+  survey = job.survey()
+  frame = Picture.parse(svg(survey)).frames[0]
+  scale = frame.stretched_scale(survey.work)
+  for column in -2..0 {
+    for r in 0..12 {
+      spot = scale.pixel(F64(column) + 0.5, F64(r) + 0.5)
+      if frame.shows(spot) {
+        expect (frame.color_at(spot) == chuck_color) == (r < survey.work.keep_out(column))
+      }
+    }
+  }
+}
+
+fn check_leftovers(survey: Survey, grain: Int) {
+  (picture, work) = (Picture.parse(svg(survey)), survey.work)
+  overview = picture.frames[0]
+  for at, leftover in survey.leftovers {
+    (ring, span) = (overview.rings[at], leftover.span)
+    (z, r) = overview.stretched_scale(work).microns(ring.center)
+    expect ring.letter == letters(at) and span.start <= nearest(z) < span.end
+    expect work.radii[nearest(z)] <= nearest(r) <= survey.plan.surface[nearest(z)]
+
+    frame = picture.frames[1 + at]
+    scale = frame.true_scale(work)
+    expect frame.caption
+      == "{letters(at)}: at z {mm(span.start)}, {mm(leftover.thickness)} mm thick"
+    check_colors(frame, scale, work, layers(survey)[..2], key_colors(picture), grain)
+    for column in span.start..span.end by grain {
+      middle = F64(column) + 0.5
+      expect frame.shows(scale.pixel(middle, F64(work.radii[column]) + 0.5))
+      expect frame.shows(scale.pixel(middle, F64(survey.plan.surface[column]) - 0.5))
+    }
+  }
+}
+
+fn nearest(microns: F64) -> Int { microns.round().to_int() else panic("not a number") }
+
+test "each leftover is ringed, and its close-up shows all of it to scale" (job: AnyJob) {
+  check_leftovers(job.survey(), 1)
+}
+
+test "the same holds where a pixel covers many microns" {
+  check_overview(pin_by_chuck(), 500)
+  check_leftovers(pin_by_chuck(), 500)
+}
+
+test "a tool's panel shows what it leaves, and the tool at a deepest safe position" (job: AnyJob) {
+  survey = job.survey()
+  (picture, work) = (Picture.parse(svg(survey)), survey.work)
+  stock = work.radii.map(_ => Int(work.stock.radius))
+  colors = key_colors(picture)[..2] + [step_color(0)]
+  for at, reach in survey.reaches {
+    frame = picture.frames[1 + survey.leftovers.size + at]
+    scale = frame.stretched_scale(work)
+    uncut = reach.surface.sum() - work.radii.sum()
+    expect frame.caption == "tool{at}: leaves {square_mm(uncut)} mm² uncut"
+    expect shows_stock(frame, scale, work)
+    check_colors(frame, scale, work, [work.radii, reach.surface, stock], colors, 1)
+
+    // Every corner has to be moved by the same amount, which is where the tool's origin is.
+    corners = reach.tool.holder.corners + reach.tool.cutter.corners
+    drawn = frame.polygons.flat_map(shape => shape.corners).map(spot => scale.microns(spot))
+    expect drawn.size == corners.size
+    origins = List.filled_by(corners.size, index => {
+      (nearest(drawn[index].0) - corners[index].z, nearest(drawn[index].1) - corners[index].r)
+    })
+
+    (z, r) = origins[0]
+    expect origins.all(origin => origin == (z, r))
+    expect reach.path.get(z - reach.tool.positions(work).start) == r
+  }
+}
+
+test "frames stay on the page, and none hides another" (job: AnyJob) {
+  picture = Picture.parse(svg(job.survey()))
+  for at, frame in picture.frames {
+    (left, top) = (frame.corner.x, frame.corner.y)
+    expect left + frame.size.x <= picture.size.x and top + frame.size.y <= picture.size.y
+    for earlier in picture.frames[..at] {
+      expect earlier.corner.x + earlier.size.x <= left or earlier.corner.y + earlier.size.y <= top
+    }
+  }
 }
