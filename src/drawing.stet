@@ -35,7 +35,7 @@ pub fn svg(survey: Survey) -> Text {
 
     """
 
-  document.text()
+  document.xml()
 }
 
 fn Page.add_overview(edit self, survey: Survey) {

@@ -7,6 +7,12 @@ test "a tool's name can't break the picture" {
     and not picture.contains("<b>")
 }
 
+test "a name with a character that XML forbids can't break it either" {
+  name = each("a\u{FFFE}", "a\u{FFFF}")
+  picture = svg(Survey(bar(8, 4, [(0, 7), (4, 7)]), [blade(name, 2, 9, 0)], 0))
+  expect picture.contains("step 1, a\u{FFFD}: ") and not picture.contains(name)
+}
+
 test "each leftover gets a ring and a close-up, and each tool a panel" (
   work: AnyWork,
   rack: [AnyTool; 2],
