@@ -22,6 +22,18 @@ test "a part is read, with a tolerance of 1 unless it gives one" {
   expect read_job(part_with(`"profile": [[0, 4], [2, 2]], "tolerance": 0`)).tolerance == 0
 }
 
+test "every field of a part and of a tool arrives in its place" {
+  work = read_job(part_with(`"profile": [[0, 4], [3, 2]]`)).work
+  expect work.stock == Stock { radius: 5, length: 4 }
+  expect work.chuck == Chuck { jaw_radius: 9, jaw_length: 2, body_radius: 20 }
+  expect work.profile == [Point { z: 0, r: 4 }, Point { z: 3, r: 2 }]
+
+  rack = read_tools("\{\"tools\": [{vee}, {vee.replace("vee", "other")}]}")
+  expect rack.map(tool => tool.name) == ["vee", "other"]
+  expect rack[0].cutter.corners.map(at => (Int(at.z), Int(at.r))) == [(0, 0), (2, 4), (-2, 4)]
+  expect rack[0].holder.corners.map(at => (Int(at.z), Int(at.r))) == [(-2, 4), (2, 4), (0, 9)]
+}
+
 test "a mistake in a part says where it is" {
   expect part_error(part_with(`"profile": [[0, 4], [2, 2], [1, 2]]`))
     == "profile[2]: z is less than at the point before"
@@ -32,6 +44,11 @@ test "a mistake in a part says where it is" {
     == "profile[1][0]: must be -10000000 to 10000000"
   expect part_error(part_with(`"profile": [[0, 4], [2, 2]], "tolerence": 5`))
     == "tolerence: line 1: tolerence isn't allowed here. Did you mean tolerance?"
+  expect part_error(part_with(`"profile": []`)) == "profile: needs two points at different z"
+  expect part_error(part_with(`"profile": [[1, 4], [2, 2]]`))
+    == "profile[0]: must be at z = 0, where the bar leaves the jaws"
+  expect part_error(part_with(`"profile": [[0, 4], [2, 2]]`).replace(": 9", ": 4"))
+    == "chuck.jaw_radius: is less than the stock's radius"
   expect part_error("\{") == "must be JSON, but ends too soon"
 }
 
@@ -42,6 +59,23 @@ test "a mistake in a tool says where it is" {
     == "tools[0].name: can't be blank or have control characters"
   expect tools_error([vee.replace("[0,9]", "[0,4]")])
     == "tools[0].holder: needs three corners that aren't in a line"
+}
+
+type Near = Int where -1 <= it <= 1
+
+test "a polygon is accepted just when three of its corners aren't in a line" (
+  corners: List<(Near, Near)>,
+) {
+  cutter = corners.map(((z, r)) => "[{z},{r}]").join(",")
+  has_triangle = corners.any(a => {
+    corners.any(
+      b => corners.any(c => a.0 * (b.1 - c.1) + b.0 * (c.1 - a.1) + c.0 * (a.1 - b.1) != 0)
+    )
+  })
+
+  refusal = "tools[0].cutter: needs three corners that aren't in a line"
+  expect tools_error([vee.replace("[0,0],[2,4],[-2,4]", cutter)])
+    == if has_triangle { "accepted" } else { refusal }
 }
 
 test "a damaged file is read or refused, without a panic" (position: u16, new_byte: u8?) {

@@ -118,6 +118,27 @@ test "--svg saves a picture, but never over an input" with scenarios {
   })
 }
 
+test "neither input is overwritten" with scenarios {
+  target = each("pin", "blades")
+  with_files(() => {
+    message = "lathe: {target}: is an input, so it won't be overwritten\n"
+    expect run_command("pin blades --svg {target}")
+      == CommandResult { exit_code: 2, stderr: message }
+    expect read_file("pin") == pin and read_file("blades") == blades
+  })
+}
+
+test "the report and the picture are of the files' part, tools and tolerance" with scenarios {
+  loose = pin.replace(`"profile"`, `"tolerance": 1000, "profile"`)
+  survey = Survey(input.read_job(pin).work, input.read_tools(blades), 1000)
+  with_files(() => {
+    write_file("loose", loose)
+    expect run_command("loose blades --svg out.svg")
+      == CommandResult { stdout: report.text(survey) }
+    expect read_file("out.svg") == drawing.svg(survey)
+  })
+}
+
 test "--path lists one tool's deepest positions" with scenarios {
   with_files(() => {
     // The blade rides on the chuck, drops to the pin, and fits the wide groove from 2000 to 3000.

@@ -12,4 +12,19 @@ grep -E 'groove +40\.000 +41\.100 +1\.198 ' report
 sed -n 's/^ *\([0-9]\)  \(.*[a-z]\)  *[0-9.]*$/\1 \2/p' report > steps
 printf '1 3 mm parting blade\n2 35° finisher\n3 60° threader\n4 2 mm groover\n' | diff - steps
 
+# An input isn't overwritten through a link.
+cp "$examples/tools.json" tools.json
+ln -s tools.json link.svg
+code=0
+"$PROGRAM" "$examples/shaft.json" tools.json --svg link.svg || code=$?
+test "$code" = 2
+cmp "$examples/tools.json" tools.json
+
+# Lost output is an error.
+if [ -w /dev/full ]; then
+  code=0
+  "$PROGRAM" "$examples/shaft.json" "$examples/tools.json" > /dev/full || code=$?
+  test "$code" = 3
+fi
+
 "$PROGRAM" --help | grep usage
