@@ -60,6 +60,13 @@ test "a surface is drawn as steps, with the axis at the bottom" {
   expect doubled.surface([4, 4, 1], "red").text().contains("M2.0 10.0H2.0V2.0H6.0V8.0H8.0V10.0")
 }
 
+test "a sliver that's narrower than a pixel still shows" {
+  view = View { ..doubled, columns: Span { start: 0, end: 60 } }
+  var radii = List.filled(60, 1)
+  radii[each(30..33)] = 4
+  expect view.surface(radii, "red").text().contains("V8.0H5.0V2.0H5.5V8.0H10.0V10.0")
+}
+
 test "a polygon is moved to its position" {
   vee = Polygon([Point { z: 0, r: 0 }, Point { z: 1, r: 2 }, Point { z: -1, r: 2 }])
   expect doubled.polygon(vee, 1, 3, "red").text().contains("4.0,4.0 6.0,0.0 2.0,0.0")
