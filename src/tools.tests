@@ -19,6 +19,15 @@ test "a blunt tool passes the axis to face the end" {
   expect surface(bar(9, 8, [(0, 5), (5, 5)]), blunt)[5..] == [0, 0, 0]
 }
 
+test "a line of no thickness is a side like any other, unless it's upright" {
+  holder = box(0, 20, 4, 30)
+  upright = tool("upright", box(0, 5, 4, 20) + [(0, 5), (0, 0)], holder)
+  slanted = tool("slanted", box(0, 5, 4, 20) + [(0, 5), (1, 0)], holder)
+  cylinder = bar(9, 9, [(0, 8), (9, 8)])
+  expect upright.deepest_path(cylinder).last() == 3
+  expect slanted.deepest_path(cylinder).last() == 8
+}
+
 // The rest is a slow model, which tries every height and compares edges as exact fractions.
 
 // The top of the part or the chuck in a column, rounded up to a whole micron.
