@@ -75,7 +75,7 @@ fn check_overview(survey: Survey, grain: Int) {
   (frame, colors) = (picture.frames[0], key_colors(picture))
   scale = frame.stretched_scale(survey.work)
   expect shows_stock(frame, scale, survey.work)
-  expect Set.of(colors).size == colors.size
+  expect Set.of(colors + [frame.background, frame.paths[0].fill]).size == colors.size + 2
   check_colors(frame, scale, survey.work, layers(survey), colors, grain)
 }
 
@@ -84,7 +84,10 @@ test "the overview paints each spot as its key says" (job: AnyJob) {
 }
 
 test "the key names each step's tool, and gives the areas" {
-  expect Picture.parse(svg(pin_by_chuck())).keys.map(key => key.label) == [
+  picture = Picture.parse(svg(pin_by_chuck()))
+  expect picture.frames[0].caption
+    == "The half section of a bar 8.000 mm long, with a radius of 20.000 mm."
+  expect picture.keys.map(key => key.label) == [
     "finished part: 62.000000 mm²",
     "uncut: 14.000000 mm²",
     "step 1, wide: 82.000000 mm²",
@@ -114,6 +117,7 @@ fn check_leftovers(survey: Survey, grain: Int) {
     (z, r) = overview.stretched_scale(work).microns(ring.center)
     expect ring.letter == letters(at) and span.start <= nearest(z) < span.end
     expect work.radii[nearest(z)] <= nearest(r) <= survey.plan.surface[nearest(z)]
+    expect ring.letter_at.x == ring.center.x and (ring.letter_at.y - ring.center.y).abs() < 30.0
 
     frame = picture.frames[1 + at]
     scale = frame.true_scale(work)
@@ -155,7 +159,7 @@ test "a tool's panel shows what it leaves, and the tool at a deepest safe positi
     // Every corner has to be moved by the same amount, which is where the tool's origin is.
     corners = reach.tool.holder.corners + reach.tool.cutter.corners
     drawn = frame.polygons.flat_map(shape => shape.corners).map(spot => scale.microns(spot))
-    expect drawn.size == corners.size
+    expect drawn.size == corners.size and frame.polygons[0].fill != frame.polygons[1].fill
     origins = List.filled_by(corners.size, index => {
       (nearest(drawn[index].0) - corners[index].z, nearest(drawn[index].1) - corners[index].r)
     })

@@ -34,6 +34,14 @@ test "every field of a part and of a tool arrives in its place" {
   expect rack[0].holder.corners.map(at => (Int(at.z), Int(at.r))) == [(-2, 4), (2, 4), (0, 9)]
 }
 
+test "a long outline keeps every corner" {
+  corners = List.filled_by(100, z => Point { z, r: z * z })
+  outline = corners.map(at => "[{at.z},{at.r}]").join(",")
+  entry = "\{\"name\": \"a\", \"cutter\": [{outline}], \"holder\": [{outline}]}"
+  rack = read_tools("\{\"tools\": [{entry}]}")
+  expect rack[0].cutter.corners == corners and rack[0].holder.corners == corners
+}
+
 test "a mistake in a part says where it is" {
   expect part_error(part_with(`"profile": [[0, 4], [2, 2], [1, 2]]`))
     == "profile[2]: z is less than at the point before"
@@ -55,6 +63,8 @@ test "a mistake in a part says where it is" {
 test "a mistake in a tool says where it is" {
   expect tools_error([vee]) == "accepted"
   expect tools_error([vee, vee]) == "tools[1].name: an earlier tool has this name"
+  expect tools_error([vee, vee.replace("vee", "other"), vee])
+    == "tools[2].name: an earlier tool has this name"
   expect tools_error([vee.replace("vee", `a\nb`)])
     == "tools[0].name: can't be blank or have control characters"
   expect tools_error([vee.replace("[0,9]", "[0,4]")])

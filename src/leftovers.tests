@@ -25,4 +25,5 @@ test "a groove needs the part to rise on both sides, and the chuck is at z = 0 a
   expect find(work, [6, 7, 7, 7, 7, 7, 6], 0).map(leftover => leftover.kind) == [:groove]
 }
 
+expect Kind.all.map(kind => kind.label) == ["groove", "corner", "by the chuck"]
 expect [0, 25, 26, 701, 702].map(index => letters(index)) == ["A", "Z", "AA", "ZZ", "AAA"]

@@ -139,6 +139,31 @@ test "the report and the picture are of the files' part, tools and tolerance" wi
   })
 }
 
+// Each groove is as deep as it's wide, and so is each blade, so only its own blade can finish it.
+test "a sequence can need more tools than the picture has colors" with scenarios {
+  var profile = "[0, 10]", entries = List<Text>()
+  for size in 1..=8 {
+    (start, end, floor) = (10 * size, 11 * size, 10 - size)
+    profile.add(", [{start}, 10], [{start}, {floor}], [{end}, {floor}], [{end}, 10]")
+    cutter = "[[0, 0], [{size}, 0], [{size}, {size}], [0, {size}]]"
+    holder = "[[-20, {size}], [20, {size}], [0, 20]]"
+    entries.push("\{\"name\": \"blade {size}\", \"cutter\": {cutter}, \"holder\": {holder}}")
+  }
+
+  comb = """
+    \{"stock": \{"radius": 10, "length": 90}, "tolerance": 0, "profile": [{profile}, [90, 10]],
+     "chuck": \{"jaw_radius": 10, "jaw_length": 0, "body_radius": 10}}
+    """
+
+  with_files(() => {
+    write_file("comb", comb)
+    write_file("rack", "\{\"tools\": [{entries.join(",")}]}")
+    printed = run_command("comb rack --svg out.svg").stdout
+    expect printed.contains("The whole part is reached") and printed.contains("     8  blade")
+    expect read_file("out.svg") is some(picture) and picture.contains("step 8, blade")
+  })
+}
+
 test "--path lists one tool's deepest positions" with scenarios {
   with_files(() => {
     // The blade rides on the chuck, drops to the pin, and fits the wide groove from 2000 to 3000.

@@ -4,12 +4,13 @@ import ./workpiece { Workpiece }
 
 pub data Pixel { x: F64, y: F64 }
 pub data Shape { fill: Text, corners: List<Pixel> }
-pub data Ring { center: Pixel, letter: Text }
+pub data Ring { center: Pixel, letter: Text, letter_at: Pixel }
 
 // Paths are metal, in the order that they're painted, and polygons are tools.
 pub data Frame {
   corner: Pixel,
   size: Pixel,
+  background: Text,
   paths: List<Shape> = [],
   polygons: List<Shape> = [],
   rings: List<Ring> = [],
@@ -35,18 +36,23 @@ pub fn Picture.parse(source: Str) -> Picture {
 }
 
 fn frame(lines: [Text]) -> Frame {
-  var found = Frame { corner: pixel(lines[0], "x", "y"), size: pixel(lines[0], "width", "height") }
-  for at, line in lines {
+  (corner, size) = (pixel(lines[0], "x", "y"), pixel(lines[0], "width", "height"))
+  var found = Frame { corner, size, background: attribute(lines[1], "fill") }
+  for at in 2..lines.size {
+    line = lines[at]
     if line.starts_with("<path") {
       found.paths.push(Shape { fill: attribute(line, "fill"), corners: path(attribute(line, "d")) })
     } else if line.starts_with("<polygon") {
       corners = attribute(line, "points").words().map(pair => pair_of(pair, ','))
       found.polygons.push(Shape { fill: attribute(line, "fill"), corners })
     } else if line.starts_with("<circle") {
-      found.rings.push(Ring { center: pixel(line, "cx", "cy"), letter: words_in(lines[at + 1]) })
+      (letter, letter_at) = (words_in(lines[at + 1]), pixel(lines[at + 1], "x", "y"))
+      found.rings.push(Ring { center: pixel(line, "cx", "cy"), letter, letter_at })
     } else if line == "</svg>" {
       found.caption = words_in(lines[at + 1])
       break
+    } else if not line.starts_with("<text") {
+      panic("a shape that isn't read could hide the others")
     }
   }
 

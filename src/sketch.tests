@@ -18,6 +18,15 @@ test "a groove that's cut is open, and one that isn't is shaded and lettered" {
     """
 }
 
+test "each leftover has its own letter, unless the one before is in the way" {
+  var profile: List<(Int, Int)> = [(0, 8)]
+  for z in [2, 4, 11] { profile.extend([(z, 8), (z, 5), (z + 1, 5), (z + 1, 8)]) }
+  profile.push((16, 8))
+  survey = Survey(bar(8, 16, profile), [], 0)
+  expect labels(survey, 16) == "  A B      C"
+  expect labels(survey, 8) == " A   C"
+}
+
 test "something is shaded just when something is out of reach" (work: AnyWork, tool: AnyTool) {
   survey = Survey(work.build(), [tool.build("any")], 1)
   expect (draw(survey).count("▒") > 1) == not survey.leftovers.is_empty()
