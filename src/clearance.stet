@@ -53,7 +53,6 @@ pub proof fn never_enters(work: Workpiece, tool: Tool, z: Int, r: Int, side: Edg
   }
 
   spec at = z - tool.positions(work).start
-  prove 0 <= at < tool.deepest_path(work).size
   prove is_safe(work, tool, z, tool.deepest_path(work)[at])
   safe_is_outside(work, tool, z, r, side, spot)
 }

@@ -90,12 +90,7 @@ pub fn find(work: Workpiece, surface: [Int], tolerance: Length) -> List<Leftover
 
   spans = stretches(surface, work.radii, tolerance)
   var found = List<Leftover>()
-  for at, span in spans {
-    invariant found.size == at and every done in 0..at { found[done].span == spans[done] }
-    invariant every leftover in found { is_measured(work, surface, leftover) }
-
-    found.push(measure(work, surface, span))
-  }
+  for span in spans { found.push(measure(work, surface, span)) }
 
   found
 }

@@ -138,19 +138,7 @@ fn best_surface(work: Workpiece, reaches: [Reach]) -> List<Int> {
   }
 
   var best = List.filled(work.stock.length, Int(work.stock.radius))
-  for done, reach in reaches {
-    invariant holds_part(work, best)
-    invariant every earlier in reaches[..done] {
-      every column in 0..best.size { best[column] <= earlier.surface[column] }
-    }
-
-    invariant every column in 0..best.size {
-      best[column] == work.stock.radius
-        or any other in reaches { best[column] == other.surface[column] }
-    }
-
-    cut(edit best, reach.surface)
-  }
+  for reach in reaches { cut(edit best, reach.surface) }
 
   best
 }

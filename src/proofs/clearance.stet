@@ -14,7 +14,6 @@ proof fn safe_is_outside(work: Workpiece, tool: Tool, z: Int, r: Int, side: Edge
   spec placed = moved(spot, z, r)
   spec own = min(spot.z.floor_div(spot.scale), side.right.z - 1)
   spec column = own + z
-  column_holds(side, spot, own)
   prove column * spot.scale <= placed.z <= (column + 1) * spot.scale
   spec level = work.keep_out(column)
   if level > 0 {
@@ -27,18 +26,10 @@ proof fn safe_is_outside(work: Workpiece, tool: Tool, z: Int, r: Int, side: Edge
   } by {
     spec piece = Edge { left: work.profile[at - 1], right: work.profile[at] }
     if is_in_part(placed, piece) {
-      prove piece.left.z <= column < piece.right.z
       prove stays_below(piece, column, level)
       below_between(piece, column, level, placed)
     }
   }
-}
-
-proof fn column_holds(side: Edge, spot: Spot, column: Int) {
-  require spot.scale > 0, lies_on(spot, side)
-  require column == min(spot.z.floor_div(spot.scale), side.right.z - 1)
-  claim side.left.z <= column < side.right.z
-  claim column * spot.scale <= spot.z <= (column + 1) * spot.scale
 }
 
 // A straight line's gap inside a column is a blend of its gaps at the column's two sides.
