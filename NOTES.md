@@ -9,6 +9,9 @@
   that's what a profile describes. The stock's is its radius times its length.
 - **Should a tool's purpose count?** Only its shape does, so a parting blade may be chosen to rough,
   and a threading tool to nibble at a groove that no tool can finish.
+- **Is a line of no thickness part of a tool?** A polygon can go out along a line and come straight
+  back. Unless that line is upright, it counts as a side like any other, so it stops the tool, which
+  is the safe choice, and on a cutter it also cuts. Such an outline could be refused instead.
 - **How large can a part be?** The spec gives no limit. Numbers beyond 10 m are refused, because
   time and memory grow with each micron of length.
 
@@ -25,7 +28,7 @@
 - The jaws reach back from z = 0 by `jaw_length`, and the chuck's body goes on behind them without
   end. Jaws can't be narrower than the stock.
 - Where there's no part, a cutter may pass the axis. A profile may touch the axis anywhere.
-- A line of no thickness, in a profile or a polygon, isn't metal.
+- An upright line of no thickness, in a profile or a polygon, isn't metal.
 - A polygon needs three corners that aren't in a line. It may be concave or cross itself.
 - Tools' names have to differ, and an unknown field in either file is refused.
 - Tools are dropped while the rest can do without them, beginning with those that remove least, and
@@ -35,4 +38,6 @@
   it, and otherwise a "corner". Thinner metal between two thick places joins them into one.
 - The uncut total includes metal within the tolerance, so it can be more than the listed places'.
 - The sketch, and the SVG of a very slender or very flat part, aren't to scale. Close-ups are.
+- The SVG has six colors for steps, and then repeats them. It shows U+FFFE or U+FFFF in a tool's
+  name as U+FFFD, since XML forbids them.
 - `--svg` never overwrites an input.

@@ -65,25 +65,40 @@ the axis outward. The example takes under 0.1 s, and a 10 m bar with its five to
 
 ## What's proved
 
-For every part and every set of tools, once they've been read:
-- No side of a cutter or a holder enters the finished part or the chuck, at the deepest position or
-  on the way in. No surface that's worked out is inside the part.
+For every part and every set of tools, once they've been read, if the run doesn't crash:
+- No point on a side of a cutter or a holder is inside the profile that you gave or the chuck, at
+  the deepest position or on the way in. That includes points between whole microns. Upright sides
+  are left out, since the other sides bound a polygon from below. No surface that's worked out is
+  inside the part.
 - One micron deeper would enter the rounded part or the chuck, unless the whole cutter has already
-  passed the axis. What a tool leaves is just what its cutter misses from those positions.
-- The areas removed and the area remaining add up exactly to the stock's.
+  passed the axis. What a tool leaves is just what its cutter misses from those positions, column
+  by column.
+- The areas removed and the area remaining add up exactly to the stock's, and each step is credited
+  with just what it takes from the steps before it.
 - Each tool in the sequence removes metal that no earlier one did.
-- The sequence comes within the tolerance of what any tool could do, everywhere.
+- The sequence comes within the tolerance of what any tool could do, everywhere, and finishes to
+  within the tolerance whatever a tool could. With any one step left out, it wouldn't.
 - All that's left beyond the tolerance is in a listed place, and no tool could have finished it.
+  Places are listed once each, in order, with their true thickness and area.
+- A profile, a stock and a chuck whose numbers are in range are accepted just when they fit
+  together.
+
+The rules on areas, steps and places are claims of the `Survey` type, which is what the report and
+the pictures are made from. The proofs stop there, and say nothing of the text that's written.
 
 ## What's only tested
 
-- Reading the files, and writing the report, the sketch, the SVG and the CSV.
-- That no tool can be dropped from the sequence, and how the removed area is shared among the steps.
-  The sequence isn't always the shortest possible.
-- The name, thickness and area that each leftover is given.
-- The warning that a holder would meet uncut stock. No warning doesn't mean that any order of cuts
-  is safe: you still have to rough in layers.
+- Reading the files, and passing what they say to the survey.
+- The report, the sketch, the SVG and the CSV. Tests read each back on random input: every name and
+  figure in the report, the sketch's heights and shading, the SVG's color at each spot and where it
+  draws each tool, and every position in the CSV. No test opens the SVG in a viewer.
+- That the chuck which stops a tool is no larger than the one you gave, and that nothing stops it
+  past the stock's end. A slow model with exact fractions checks that, along with the positions and
+  the cuts, on random shapes.
+- Which of two tools is kept, and the order of the steps. The sequence isn't always the shortest
+  possible.
+- Whether a leftover is called a groove, a corner or by the chuck.
+- The warning that a holder would meet uncut stock, against a slow model. No warning doesn't mean
+  that any order of cuts is safe: you still have to rough in layers.
+- That `--svg` doesn't overwrite an input. The runtime also refuses a write to any other file.
 - That the program doesn't crash. Overflow and indexes are checked as it runs.
-
-A slow model with exact fractions also checks the chuck's shape, the positions and the cuts on
-random shapes.
