@@ -9,6 +9,16 @@ test "a blade fits a groove of its own width, and not one a micron narrower" {
   expect surface(grooved(), blade("4", 4, 9, 0)) == [8, 8, 8, 8, 8, 8, 8, 8, 8]
 }
 
+// The walls lean by 20°, 5°, 1° and one micron.
+test "a form tool finishes the groove that it was ground for, however steep the walls" {
+  lean = each(1092, 262, 52, 1)
+  groove = [(0, 10_000), (lean, 7000), (3000 + lean, 7000), (3000 + 2 * lean, 10_000)]
+  work = bar(10_000, 9000, groove + [(9000, 10_000)])
+  form = tool("form", groove, box(0, 10_000, 3000, 20_000))
+  expect form.deepest_path(work)[-form.positions(work).start] == 0
+  expect surface(work, form).sum() == work.radii.sum()
+}
+
 test "the holder stops on the part, and on the chuck" {
   expect surface(grooved(), blade("short", 1, 4, 2)) == [8, 8, 8, 4, 4, 4, 8, 8, 8]
   expect surface(bar(9, 5, [(0, 2), (5, 2)]), blade("short", 1, 4, 2)) == [5, 5, 2, 2, 2]
