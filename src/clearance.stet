@@ -1,6 +1,7 @@
-// The first rule in a machinist's terms: no point of a tool is ever inside the part or the chuck.
-// The other claims speak of columns and rounded radii, through helpers that the code shares. This
-// one uses only the outlines that the user gave, and covers the points between whole microns too.
+// The first two rules in a machinist's terms: no point of a tool is ever inside the part or the
+// chuck, and nothing else stops it. The other claims speak of columns, through helpers that the
+// code shares. These use only the outlines that the user gave, and cover the points between whole
+// microns too.
 import ./geometry { Edge, gap_above, max_microns, stays_above, stays_below }
 import ./tools { Tool, is_safe }
 import ./workpiece { Workpiece }
@@ -55,4 +56,27 @@ pub proof fn never_enters(work: Workpiece, tool: Tool, z: Int, r: Int, side: Edg
   spec at = z - tool.positions(work).start
   prove is_safe(work, tool, z, tool.deepest_path(work)[at])
   safe_is_outside(work, tool, z, r, side, spot)
+}
+
+// With its origin at (z, r), some point on a side of the tool is inside the part or the chuck.
+spec fn enters(work: Workpiece, tool: Tool, z: Int, r: Int) -> Bool {
+  any side in tool.cutter.sides + tool.holder.sides {
+    any spot: Spot {
+      spot.scale > 0 and lies_on(spot, side) and is_inside(moved(spot, z, r), work)
+    }
+  }
+}
+
+spec fn is_inside(spot: Spot, work: Workpiece) -> Bool {
+  is_in_chuck(spot, work) or any at in 1..work.profile.size {
+    is_in_part(spot, Edge { left: work.profile[at - 1], right: work.profile[at] })
+  }
+}
+
+// The tool's origin is at (z, r), which is its deepest position there.
+pub proof fn never_stops_short(work: Workpiece, tool: Tool, z: Int, r: Int) {
+  require tool.positions(work).start <= z < tool.positions(work).end
+  require r == tool.deepest_path(work)[z - tool.positions(work).start]
+  claim enters(work, tool, z, r - 1)
+    or every side in tool.cutter.sides { side.left.r + r <= 0 and side.right.r + r <= 0 }
 }

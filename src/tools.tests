@@ -19,6 +19,14 @@ test "a form tool finishes the groove that it was ground for, however steep the 
   expect surface(work, form).sum() == work.radii.sum()
 }
 
+test "a cutter of the part's own shape finishes it" (any_work: AnyWork) {
+  work = any_work.build()
+  profile = work.profile.map(point => (Int(point.z), Int(point.r)))
+  (end, length) = (profile[profile.size - 1].0, Int(work.stock.length))
+  outline = profile + [(end, 0), (length, 0), (length, 10), (0, 10)]
+  expect surface(work, tool("form", outline, box(0, 10, length, 20))) == work.radii
+}
+
 test "the holder stops on the part, and on the chuck" {
   expect surface(grooved(), blade("short", 1, 4, 2)) == [8, 8, 8, 4, 4, 4, 8, 8, 8]
   expect surface(bar(9, 5, [(0, 2), (5, 2)]), blade("short", 1, 4, 2)) == [5, 5, 2, 2, 2]
