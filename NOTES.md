@@ -23,7 +23,7 @@
 5. Keeping the sequence short never leaves metal, beyond the tolerance, that some tool could remove.
 
 ## Other rules
-- Touching isn't entering, so a blade fits a groove of exactly its own width.
+- Touching isn't entering, so a tool fits a groove of exactly its own shape.
 - Tools come in only along the radius, and aren't turned or flipped. There's no boring or undercut.
 - The jaws reach back from z = 0 by `jaw_length`, and the chuck's body goes on behind them without
   end. Jaws can't be narrower than the stock.

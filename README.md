@@ -57,22 +57,25 @@ your choice. Only the cutter removes metal.
 
 ## How it measures
 
-The bar is divided into columns 1 µm wide. The part is rounded outward to a whole micron in each,
-and a column counts as cut to the lowest that a cutter gets in it, rounded down. So cylinders and
-shoulders are exact, and a taper is a staircase of 1 µm columns. Areas are of the half section, from
-the axis outward. The example takes under 0.1 s, and a 10 m bar with its five tools about 8 s and
-1.5 GB.
+A tool's positions are whole microns, and it rests on the profile just as you gave it. So a form
+tool reaches the bottom of the groove that it was ground for.
+
+To measure metal, the bar is divided into columns 1 µm wide. The part is rounded outward to a whole
+micron in each, and a column counts as cut to the lowest that a cutter gets in it, rounded down, but
+no lower than the rounded part. So cylinders and shoulders are exact, and a taper is a staircase of
+1 µm columns. Areas are of the half section, from the axis outward. The example takes under 0.1 s,
+and a 10 m bar with its five tools about 8 s and 1.5 GB.
 
 ## What's proved
 
 For every part and every set of tools, once they've been read, if the run doesn't crash:
 - No point on a side of a cutter or a holder is inside the profile that you gave or the chuck, at
   the deepest position or on the way in. That includes points between whole microns. Upright sides
-  are left out, since the other sides bound a polygon from below. No surface that's worked out is
-  inside the part.
-- One micron deeper would enter the rounded part or the chuck, unless the whole cutter has already
-  passed the axis. What a tool leaves is just what its cutter misses from those positions, column
-  by column.
+  are left out, since the other sides bound a polygon from below.
+- One micron deeper, such a point would be inside that profile or that chuck, unless the whole
+  cutter has already passed the axis.
+- What a tool leaves is the rounded part, and just what its cutter misses from those positions,
+  column by column.
 - The areas removed and the area remaining add up exactly to the stock's, and each step is credited
   with just what it takes from the steps before it.
 - Each tool in the sequence removes metal that no earlier one did.
@@ -92,9 +95,6 @@ the pictures are made from. The proofs stop there, and say nothing of the text t
 - The report, the sketch, the SVG and the CSV. Tests read each back on random input: every name and
   figure in the report, the sketch's heights and shading, the SVG's color at each spot and where it
   draws each tool, and every position in the CSV. No test opens the SVG in a viewer.
-- That the chuck which stops a tool is no larger than the one you gave, and that nothing stops it
-  past the stock's end. A slow model with exact fractions checks that, along with the positions and
-  the cuts, on random shapes.
 - Which of two tools is kept, and the order of the steps. The sequence isn't always the shortest
   possible.
 - Whether a leftover is called a groove, a corner or by the chuck.

@@ -2,8 +2,8 @@
 // chuck, and nothing else stops it. The other claims speak of columns, through helpers that the
 // code shares. These use only the outlines that the user gave, and cover the points between whole
 // microns too.
-import ./geometry { Edge, gap_above, max_microns, stays_above, stays_below }
-import ./tools { Tool, is_safe }
+import ./geometry { Edge, gap_above, max_microns, stays_above, stays_over }
+import ./tools { Tool, is_safe, side_is_safe }
 import ./workpiece { Workpiece }
 
 part proofs/clearance
@@ -54,16 +54,14 @@ pub proof fn never_enters(work: Workpiece, tool: Tool, z: Int, r: Int, side: Edg
   }
 
   spec at = z - tool.positions(work).start
-  prove is_safe(work, tool, z, tool.deepest_path(work)[at])
+  tools.safe_higher(work, tool, z, tool.deepest_path(work)[at], r)
   safe_is_outside(work, tool, z, r, side, spot)
 }
 
-// With its origin at (z, r), some point on a side of the tool is inside the part or the chuck.
-spec fn enters(work: Workpiece, tool: Tool, z: Int, r: Int) -> Bool {
-  any side in tool.cutter.sides + tool.holder.sides {
-    any spot: Spot {
-      spot.scale > 0 and lies_on(spot, side) and is_inside(moved(spot, z, r), work)
-    }
+// With the tool's origin at (z, r), some point on this side is inside the part or the chuck.
+spec fn side_enters(work: Workpiece, side: Edge, z: Int, r: Int) -> Bool {
+  any spot: Spot {
+    spot.scale > 0 and lies_on(spot, side) and is_inside(moved(spot, z, r), work)
   }
 }
 
@@ -77,6 +75,13 @@ spec fn is_inside(spot: Spot, work: Workpiece) -> Bool {
 pub proof fn never_stops_short(work: Workpiece, tool: Tool, z: Int, r: Int) {
   require tool.positions(work).start <= z < tool.positions(work).end
   require r == tool.deepest_path(work)[z - tool.positions(work).start]
-  claim enters(work, tool, z, r - 1)
+  claim (any side in tool.cutter.sides + tool.holder.sides { side_enters(work, side, z, r - 1) })
     or every side in tool.cutter.sides { side.left.r + r <= 0 and side.right.r + r <= 0 }
+
+  prove r == tool.full_plunge() or not is_safe(work, tool, z, r - 1)
+  prove every side in tool.cutter.sides + tool.holder.sides {
+    side_is_safe(work, side, z, r - 1) or side_enters(work, side, z, r - 1)
+  } by {
+    unsafe_enters(work, side, z, r - 1)
+  }
 }

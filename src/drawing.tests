@@ -103,7 +103,7 @@ test "the chuck is drawn where tools are kept out" (job: AnyJob) {
     for r in 0..12 {
       spot = scale.pixel(F64(column) + 0.5, F64(r) + 0.5)
       if frame.shows(spot) {
-        expect (frame.color_at(spot) == chuck_color) == (r < survey.work.keep_out(column))
+        expect (frame.color_at(spot) == chuck_color) == (r < survey.work.radius_at(column))
       }
     }
   }

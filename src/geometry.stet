@@ -85,6 +85,23 @@ pub spec fn all_stay_above(edges: [Edge], column: Int, level: Int) -> Bool {
   every edge in edges { stays_above(edge, column, level) }
 }
 
+// With its origin moved to (z, r), no point of the edge in this column is below the slope.
+pub spec fn stays_over(edge: Edge, z: Int, r: Int, slope: Edge, column: Int) -> Bool {
+  if edge.left.z <= column - z < edge.right.z and slope.left.z <= column < slope.right.z {
+    is_over_at(edge, z, r, slope, column) and is_over_at(edge, z, r, slope, column + 1)
+  }
+}
+
+pub spec fn is_over_at(edge: Edge, z: Int, r: Int, slope: Edge, along: Int) -> Bool {
+  gap_above(edge, along - z, -r) * (slope.right.z - slope.left.z)
+    >= gap_above(slope, along, 0) * (edge.right.z - edge.left.z)
+}
+
+pub proof fn over_higher(edge: Edge, z: Int, r: Int, higher: Int, slope: Edge, column: Int) {
+  require stays_over(edge, z, r, slope, column), r <= higher
+  claim stays_over(edge, z, higher, slope, column)
+}
+
 test "a polygon is closed, and each side runs from left to right" {
   (a, b, c) = (Point { z: 0, r: 0 }, Point { z: 4, r: 9 }, Point { z: -3, r: 7 })
   expect Polygon([a, b, c]).sides

@@ -119,7 +119,7 @@ fn kind_of(work: Workpiece, span: Span) -> Kind {
   if span.start == 0 { return :by_chuck }
 
   floor = work.radii[span.start..span.end].min() else panic("a stretch isn't empty")
-  if work.keep_out(span.start - 1) > floor and work.keep_out(span.end) > floor {
+  if work.radius_at(span.start - 1) > floor and work.radius_at(span.end) > floor {
     :groove
   } else {
     :corner

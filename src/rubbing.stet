@@ -3,8 +3,8 @@
 import ./geometry { Length, Span, span_of }
 import ./leftovers
 import ./plan { Step }
-import ./slide
-import ./tools { Reach, ground_level }
+import ./slide { Ground }
+import ./tools { Reach, air }
 import ./workpiece { Workpiece }
 
 // `step` counts from 0, and `span` is where the cutter is working.
@@ -27,16 +27,23 @@ pub fn find(work: Workpiece, reaches: [Reach], steps: [Step], tolerance: Length)
   rubs
 }
 
-// The tool's path, raised wherever its holder would be inside `metal`.
+// The tool's path, raised wherever its holder would be inside `metal`. Finished columns are left
+// out, since the path clears the part already, and may touch it below their rounded radii.
 fn path_over(work: Workpiece, reach: Reach, metal: [Int]) -> List<Int> {
   (tool, count) = (reach.tool, reach.path.size)
   span = span_of(tool.holder.sides)
-  start = tool.positions(work).start + span.start
-  ground = List.filled_by(count + span.size(), at => {
+  first = tool.positions(work).start
+  start = first + span.start
+  levels = List.filled_by(count + span.size(), at => {
     column = start + at
-    ground_level(if 0 <= column < metal.size { metal[column] } else { 0 })
+    if 0 <= column < metal.size and metal[column] > work.radii[column] {
+      metal[column]
+    } else {
+      air
+    }
   })
 
-  heights = slide.resting_heights(tool.holder.sides, ground, -span.start, count, tool.full_plunge())
+  ground = Ground { start, levels }
+  heights = slide.resting_heights(tool.holder.sides, ground, first, count, tool.full_plunge())
   List.filled_by(count, at => max(heights[at], reach.path[at]))
 }

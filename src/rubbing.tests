@@ -1,4 +1,4 @@
-import ./samples { AnyJob, bar, blade, heights_in }
+import ./samples { AnyJob, bar, blade, box, heights_in, tool }
 import ./tools { Tool }
 
 fn rubs(rack: [Tool]) -> List<Rub> {
@@ -18,13 +18,20 @@ test "there's no warning once an earlier step has cleared the way" {
   expect rubs([blade("slim", 1, 4, 0), blade("stubby", 1, 4, 2)]) == []
 }
 
+test "a holder that only touches a steep, finished wall isn't reported" {
+  work = bar(20, 6, [(0, 20), (2, 0), (4, 0), (6, 20)])
+  rack = [blade("slim", 1, 30, 0), tool("snug", box(2, 0, 4, 10), [(0, 20), (2, 0), (2, 20)])]
+  reaches = rack.map(each => each.reach(work))
+  expect path_over(work, reaches[1], reaches[0].surface) == reaches[1].path
+}
+
 // The rest is a slow model, which backs the tool out a micron at a time until its holder is free.
 
-fn holder_meets(metal: [Int], tool: Tool, z: Int, r: Int) -> Bool {
+fn holder_meets(work: Workpiece, metal: [Int], tool: Tool, z: Int, r: Int) -> Bool {
   for column, radius in metal {
     for edge in tool.holder.sides {
       for (over, under) in heights_in(edge.left, edge.right, column - z) {
-        if radius > 0 and over + r * under < radius * under { return true }
+        if radius > work.radii[column] and over + r * under < radius * under { return true }
       }
     }
   }
@@ -38,11 +45,11 @@ fn cut_freely(work: Workpiece, reach: Reach, before: [Int], after: [Int]) -> Lis
   for at, deepest in reach.path {
     z = reach.tool.positions(work).start + at
     var r = deepest
-    while holder_meets(after, reach.tool, z, r) { r += 1 }
+    while holder_meets(work, after, reach.tool, z, r) { r += 1 }
     for edge in reach.tool.cutter.sides {
       for column in 0..left.size {
         for (over, under) in heights_in(edge.left, edge.right, column - z) {
-          while left[column] > 0 and left[column] * under > over + r * under { left[column] -= 1 }
+          left[column] = max(min(left[column], r + over.floor_div(under)), work.radii[column])
         }
       }
     }

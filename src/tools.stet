@@ -1,8 +1,8 @@
 // Slides one tool in from the side at every micron along the bar, and finds what it cuts.
 import ./geometry {
-  Coordinate, Edge, Polygon, Span, all_stay_above, max_microns, span_of, stays_above,
+  Coordinate, Edge, Polygon, Span, all_stay_above, max_microns, span_of, stays_above, stays_over,
 }
-import ./slide
+import ./slide { Ground }
 import ./workpiece { Workpiece }
 
 part proofs/tools
@@ -13,12 +13,16 @@ pub data Tool { name: Text, cutter: Polygon, holder: Polygon }
 
 // With its origin at (z, r), no point of the cutter or the holder is inside the part or the chuck.
 pub spec fn is_safe(work: Workpiece, tool: Tool, z: Int, r: Int) -> Bool {
-  every column: Int {
-    if work.keep_out(column) > 0 {
-      all_stay_above(tool.cutter.sides, column - z, work.keep_out(column) - r)
-        and all_stay_above(tool.holder.sides, column - z, work.keep_out(column) - r)
+  every side in tool.cutter.sides + tool.holder.sides { side_is_safe(work, side, z, r) }
+}
+
+pub spec fn side_is_safe(work: Workpiece, side: Edge, z: Int, r: Int) -> Bool {
+  (every column: Int {
+    if column < 0 { stays_above(side, column - z, work.radius_at(column) - r) }
+  })
+    and every piece in work.pieces() {
+      every column in piece.left.z..piece.right.z { stays_over(side, z, r, piece, column) }
     }
-  }
 }
 
 // Each z from where the cutter meets one end of the stock until it has passed the other.
@@ -43,12 +47,8 @@ pub fn Tool.full_plunge(self) -> Coordinate {
   -top
 }
 
-// Ground for a column with no metal in it. It's too low for any tool to touch.
-const air = -2 * max_microns
-
-pub fn ground_level(radius: Int) -> Int {
-  if radius > 0 { radius } else { air }
-}
+// Ground for a column with nothing in the way. It's too low for any tool to touch.
+pub const air = -2 * max_microns
 
 // The r of the tool's deepest safe position, for each of its positions along the bar.
 pub fn Tool.deepest_path(self, work: Workpiece) -> List<Int> {
@@ -63,14 +63,19 @@ pub fn Tool.deepest_path(self, work: Workpiece) -> List<Int> {
   outline = @cutter.sides + @holder.sides
   span = span_of(outline)
   start = positions.start + span.start
-  ground =
-    List.filled_by(positions.size() + span.size(), at => ground_level(work.keep_out(start + at)))
-  path = slide.resting_heights(outline, ground, -span.start, positions.size(), @full_plunge())
+
+  // The tool rests on the profile itself. On a steep wall, the rounded radii are far above it.
+  chuck = List.filled_by(positions.size() + span.size(), at => {
+    if start + at < 0 { Int(work.radius_at(start + at)) } else { air }
+  })
+
+  ground = Ground { start, levels: chuck, slopes: work.pieces() }
+  path = slide.resting_heights(outline, ground, positions.start, positions.size(), @full_plunge())
   prove every at in 0..path.size {
     path[at] == @full_plunge() or not is_safe(work, self, positions.start + at, path[at] - 1)
   } by {
     if path[at] != @full_plunge() and is_safe(work, self, positions.start + at, path[at] - 1) {
-      safe_clears(work, self, ground, start, positions.start + at, path[at] - 1)
+      safe_clears(work, self, ground, positions.start + at, path[at] - 1)
     }
   }
 
@@ -85,13 +90,13 @@ pub spec fn spares(work: Workpiece, tool: Tool, path: [Int], column: Int, level:
 }
 
 // The radius that's left in each column of fresh stock, once the cutter has gone in to `path` at
-// each of its positions.
+// each of its positions. A column is finished once the cutter is down to the part's highest in it.
 pub fn Tool.surface_after(self, work: Workpiece, path: [Int]) -> List<Int> {
   require path.size == @positions(work).size()
   claim result.size == work.stock.length
-  claim every column in 0..result.size { 0 <= result[column] <= work.stock.radius }
+  claim holds_part(work, result)
   claim every column in 0..result.size {
-    result[column] == 0 or spares(work, self, path, column, result[column])
+    result[column] == work.radii[column] or spares(work, self, path, column, result[column])
   }
 
   claim every column in 0..result.size {
@@ -101,7 +106,7 @@ pub fn Tool.surface_after(self, work: Workpiece, path: [Int]) -> List<Int> {
   // The lowest that the cutter gets in a column is the sliding problem turned upside down: the
   // cutter's mirror image rests on the negated path.
   mirrored = @cutter.sides.map(edge => edge.mirrored())
-  negated = path.map(r => -r)
+  negated = Ground { start: 0, levels: path.map(r => -r) }
   first = 1 - @positions(work).start
   heights = slide.resting_heights(mirrored, negated, first, work.stock.length, -work.stock.radius)
   prove every column in 0..heights.size {
@@ -114,12 +119,14 @@ pub fn Tool.surface_after(self, work: Workpiece, path: [Int]) -> List<Int> {
   }
 
   prove every column in 0..heights.size {
-    if heights[column] > 0 { not spares(work, self, path, column, 1) }
+    if -heights[column] < work.radii[column] {
+      not spares(work, self, path, column, work.radii[column] + 1)
+    }
   } by {
-    spares_lower(work, self, path, column, 1, 1 - heights[column])
+    spares_lower(work, self, path, column, work.radii[column] + 1, 1 - heights[column])
   }
 
-  heights.map(height => max(-height, 0))
+  List.filled_by(heights.size, column => max(-heights[column], work.radii[column]))
 }
 
 // What one tool can do by itself, on fresh stock.
@@ -153,12 +160,6 @@ pub fn Tool.reach(self, work: Workpiece) -> Reach {
     }
   } by {
     safe_higher(work, self, @positions(work).start + at, path[at], r)
-  }
-
-  prove every column in 0..surface.size { work.radii[column] <= surface[column] } by {
-    if work.radii[column] > surface[column] {
-      spares_lower(work, self, path, column, work.radii[column], surface[column] + 1)
-    }
   }
 
   Reach { tool: self, path, surface }

@@ -48,27 +48,31 @@ test "a line of no thickness is a side like any other, unless it's upright" {
 
 // The rest is a slow model, which tries every height and compares edges as exact fractions.
 
-// The top of the part or the chuck in a column, rounded up to a whole micron.
-fn model_metal(work: Workpiece, column: Int) -> Int {
-  if column + work.chuck.jaw_length < 0 { return work.chuck.body_radius }
-  if column < 0 { return work.chuck.jaw_radius }
+// The top of the part or the chuck at a column's two sides. It's empty if there's nothing there.
+fn model_metal(work: Workpiece, column: Int) -> List<(Int, Int)> {
+  if column + work.chuck.jaw_length < 0 { return List.filled(2, (Int(work.chuck.body_radius), 1)) }
+  if column < 0 { return List.filled(2, (Int(work.chuck.jaw_radius), 1)) }
 
-  var radius = 0
   for at in 1..work.profile.size {
-    for (over, under) in heights_in(work.profile[at - 1], work.profile[at], column) {
-      while radius * under < over { radius += 1 }
-    }
+    heights = heights_in(work.profile[at - 1], work.profile[at], column)
+    if heights.any(((over, _)) => over > 0) { return heights }
   }
 
-  radius
+  []
+}
+
+// A column is finished at the part's highest in it, rounded up to a whole micron.
+fn model_finished(work: Workpiece, column: Int) -> Int {
+  model_metal(work, column).map(((over, under)) => over.ceil_div(under)).max() else 0
 }
 
 fn model_collides(work: Workpiece, cutter: Tool, z: Int, r: Int) -> Bool {
   for edge in cutter.cutter.sides + cutter.holder.sides {
     for column in edge.left.z..edge.right.z {
-      metal = model_metal(work, z + column)
-      for (over, under) in heights_in(edge.left, edge.right, column) {
-        if metal > 0 and over + r * under < metal * under { return true }
+      heights = heights_in(edge.left, edge.right, column)
+      for side, (metal_over, metal_under) in model_metal(work, z + column) {
+        (over, under) = heights[side]
+        if (over + r * under) * metal_under < metal_over * under { return true }
       }
     }
   }
@@ -91,7 +95,8 @@ test "the path and the surface agree with a slow model" (any_work: AnyWork, any_
     for edge in cutter.cutter.sides {
       for column in 0..left.size {
         for (over, under) in heights_in(edge.left, edge.right, column - z) {
-          while left[column] > 0 and left[column] * under > over + r * under { left[column] -= 1 }
+          left[column] =
+            max(min(left[column], r + over.floor_div(under)), model_finished(work, column))
         }
       }
     }

@@ -42,7 +42,7 @@ pub spec fn is_valid(profile: [Point], stock: Stock, chuck: Chuck) -> Bool {
 }
 
 // In this column, the line through the profile's points never rises above `level`.
-pub spec fn is_under(profile: [Point], column: Int, level: Int) -> Bool {
+spec fn is_under(profile: [Point], column: Int, level: Int) -> Bool {
   every at in 1..profile.size {
     stays_below(Edge.between(profile[at - 1], profile[at]), column, level)
   }
@@ -119,8 +119,27 @@ fn cover(edit radii: [Int], edge: Edge) {
   }
 }
 
-// The radius of whatever no tool may enter in this column, or 0 if there's nothing there.
-pub fn Workpiece.keep_out(self, column: Int) -> Length {
+// The straight pieces of the profile, apart from those that run along the axis.
+pub fn Workpiece.pieces(self) -> List<Edge> {
+  claim every piece in result {
+    (piece.left.r > 0 or piece.right.r > 0) and any at in 1..@profile.size {
+      piece.left == @profile[at - 1] and piece.right == @profile[at]
+    }
+  }
+
+  claim every at in 1..@profile.size {
+    if @profile[at - 1].r > 0 or @profile[at].r > 0 {
+      result.has(Edge { left: @profile[at - 1], right: @profile[at] })
+    }
+  }
+
+  List
+    .filled_by(@profile.size - 1, at => Edge { left: @profile[at], right: @profile[at + 1] })
+    .filter(piece => piece.left.r > 0 or piece.right.r > 0)
+}
+
+// The radius of the chuck or the rounded part in this column, or 0 if there's nothing there.
+pub fn Workpiece.radius_at(self, column: Int) -> Length {
   if column < -@chuck.jaw_length {
     @chuck.body_radius
   } else if column < 0 {

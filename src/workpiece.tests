@@ -9,10 +9,10 @@ test "a taper is rounded outward" {
   expect bar(9, 3, [(0, 8), (3, 0)]).radii == [8, 6, 3]
 }
 
-test "tools are kept out of the body, the jaws and the part" {
+test "a column has the radius of the body, the jaws or the part" {
   chuck = Chuck { jaw_radius: 7, jaw_length: 2, body_radius: 20 }
   work = Workpiece(points([(0, 3), (1, 3)]), Stock { radius: 5, length: 2 }, chuck)
-  expect [-900, -3, -2, -1, 0, 1, 2].map(column => Int(work.keep_out(column)))
+  expect [-900, -3, -2, -1, 0, 1, 2].map(column => Int(work.radius_at(column)))
     == [20, 20, 7, 7, 3, 0, 0]
 }
 

@@ -1,6 +1,6 @@
 #!/bin/sh
 # Runs the built program, $PROGRAM, at the limits: a bar 10 m long and 10 m in radius with 1,000
-# grooves, and a bar of one micron under a tool that's 20 m across.
+# grooves, a bar of one micron under a tool that's 20 m across, and a 10 m cone under a 10 m edge.
 set -eu
 
 awk 'BEGIN {
@@ -40,3 +40,16 @@ END
 
 "$PROGRAM" long.json blade.json --path blade > path
 printf 'z,r\n-2000,10000000\n0,9000000\n9999999,9000000\n' | diff - path
+
+cat > cone.json <<'END'
+{"stock": {"radius": 10000000, "length": 10000000}, "tolerance": 0,
+ "chuck": {"jaw_radius": 10000000, "jaw_length": 0, "body_radius": 10000000},
+ "profile": [[0, 10000000], [10000000, 1]]}
+END
+
+cat > form.json <<'END'
+{"tools": [{"name": "form", "cutter": [[0, 10000000], [9999999, 2], [9999999, 10000000]],
+            "holder": [[0, 10000000], [1, 9999999], [1, 10000000]]}]}
+END
+
+"$PROGRAM" cone.json form.json | grep 'The whole part is reached, to within 0.000 mm'

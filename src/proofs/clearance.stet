@@ -9,14 +9,13 @@ proof fn safe_is_outside(work: Workpiece, tool: Tool, z: Int, r: Int, side: Edge
     not is_in_part(moved(spot, z, r), Edge { left: work.profile[at - 1], right: work.profile[at] })
   }
 
-  // In the spot's column, the rounded radius is under the tool and over the part.
-
   spec placed = moved(spot, z, r)
   spec own = min(spot.z.floor_div(spot.scale), side.right.z - 1)
   spec column = own + z
   prove column * spot.scale <= placed.z <= (column + 1) * spot.scale
-  spec level = work.keep_out(column)
-  if level > 0 {
+  prove side_is_safe(work, side, z, r)
+  if column < 0 {
+    spec level = work.radius_at(column)
     above_between(side, own, level - r, spot)
     prove placed.r >= level * spot.scale
   }
@@ -26,8 +25,10 @@ proof fn safe_is_outside(work: Workpiece, tool: Tool, z: Int, r: Int, side: Edge
   } by {
     spec piece = Edge { left: work.profile[at - 1], right: work.profile[at] }
     if is_in_part(placed, piece) {
-      prove stays_below(piece, column, level)
-      below_between(piece, column, level, placed)
+      prove piece.left.r > 0 or piece.right.r > 0
+      prove work.pieces().has(piece)
+      prove piece.left.z <= column < piece.right.z
+      over_between(side, z, r, piece, column, spot)
     }
   }
 }
@@ -48,10 +49,146 @@ proof fn above_between(side: Edge, column: Int, level: Int, spot: Spot) {
   blend(side, column, level, spot)
 }
 
-proof fn below_between(piece: Edge, column: Int, level: Int, spot: Spot) {
-  require stays_below(piece, column, level), piece.left.z <= column < piece.right.z
-  require column * spot.scale <= spot.z <= (column + 1) * spot.scale
-  claim line_at(piece, spot) <= level * spot.scale * (piece.right.z - piece.left.z)
+proof fn over_between(side: Edge, z: Int, r: Int, piece: Edge, column: Int, spot: Spot) {
+  require lies_on(spot, side), stays_over(side, z, r, piece, column)
+  require side.left.z <= column - z < side.right.z, piece.left.z <= column < piece.right.z
+  require (column - z) * spot.scale <= spot.z <= (column - z + 1) * spot.scale
+  claim moved(spot, z, r).r * piece.width() >= line_at(piece, moved(spot, z, r))
 
-  blend(piece, column, level, spot)
+  blend_both(side, z, r, piece, column, spot)
+  mul_nonnegative(room(side, z, r, piece, column), (column - z + 1) * spot.scale - spot.z)
+  mul_nonnegative(room(side, z, r, piece, column + 1), spot.z - (column - z) * spot.scale)
+  prove (moved(spot, z, r).r * piece.width() - line_at(piece, moved(spot, z, r))) * side.width()
+    >= 0
+}
+
+// How far the moved side's line is above the piece's, times both of their widths.
+spec fn room(side: Edge, z: Int, r: Int, piece: Edge, along: Int) -> Int {
+  gap_above(side, along - z, -r) * piece.width() - gap_above(piece, along, 0) * side.width()
+}
+
+// That's a blend too.
+proof fn blend_both(side: Edge, z: Int, r: Int, piece: Edge, column: Int, spot: Spot) {
+  require lies_on(spot, side)
+  claim (moved(spot, z, r).r * piece.width() - line_at(piece, moved(spot, z, r))) * side.width()
+    == room(side, z, r, piece, column) * ((column - z + 1) * spot.scale - spot.z)
+      + room(side, z, r, piece, column + 1) * (spot.z - (column - z) * spot.scale)
+
+  prove spot.r * side.width() * piece.width() == line_at(side, spot) * piece.width()
+}
+
+// The rest is the converse. Where a side is too low at one end of a column, there's a spot inside
+// the column that's near enough to that end to be too low as well.
+
+spec fn weight(gap: Int, other: Int) -> Int {
+  if gap < 0 { max(other, 0) + 1 } else { 1 }
+}
+
+proof fn weights_tip(left: Int, right: Int) {
+  require left < 0 or right < 0
+  claim left * weight(left, right) + right * weight(right, left) < 0
+}
+
+// The spot on the side that's a mean of the column's two ends, with these weights.
+spec fn mean(side: Edge, column: Int, left: Int, right: Int) -> Spot {
+  Spot {
+    z: (column * left + (column + 1) * right) * side.width(),
+    r: gap_above(side, column, 0) * left + gap_above(side, column + 1, 0) * right,
+    scale: (left + right) * side.width(),
+  }
+}
+
+proof fn mean_is_inside(side: Edge, column: Int, left: Int, right: Int) {
+  require side.left.z <= column < side.right.z, left > 0, right > 0
+
+  spec spot = mean(side, column, left, right)
+  claim spot.scale > 0 and lies_on(spot, side)
+  claim (column + 1) * spot.scale - spot.z == left * side.width()
+  claim spot.z - column * spot.scale == right * side.width()
+  claim column * spot.scale < spot.z < (column + 1) * spot.scale
+
+  prove left * side.width() > 0 and right * side.width() > 0
+  mul_monotonic(side.left.z, column, spot.scale)
+  mul_monotonic(column + 1, side.right.z, spot.scale)
+}
+
+proof fn dips_into_chuck(work: Workpiece, side: Edge, z: Int, r: Int, column: Int) {
+  require -8 * max_microns <= column < 0
+  require not stays_above(side, column - z, work.radius_at(column) - r)
+  claim side_enters(work, side, z, r)
+
+  spec level = work.radius_at(column)
+  spec a = gap_above(side, column - z, level - r)
+  spec b = gap_above(side, column - z + 1, level - r)
+  spec spot = mean(side, column - z, weight(a, b), weight(b, a))
+  spec placed = moved(spot, z, r)
+  weights_tip(a, b)
+  mean_is_inside(side, column - z, weight(a, b), weight(b, a))
+  prove placed.r - level * spot.scale == a * weight(a, b) + b * weight(b, a)
+  prove column * spot.scale < placed.z < (column + 1) * spot.scale
+  prove is_in_chuck(placed, work)
+}
+
+proof fn dips_into_piece(
+  side: Edge,
+  z: Int,
+  r: Int,
+  piece: Edge,
+  column: Int,
+  left: Int,
+  right: Int,
+) {
+  require side.left.z <= column - z < side.right.z, piece.left.z <= column < piece.right.z
+  require piece.left.r >= 0, piece.right.r >= 0, piece.left.r > 0 or piece.right.r > 0
+  require left > 0, right > 0
+  require room(side, z, r, piece, column) * left + room(side, z, r, piece, column + 1) * right < 0
+  claim is_in_part(moved(mean(side, column - z, left, right), z, r), piece)
+
+  spec spot = mean(side, column - z, left, right)
+  spec placed = moved(spot, z, r)
+  mean_is_inside(side, column - z, left, right)
+  blend_both(side, z, r, piece, column, spot)
+  prove (placed.r * piece.width() - line_at(piece, placed)) * side.width()
+    == (room(side, z, r, piece, column) * left + room(side, z, r, piece, column + 1) * right)
+      * side.width()
+  prove placed.r * piece.width() < line_at(piece, placed)
+  mul_monotonic(piece.left.z, column, spot.scale)
+  mul_monotonic(column + 1, piece.right.z, spot.scale)
+  prove piece.left.z * spot.scale < placed.z < piece.right.z * spot.scale
+  prove line_at(piece, placed) > 0
+}
+
+proof fn dips_into_part(work: Workpiece, side: Edge, z: Int, r: Int, piece: Edge, column: Int) {
+  require work.pieces().has(piece), not stays_over(side, z, r, piece, column)
+  claim side_enters(work, side, z, r)
+
+  spec a = room(side, z, r, piece, column)
+  spec b = room(side, z, r, piece, column + 1)
+  weights_tip(a, b)
+  mean_is_inside(side, column - z, weight(a, b), weight(b, a))
+  dips_into_piece(side, z, r, piece, column, weight(a, b), weight(b, a))
+  prove is_inside(moved(mean(side, column - z, weight(a, b), weight(b, a)), z, r), work)
+}
+
+proof fn unsafe_enters(work: Workpiece, side: Edge, z: Int, r: Int) {
+  require -2 * max_microns <= z <= 2 * max_microns
+  claim side_is_safe(work, side, z, r) or side_enters(work, side, z, r)
+
+  if not side_enters(work, side, z, r) {
+    prove every column: Int {
+      if column < 0 { stays_above(side, column - z, work.radius_at(column) - r) }
+    } by {
+      if not stays_above(side, column - z, work.radius_at(column) - r) {
+        dips_into_chuck(work, side, z, r, column)
+      }
+    }
+
+    prove every piece in work.pieces() {
+      every column in piece.left.z..piece.right.z { stays_over(side, z, r, piece, column) }
+    } by {
+      if not stays_over(side, z, r, piece, column) {
+        dips_into_part(work, side, z, r, piece, column)
+      }
+    }
+  }
 }

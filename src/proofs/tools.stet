@@ -1,15 +1,29 @@
 part of tools
 
-proof fn safe_clears(work: Workpiece, tool: Tool, ground: [Int], start: Int, z: Int, r: Int) {
+proof fn safe_clears(work: Workpiece, tool: Tool, ground: Ground, z: Int, r: Int) {
   require is_safe(work, tool, z, r), r >= -max_microns
-  require -4 * max_microns <= start <= 4 * max_microns, ground.size <= 8 * max_microns
-  require every at in 0..ground.size { ground[at] == ground_level(work.keep_out(start + at)) }
-  claim slide.clears(tool.cutter.sides + tool.holder.sides, ground, z - start, r)
+  require -4 * max_microns <= ground.start <= 4 * max_microns, ground.levels.size <= 8 * max_microns
+  require ground.slopes == work.pieces()
+  require every at, level in ground.levels {
+    level == if ground.start + at < 0 { Int(work.radius_at(ground.start + at)) } else { air }
+  }
+
+  claim slide.clears(tool.cutter.sides + tool.holder.sides, ground, z, r)
 }
 
-proof fn safe_higher(work: Workpiece, tool: Tool, z: Int, r: Int, higher: Int) {
+pub proof fn safe_higher(work: Workpiece, tool: Tool, z: Int, r: Int, higher: Int) {
   require is_safe(work, tool, z, r), higher >= r
   claim is_safe(work, tool, z, higher)
+
+  prove every side in tool.cutter.sides + tool.holder.sides {
+    side_is_safe(work, side, z, higher)
+  } by {
+    prove every piece in work.pieces() {
+      every column in piece.left.z..piece.right.z { stays_over(side, z, higher, piece, column) }
+    } by {
+      geometry.over_higher(side, z, r, higher, piece, column)
+    }
+  }
 }
 
 proof fn spares_lower(
@@ -30,18 +44,19 @@ proof fn upside_down(
   tool: Tool,
   path: [Int],
   mirrored: [Edge],
-  negated: [Int],
+  negated: Ground,
   column: Int,
   level: Int,
 ) {
   require mirrored == tool.cutter.sides.map(edge => edge.mirrored())
-  require negated.size == path.size, every at in 0..path.size { negated[at] == -path[at] }
+  require negated.start == 0, negated.slopes.is_empty(), negated.levels.size == path.size
+  require every at in 0..path.size { negated.levels[at] == -path[at] }
   claim spares(work, tool, path, column, level)
     == slide.clears(mirrored, negated, 1 - tool.positions(work).start + column, -level)
 
   spec start = tool.positions(work).start
   prove every at in 0..path.size {
-    all_stay_above(mirrored, at - (1 - start + column), negated[at] + level)
+    all_stay_above(mirrored, at - (1 - start + column), negated.levels[at] + level)
       == all_stay_above(tool.cutter.sides, column - (start + at), level - path[at])
   }
 }
