@@ -78,7 +78,6 @@ pub proof fn never_stops_short(work: Workpiece, tool: Tool, z: Int, r: Int) {
   claim (any side in tool.cutter.sides + tool.holder.sides { side_enters(work, side, z, r - 1) })
     or every side in tool.cutter.sides { side.left.r + r <= 0 and side.right.r + r <= 0 }
 
-  prove r == tool.full_plunge() or not is_safe(work, tool, z, r - 1)
   prove every side in tool.cutter.sides + tool.holder.sides {
     side_is_safe(work, side, z, r - 1) or side_enters(work, side, z, r - 1)
   } by {

@@ -112,7 +112,6 @@ fn tilt(ground: Ground, edge: Edge, start: Int, count: Size) -> List<Int> {
   levels = ground.levels[start - ground.start..]
   var lines = List.filled_by(count, at => levels[at] * width - rise * at - min(rise, 0))
   for done, slope in ground.slopes {
-    invariant lines.size == count
     invariant every at in 0..count {
       is_lowest_line(ground, ground.slopes[..done], edge, start, at, lines[at])
     }

@@ -17,7 +17,6 @@ proof fn safe_is_outside(work: Workpiece, tool: Tool, z: Int, r: Int, side: Edge
   if column < 0 {
     spec level = work.radius_at(column)
     above_between(side, own, level - r, spot)
-    prove placed.r >= level * spot.scale
   }
 
   prove every at in 1..work.profile.size {
@@ -25,7 +24,6 @@ proof fn safe_is_outside(work: Workpiece, tool: Tool, z: Int, r: Int, side: Edge
   } by {
     spec piece = Edge { left: work.profile[at - 1], right: work.profile[at] }
     if is_in_part(placed, piece) {
-      prove piece.left.r > 0 or piece.right.r > 0
       prove work.pieces().has(piece)
       prove piece.left.z <= column < piece.right.z
       over_between(side, z, r, piece, column, spot)
@@ -56,10 +54,10 @@ proof fn over_between(side: Edge, z: Int, r: Int, piece: Edge, column: Int, spot
   claim moved(spot, z, r).r * piece.width() >= line_at(piece, moved(spot, z, r))
 
   blend_both(side, z, r, piece, column, spot)
+
+  // Neither term of the blend is negative.
   mul_nonnegative(room(side, z, r, piece, column), (column - z + 1) * spot.scale - spot.z)
   mul_nonnegative(room(side, z, r, piece, column + 1), spot.z - (column - z) * spot.scale)
-  prove (moved(spot, z, r).r * piece.width() - line_at(piece, moved(spot, z, r))) * side.width()
-    >= 0
 }
 
 // How far the moved side's line is above the piece's, times both of their widths.
@@ -73,8 +71,6 @@ proof fn blend_both(side: Edge, z: Int, r: Int, piece: Edge, column: Int, spot: 
   claim (moved(spot, z, r).r * piece.width() - line_at(piece, moved(spot, z, r))) * side.width()
     == room(side, z, r, piece, column) * ((column - z + 1) * spot.scale - spot.z)
       + room(side, z, r, piece, column + 1) * (spot.z - (column - z) * spot.scale)
-
-  prove spot.r * side.width() * piece.width() == line_at(side, spot) * piece.width()
 }
 
 // The rest is the converse. Where a side is too low at one end of a column, there's a spot inside
@@ -106,10 +102,6 @@ proof fn mean_is_inside(side: Edge, column: Int, left: Int, right: Int) {
   claim (column + 1) * spot.scale - spot.z == left * side.width()
   claim spot.z - column * spot.scale == right * side.width()
   claim column * spot.scale < spot.z < (column + 1) * spot.scale
-
-  prove left * side.width() > 0 and right * side.width() > 0
-  mul_monotonic(side.left.z, column, spot.scale)
-  mul_monotonic(column + 1, side.right.z, spot.scale)
 }
 
 proof fn dips_into_chuck(work: Workpiece, side: Edge, z: Int, r: Int, column: Int) {
@@ -147,15 +139,9 @@ proof fn dips_into_piece(
   spec spot = mean(side, column - z, left, right)
   spec placed = moved(spot, z, r)
   mean_is_inside(side, column - z, left, right)
-  blend_both(side, z, r, piece, column, spot)
   prove (placed.r * piece.width() - line_at(piece, placed)) * side.width()
     == (room(side, z, r, piece, column) * left + room(side, z, r, piece, column + 1) * right)
       * side.width()
-  prove placed.r * piece.width() < line_at(piece, placed)
-  mul_monotonic(piece.left.z, column, spot.scale)
-  mul_monotonic(column + 1, piece.right.z, spot.scale)
-  prove piece.left.z * spot.scale < placed.z < piece.right.z * spot.scale
-  prove line_at(piece, placed) > 0
 }
 
 proof fn dips_into_part(work: Workpiece, side: Edge, z: Int, r: Int, piece: Edge, column: Int) {
@@ -164,7 +150,6 @@ proof fn dips_into_part(work: Workpiece, side: Edge, z: Int, r: Int, piece: Edge
 
   spec a = room(side, z, r, piece, column)
   spec b = room(side, z, r, piece, column + 1)
-  weights_tip(a, b)
   mean_is_inside(side, column - z, weight(a, b), weight(b, a))
   dips_into_piece(side, z, r, piece, column, weight(a, b), weight(b, a))
   prove is_inside(moved(mean(side, column - z, weight(a, b), weight(b, a)), z, r), work)

@@ -64,7 +64,6 @@ proof fn near_side_decides(
   spec room = (line + edge.rise() * at) * slope.width() - gap_above(slope, column, 0) * edge.width()
   spec gain = edge.rise() * slope.width() - slope.rise() * edge.width()
   proof mul_monotonic(height, line + edge.rise() * (z - start), slope.width())
-  prove line_is_over(slope, edge, start, z, line)
   prove line_is_over(slope, edge, start, column, line) == (room >= 0)
   prove line_is_over(slope, edge, start, column + 1, line) == (room + gain >= 0)
 }
@@ -93,32 +92,6 @@ proof fn clears_higher(outline: [Edge], ground: Ground, z: Int, height: Int, hig
     } by {
       geometry.over_higher(edge, z, height, higher, slope, column)
     }
-  }
-}
-
-// In one column under the edge, the edge clears the ground just when its line does.
-proof fn column_agrees(edge: Edge, ground: Ground, first: Int, at: Int, height: Int, under: Int) {
-  require at <= under < at + edge.width()
-  require 0 <= first + edge.left.z + under - ground.start < ground.levels.size
-
-  spec start = first + edge.left.z
-  spec line = (edge.left.r + height) * edge.width() - edge.rise() * at
-  claim line_clears(ground, ground.slopes, edge, start, under, line)
-    == (stays_above(
-      edge,
-      start + under - first - at,
-      ground.levels[start + under - ground.start] - height,
-    )
-      and every slope in ground.slopes {
-        stays_over(edge, first + at, height, slope, start + under)
-      })
-
-  prove gap_above(edge, start + under - (first + at), -height) == line + edge.rise() * under
-  prove gap_above(edge, start + under + 1 - (first + at), -height)
-    == line + edge.rise() * (under + 1)
-  prove every slope in ground.slopes {
-    line_clears_slope(slope, edge, start, under, line)
-      == stays_over(edge, first + at, height, slope, start + under)
   }
 }
 
@@ -153,25 +126,7 @@ proof fn rests_on_peak(
           stays_over(edge, first + at, height, slope, start + under)
         })
   } by {
-    column_agrees(edge, ground, first, at, height, under)
     line_higher(ground, ground.slopes, edge, start, under, tilted[under], line)
     line_higher(ground, ground.slopes, edge, start, under, line, tilted[under] - 1)
-  }
-
-  if peak <= line {
-    prove every index, level in ground.levels {
-      stays_above(edge, ground.start + index - (first + at), level - height)
-    } by {
-      spec under = ground.start + index - start
-      prove if at <= under < at + edge.width() { tilted[under] <= line }
-    }
-
-    prove every slope in ground.slopes {
-      every column in slope.left.z..slope.right.z {
-        stays_over(edge, first + at, height, slope, column)
-      }
-    } by {
-      prove if at <= column - start < at + edge.width() { tilted[column - start] <= line }
-    }
   }
 }
