@@ -1,5 +1,6 @@
 import ./picture { Frame, Picture, Scale }
 import ./samples { AnyJob, AnyTool, AnyWork, bar, blade, pin_by_chuck }
+import ./tools { Tool }
 
 test "a tool's name can't break the picture" {
   picture = svg(Survey(bar(8, 4, [(0, 7), (4, 7)]), [blade("<b> & co", 2, 9, 0)], 0))
@@ -81,6 +82,23 @@ fn check_overview(survey: Survey, grain: Int) {
 
 test "the overview paints each spot as its key says" (job: AnyJob) {
   check_overview(job.survey(), 1)
+}
+
+// Each groove is as deep as it's wide, and so is each blade, so each takes a step of its own.
+fn comb(grooves: Int) -> Survey {
+  var profile: List<(Int, Int)> = [(0, 30)], rack = List<Tool>()
+  for size in 1..=grooves {
+    (start, end, floor) = (30 * size, 31 * size, 30 - size)
+    profile.extend([(start, 30), (start, floor), (end, floor), (end, 30)])
+    rack.push(blade("blade {size}", size, size, 30))
+  }
+
+  Survey(bar(30, 800, profile + [(800, 30)]), rack, 0)
+}
+
+test "the seventh step doesn't have the first one's color" {
+  steps = key_colors(Picture.parse(svg(comb(7))))[2..]
+  expect steps[6] != steps[0]
 }
 
 test "the key names each step's tool, and gives the areas" {
