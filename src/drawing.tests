@@ -1,3 +1,4 @@
+import colors
 import ./picture { Frame, Picture, Scale }
 import ./samples { AnyJob, AnyTool, AnyWork, bar, blade, pin_by_chuck }
 import ./tools { Tool }
@@ -99,6 +100,24 @@ fn comb(grooves: Int) -> Survey {
 test "the seventh step doesn't have the first one's color" {
   steps = key_colors(Picture.parse(svg(comb(7))))[2..]
   expect steps[6] != steps[0]
+}
+
+// In Oklab, where a difference of about 0.02 can just be seen.
+fn color_distance(first: Str, second: Str) -> F64 {
+  a = (colors.parse(first) else panic("not a color")).to_oklab()
+  b = (colors.parse(second) else panic("not a color")).to_oklab()
+  ((a.0 - b.0).powi(2) + (a.1 - b.1).powi(2) + (a.2 - b.2).powi(2)).sqrt()
+}
+
+// A large turret holds 24 tools.
+test "every color in the overview can be told from every other" {
+  count = each(1..=24)
+  picture = Picture.parse(svg(comb(count)))
+  fills = key_colors(picture) + [picture.frames[0].background, chuck_color]
+  expect fills.size == count + 4
+  for at, fill in fills {
+    for earlier in fills[..at] { expect color_distance(fill, earlier) > 0.04 }
+  }
 }
 
 test "the key names each step's tool, and gives the areas" {
