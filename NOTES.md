@@ -38,6 +38,6 @@
   it, and otherwise a "corner". Thinner metal between two thick places joins them into one.
 - The uncut total includes metal within the tolerance, so it can be more than the listed places'.
 - The sketch, and the SVG of a very slender or very flat part, aren't to scale. Close-ups are.
-- The SVG has six colors for steps, and then repeats them. It shows U+FFFE or U+FFFF in a tool's
-  name as U+FFFD, since XML forbids them.
+- In the SVG, up to 24 steps have colors that can be told apart. Later ones may look alike.
+- The SVG shows U+FFFE or U+FFFF in a tool's name as U+FFFD, since XML forbids them.
 - `--svg` never overwrites an input.

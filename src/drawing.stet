@@ -1,4 +1,5 @@
 // Draws a survey as an SVG: the metal that remains, close-ups of it, and each tool by itself.
+import colors
 import markup
 import ./canvas { View, px }
 import ./geometry { Span }
@@ -67,7 +68,15 @@ fn Page.add_overview(edit self, survey: Survey) {
   }
 }
 
-fn step_color(step: Size) -> Text { step_colors[step % step_colors.size] }
+// Past the listed colors come darker ones in three shades. Their hues skip the reds of uncut metal,
+// and each is about 0.62 of the range from the last, which keeps them far apart.
+fn step_color(step: Size) -> Text {
+  if step < step_colors.size { return step_colors[step] }
+
+  lightness = 0.52 + 0.1 * F64(step % 3)
+  hue = F64(80 + step * 149 % 240).to_radians()
+  "{colors.oklab(lightness, 0.11 * hue.cos(), 0.11 * hue.sin())}"
+}
 
 fn ring(view: View, survey: Survey, leftover: Leftover, index: Size) -> Html {
   middle = (leftover.span.start + leftover.span.end) / 2

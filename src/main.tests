@@ -140,7 +140,7 @@ test "the report and the picture are of the files' part, tools and tolerance" wi
 }
 
 // Each groove is as deep as it's wide, and so is each blade, so only its own blade can finish it.
-test "a sequence can need more tools than the picture has colors" with scenarios {
+test "a sequence can need more tools than the picture has listed colors" with scenarios {
   var profile = "[0, 10]", entries = List<Text>()
   for size in 1..=8 {
     (start, end, floor) = (10 * size, 11 * size, 10 - size)
