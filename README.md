@@ -11,7 +11,8 @@ grooves and corners that none can reach. It also draws the metal that would rema
 
 The report ends with a sketch. `--svg` also saves a picture with close-ups and a panel for each
 tool. `--path` prints one tool's deepest safe positions as CSV, where a row's r holds until the next
-row. The exit code is 0 even if something is out of reach, 2 for bad input, and 3 if output is lost.
+row. The exit code is 0 even if something is out of reach, 2 for bad input, and 3 if output is lost,
+or 141 if that's because a pipe was closed.
 
     What remains:  █ part  ▒ out of reach  · removed
       ██████████··································································
@@ -94,7 +95,8 @@ the pictures are made from. The proofs stop there, and say nothing of the text t
 - Reading the files, and passing what they say to the survey.
 - The report, the sketch, the SVG and the CSV. Tests read each back on random input: every name and
   figure in the report, the sketch's heights and shading, the SVG's color at each spot and where it
-  draws each tool, and every position in the CSV. No test opens the SVG in a viewer.
+  draws each tool, and every position in the CSV. The colors of up to 24 steps are tested to look
+  different. No test opens the SVG in a viewer.
 - Which of two tools is kept, and the order of the steps. The sequence isn't always the shortest
   possible.
 - Whether a leftover is called a groove, a corner or by the chuck.
