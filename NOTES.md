@@ -1,31 +1,14 @@
 # Notes
 
 ## Open questions about the spec
-- **Should a holder also keep clear of metal that hasn't been cut?** The spec protects only the
-  finished part and the chuck, so only those two stop a tool. The report warns where a step's cut
-  can't be made without its holder entering stock that's still there when the step ends. That cut
-  still counts as removed, and `--path` still lists it. Skipping it can block the cuts beside it,
-  which the warning doesn't name. Uncut stock could stop the holder instead, and more would then be
-  out of reach.
 - **Should the steps be ordered to avoid those warnings?** The tool that removes most goes first,
   even where its holder meets stock that the next step would have cleared. The warning would often
   go if those two changed places, but a finishing tool might then come before a rougher.
-- **Does the sequence have to be the shortest?** The spec says short. No step can be left out, but
-  a different choice of tools may need fewer. Finding it means trying combinations of the tools.
-- **Which cross-section is meant?** Areas are of the half section, from the axis outward, since
-  that's what a profile describes. The stock's is its radius times its length.
-- **Should a tool's purpose count?** Only its shape does, so a parting blade may be chosen to rough,
-  and a threading tool to nibble at a groove that no tool can finish.
 - **Is a line of no thickness part of a tool?** A polygon can go out along a line and come straight
   back. Unless that line is upright, it counts as a side like any other, so it stops the tool, which
   is the safe choice, and on a cutter it also cuts, so a groove can be called reached by a line
   alone. An upright one stops nothing, and passes through the part. Such an outline could be refused
   instead.
-- **May a profile touch the axis before its end?** It may, and what lies beyond is still machined as
-  part, though it would drop off once that place was cut. Such a profile could be refused instead.
-- **How large can a part be?** The spec gives no limit. Numbers beyond 10 m are refused, because
-  time and memory grow with each micron of length. There's no limit on tools or corners, and each
-  tool takes about 16 MB for each meter.
 
 ## Rules that must always hold
 1. Neither a tool nor its holder ever enters the finished part or the chuck.
@@ -35,6 +18,14 @@
 5. Keeping the sequence short never leaves metal, beyond the tolerance, that some tool could remove.
 
 ## Other rules
+- Only the finished part and the chuck stop a tool. A step gets a warning where its cut can't be
+  made without the holder entering stock that's still there when the step ends. That cut still
+  counts, and `--path` still lists it.
+- The sequence needn't be the shortest, so long as no step can be left out.
+- A profile may touch the axis before its end, as a parting cut does. What lies beyond is still part.
+- A tool that's given only as outlines is judged by its shape, so a parting blade may rough.
+- Areas are of the half section, so the stock's is its radius times its length.
+- Numbers beyond 10 m are refused. There's no limit on tools or corners.
 - Touching isn't entering, so a tool fits a groove of exactly its own shape.
 - Tools come in only along the radius, and aren't turned or flipped. There's no boring or undercut.
 - The jaws reach back from z = 0 by `jaw_length`, and the chuck's body goes on behind them without

@@ -27,6 +27,10 @@ or 141 if that's because a pipe was closed.
                          A    B                        C
       chuck                                                              62.000 mm
 
+Only the finished part and the chuck stop a tool. Where a holder would meet uncut stock, the report
+warns, and still counts the cut. So after a warning, the rest of that step, the later steps and the
+totals all assume that the metal it names was removed somehow.
+
 ## The two files
 
 Every number is in whole microns, up to 10 m. A point is `[z, r]`: z runs along the bar from the
