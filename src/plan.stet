@@ -1,10 +1,12 @@
 // Chooses a short sequence of tools, and adds up what each removes.
-import ./geometry { Length }
+import ./geometry { Length, Span }
+import ./rubbing
 import ./tools { Reach, holds_part }
 import ./workpiece { Workpiece }
 
-// `tool` is a position in the list of reaches, and `removed` is in square microns.
-pub data Step { tool: Size, removed: Int }
+// `tool` is a position in the list of reaches, and `removed` is in square microns. The report warns
+// of each of the `rubs`, where the holder meets uncut stock.
+pub data Step { tool: Size, removed: Int, rubs: List<Span> = [] }
 
 // `surface` is the radius that's left in each column after the last step.
 pub data Plan { steps: List<Step>, surface: List<Int> }
@@ -112,7 +114,7 @@ pub fn choose(work: Workpiece, reaches: [Reach], tolerance: Length) -> Plan {
   best = best_surface(work, reaches)
   goals = List.filled_by(best.size, at => allowed_radius(work.radii[at], best[at], tolerance))
   needed = needed_tools(work, reaches, goals)
-  plan = sequence(work, reaches, needed)
+  plan = sequence(work, reaches, needed, tolerance)
   prove every at in 0..plan.steps.size { is_needed(work, reaches, tolerance, plan.steps, at) } by {
     prove needed.has(plan.steps[at].tool)
     prove is_essential(work, reaches, needed, goals, plan.steps[at].tool)
@@ -215,7 +217,7 @@ fn meets_goals(work: Workpiece, reaches: [Reach], chosen: [Size], goals: [Int]) 
 }
 
 // Roughs before it finishes: each step takes the tool that removes the most of what's left.
-fn sequence(work: Workpiece, reaches: [Reach], chosen: [Size]) -> Plan {
+fn sequence(work: Workpiece, reaches: [Reach], chosen: [Size], tolerance: Length) -> Plan {
   proved require every reach in reaches { holds_part(work, reach.surface) }
   proved require every tool in chosen { tool < reaches.size }
   claim every tool in chosen { is_nowhere_above(result.surface, reaches[tool].surface) }
@@ -248,8 +250,9 @@ fn sequence(work: Workpiece, reaches: [Reach], chosen: [Size]) -> Plan {
 
     step = largest_step(surface, reaches, chosen) else break
     prove step.removed == new_area(work, reaches, steps, step.tool)
+    rubs = rubbing.find(work, reaches[step.tool], surface, tolerance)
     cut(edit surface, reaches[step.tool].surface)
-    steps.push(step)
+    steps.push(Step { ..step, rubs })
   }
 
   Plan { steps, surface }

@@ -32,11 +32,11 @@ fn sequence(survey: Survey) -> Text {
   }
 
   var out = section("Sequence", rows, [:right, :left, :right])
-  for rub in survey.rubs {
-    place = "from z {mm(rub.span.start)} to {mm(rub.span.end)} mm"
-    out.add(
-      "  Warning: in step {rub.step + 1}, the holder meets uncut stock while cutting {place}.\n"
-    )
+  for at, step in survey.plan.steps {
+    for rub in step.rubs {
+      place = "from z {mm(rub.start)} to {mm(rub.end)} mm"
+      out.add("  Warning: in step {at + 1}, the holder meets uncut stock while cutting {place}.\n")
+    }
   }
 
   out

@@ -58,11 +58,11 @@ test "each step names its tool, and each warning its step" (job: AnyJob) {
   survey = job.survey()
   var rows = List<Text>()
   for at, step in survey.plan.steps { rows.push("{at + 1} tool{step.tool} {area(step.removed)}") }
-  for rub in survey.rubs {
-    place = "from z {length(rub.span.start)} to {length(rub.span.end)} mm"
-    rows.push(
-      "Warning: in step {rub.step + 1}, the holder meets uncut stock while cutting {place}."
-    )
+  for at, step in survey.plan.steps {
+    for rub in step.rubs {
+      place = "from z {length(rub.start)} to {length(rub.end)} mm"
+      rows.push("Warning: in step {at + 1}, the holder meets uncut stock while cutting {place}.")
+    }
   }
 
   if rows.is_empty() {

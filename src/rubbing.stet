@@ -2,29 +2,19 @@
 // matters too. This finds the cuts that a step can't make without running its holder into some.
 import ./geometry { Length, Span, span_of }
 import ./leftovers
-import ./plan { Step }
+import ./plan
 import ./slide { Ground }
 import ./tools { Reach, air }
 import ./workpiece { Workpiece }
 
-// `step` counts from 0, and `span` is where the cutter is working.
-pub data Rub { step: Size, span: Span }
+// Where the cutter is working while its holder rubs, if the step starts from the surface `before`.
+pub fn find(work: Workpiece, reach: Reach, before: [Int], tolerance: Length) -> List<Span> {
+  var after = copy before, without_rubbing = copy before
+  plan.cut(edit after, reach.surface)
 
-pub fn find(work: Workpiece, reaches: [Reach], steps: [Step], tolerance: Length) -> List<Rub> {
-  var rubs = List<Rub>(), surface = List.filled(work.stock.length, Int(work.stock.radius))
-  for at, step in steps {
-    reach = reaches[step.tool]
-    var without_rubbing = copy surface
-    plan.cut(edit surface, reach.surface)
-
-    // Metal that outlasts the step is in the holder's way, whatever order the cuts are made in.
-    plan.cut(edit without_rubbing, reach.tool.surface_after(work, path_over(work, reach, surface)))
-    for span in leftovers.stretches(without_rubbing, surface, tolerance) {
-      rubs.push(Rub { step: at, span })
-    }
-  }
-
-  rubs
+  // Metal that outlasts the step is in the holder's way, whatever order the cuts are made in.
+  plan.cut(edit without_rubbing, reach.tool.surface_after(work, path_over(work, reach, after)))
+  leftovers.stretches(without_rubbing, after, tolerance)
 }
 
 // The tool's path, raised wherever its holder would be inside `metal`. Finished columns are left

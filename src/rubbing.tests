@@ -1,21 +1,27 @@
 import ./samples { AnyJob, bar, blade, box, heights_in, tool }
 import ./tools { Tool }
 
-fn rubs(rack: [Tool]) -> List<Rub> {
+// Each tool's warnings, if they're used in this order.
+fn rubs(rack: [Tool]) -> List<List<Span>> {
   work = bar(20, 12, [(0, 2), (12, 2)])
-  reaches = rack.map(tool => tool.reach(work))
-  steps = List.filled_by(rack.size, tool => Step { tool, removed: 1 })
-  find(work, reaches, steps, 0)
+  var found = List<List<Span>>(), surface = List.filled(12, 20)
+  for each in rack {
+    reach = each.reach(work)
+    found.push(find(work, reach, surface, 0))
+    plan.cut(edit surface, reach.surface)
+  }
+
+  found
 }
 
 // The chuck keeps this blade out of the first two columns, and its holder overhangs them while it
 // cuts the next two.
 test "a holder that overhangs stock which its blade can't reach is reported" {
-  expect rubs([blade("stubby", 1, 4, 2)]) == [Rub { step: 0, span: Span { start: 2, end: 4 } }]
+  expect rubs([blade("stubby", 1, 4, 2)]) == [[Span { start: 2, end: 4 }]]
 }
 
 test "there's no warning once an earlier step has cleared the way" {
-  expect rubs([blade("slim", 1, 4, 0), blade("stubby", 1, 4, 2)]) == []
+  expect rubs([blade("slim", 1, 4, 0), blade("stubby", 1, 4, 2)]) == [[], []]
 }
 
 test "a holder that only touches a steep, finished wall isn't reported" {
@@ -60,19 +66,14 @@ fn cut_freely(work: Workpiece, reach: Reach, before: [Int], after: [Int]) -> Lis
 
 test "a survey's warnings agree with a slow model" (job: AnyJob) {
   survey = job.survey()
-  var expected = List<Rub>(), before = survey.work.radii.map(_ => Int(survey.work.stock.radius))
-  for at, step in survey.plan.steps {
+  var before = survey.work.radii.map(_ => Int(survey.work.stock.radius))
+  for step in survey.plan.steps {
     reach = survey.reaches[step.tool]
     after = List.filled_by(before.size, column => min(before[column], reach.surface[column]))
     left = cut_freely(survey.work, reach, before, after)
 
     // Finding the stretches is proved.
-    for span in leftovers.stretches(left, after, survey.tolerance) {
-      expected.push(Rub { step: at, span })
-    }
-
+    expect step.rubs == leftovers.stretches(left, after, survey.tolerance)
     before = after
   }
-
-  expect survey.rubs == expected
 }

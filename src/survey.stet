@@ -3,7 +3,6 @@ import parallel
 import ./geometry { Length }
 import ./leftovers { Leftover }
 import ./plan { Plan }
-import ./rubbing { Rub }
 import ./tools { Reach, Tool, holds_part }
 import ./workpiece { Workpiece }
 
@@ -15,7 +14,6 @@ pub type Survey {
   pub readonly reaches: List<Reach>,
   pub readonly plan: Plan,
   pub readonly leftovers: List<Leftover>,
-  pub readonly rubs: List<Rub>,
 }
   claim every reach in @reaches { holds_part(@work, reach.surface) }
   claim holds_part(@work, @plan.surface)
@@ -72,8 +70,7 @@ pub fn Survey.new(take work: Workpiece, rack: [Tool], tolerance: Length) -> Surv
   reaches = parallel.map(rack, tool => tool.reach(work))
   chosen = plan.choose(work, reaches, tolerance)
   found = leftovers.find(work, chosen.surface, tolerance)
-  rubs = rubbing.find(work, reaches, chosen.steps, tolerance)
-  Survey { work, tolerance, reaches, plan: chosen, leftovers: found, rubs }
+  Survey { work, tolerance, reaches, plan: chosen, leftovers: found }
 }
 
 // Areas are in square microns.
