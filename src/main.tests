@@ -175,3 +175,120 @@ test "--path lists one tool's deepest positions" with scenarios {
     expect run_command("pin blades --path narrow --svg out.svg").exit_code == 2
   })
 }
+
+// The owner's shaft is turned down to a radius of 7 mm, and has a deep groove that's 3 mm wide. A
+// longer one has a shallow groove too. Of the three holders, only the turner's clears a shoulder.
+
+const groover = """
+  \{"name": "groover", "cutter": [[0, 0], [2000, 0], [2000, 4000], [0, 4000]],
+   "holder": [[-7000, 4000], [2000, 4000], [2000, 40000], [-7000, 40000]]}
+  """
+
+const turner = """
+  \{"name": "turner", "cutter": [[0, 0], [4000, 0], [4000, 6000], [0, 6000]],
+   "holder": [[0, 6000], [12000, 6000], [12000, 40000], [0, 40000]]}
+  """
+
+const narrow = """
+  \{"name": "narrow", "cutter": [[0, 0], [1000, 0], [1000, 2000], [0, 2000]],
+   "holder": [[-3000, 2000], [4000, 2000], [4000, 40000], [-3000, 40000]]}
+  """
+
+fn shaft(groove: Int, length: Int) -> Text {
+  end = groove + 3000
+  deep = "[{groove}, 7000], [{groove}, 3500], [{end}, 3500], [{end}, 7000],"
+  shallow = "[35000, 7000], [35000, 6000], [36000, 6000], [36000, 7000],"
+  grooves = if length > 38_000 { deep + shallow } else { deep }
+  """
+    \{"stock": \{"radius": 12000, "length": {length}}, "tolerance": 0,
+     "chuck": \{"jaw_radius": 20000, "jaw_length": 15000, "body_radius": 60000},
+     "profile": [[0, 12000], [12000, 12000], [12000, 7000], {grooves} [{length}, 7000]]}
+    """
+}
+
+fn write_job(part: Str, entries: [Str]) {
+  write_file("part", part)
+  write_file("rack", "\{\"tools\": [{entries.join(",")}]}")
+}
+
+// The report's sequence, without its headings.
+fn printed_steps() -> List<Text> {
+  result = run_command("part rack")
+  expect result.exit_code == 0
+  result.stdout.split_text("\n\n").list()[1].lines()[2..].map(line => line.words().list().join(" "))
+}
+
+test "a groover waits until the turner has cleared the way for its holder" with scenarios {
+  with_files(() => {
+    write_job(shaft(24_000, 38_000), [groover, turner])
+    expect run_command("part rack --svg out.svg").stdout.cut_text("What remains").0 == """
+      Each tool by itself
+        tool     removes mm²  leaves uncut mm²
+        groover   133.500000          7.000000
+        turner    130.000000         10.500000
+
+      Sequence
+        step  tool     removes mm²
+           1  turner    130.000000
+           2  groover    10.500000
+
+      The whole part is reached, to within 0.000 mm.
+
+      Areas of the half section, in mm²
+        stock            456.000000
+        removed          140.500000
+        remaining        315.500000
+          finished part  315.500000
+          uncut            0.000000
+
+
+      """
+    expect read_file("out.svg") is some(picture)
+      and picture.contains("step 1, turner: 130.000000 mm²")
+      and picture.contains("step 2, groover: 10.500000 mm²")
+  })
+}
+
+test "of the tools that get no warning, the one that removes most goes next" with scenarios {
+  with_files(() => {
+    write_job(shaft(24_000, 44_000), [narrow, groover, turner])
+    expect printed_steps() == ["1 turner 160.000000", "2 groover 10.500000", "3 narrow 1.000000"]
+  })
+}
+
+test "if every tool would get a warning, the one that removes most goes next" with scenarios {
+  with_files(() => {
+    write_job(shaft(24_000, 44_000), [groover, narrow])
+    expect printed_steps() == [
+      "1 groover 163.500000",
+      "2 narrow 5.000000",
+      "Warning: in step 1, the holder meets uncut stock while cutting from z 24.000 to 27.000 mm.",
+    ]
+  })
+}
+
+test "a tool that gets a warning in any order goes after one that gets none" with scenarios {
+  longer = narrow.replace("-3000", "-4000").replace("2000", "3000")
+  with_files(() => {
+    write_job(shaft(20_000, 44_000), [groover, longer])
+    expect printed_steps() == [
+      "1 narrow 162.000000",
+      "2 groover 5.500000",
+      "Warning: in step 2, the holder meets uncut stock while cutting from z 20.000 to 23.000 mm.",
+    ]
+  })
+}
+
+test "a profile may touch the axis before its end, for a parting cut" with scenarios {
+  parted = """
+    \{"stock": \{"radius": 5000, "length": 20000}, "tolerance": 0,
+     "chuck": \{"jaw_radius": 13000, "jaw_length": 15000, "body_radius": 60000},
+     "profile": [[0, 5000], [10000, 5000], [10000, 0], [14000, 0], [14000, 4000], [20000, 4000]]}
+    """
+
+  with_files(() => {
+    write_job(parted, [turner])
+    expect printed_steps() == ["1 turner 26.000000"]
+    expect run_command("part rack").stdout.contains("The whole part is reached")
+  })
+}
