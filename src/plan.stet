@@ -54,6 +54,18 @@ pub spec fn new_area(work: Workpiece, reaches: [Reach], earlier: [Step], tool: I
   })
 }
 
+// After the earlier steps, the tool can make its cut without its holder meeting uncut stock.
+pub spec fn is_clear_after(
+  work: Workpiece,
+  reaches: [Reach],
+  tolerance: Int,
+  earlier: [Step],
+  tool: Int,
+) -> Bool {
+  before = range_list(0, work.radii.size).map(at => radius_after(work, reaches, earlier, at))
+  rubbing.is_clear(work, reaches[tool], before, tolerance)
+}
+
 // Without the step at `skipped`, some column would be left more than the tolerance above what a
 // tool could reach, or unfinished though a tool could finish it.
 pub spec fn is_needed(

@@ -1,4 +1,4 @@
-import ./samples { AnyJob, AnyTool, AnyWork, Small, bar, blade }
+import ./samples { AnyTool, AnyWork, Small, bar, blade }
 import ./tools { Tool }
 
 fn plan_for(work: Workpiece, rack: [Tool], tolerance: Length) -> Plan {
@@ -31,18 +31,6 @@ test "of two tools that are alike, the first is used" {
 test "of two tools that would each do, the one that removes more is used" {
   rack = [blade("long", 3, 9, 0), blade("slim", 1, 9, 0)]
   expect plan_for(two_grooves(), rack, 2).steps == [Step { tool: 1, removed: 43 }]
-}
-
-test "no later step's tool would have removed more" (job: AnyJob) {
-  survey = job.survey()
-  steps = survey.plan.steps
-  surfaces = steps.map(step => survey.reaches[step.tool].surface)
-  for at, step in steps {
-    for later in surfaces[at..] {
-      gains = List.filled_by(later.size, column => left_by(surfaces[..at], column) - later[column])
-      expect gains.sum(gain => max(gain, 0)) <= step.removed
-    }
-  }
 }
 
 test "with no tools, or nothing to remove, there are no steps" {

@@ -1,11 +1,48 @@
 // Only the part and the chuck stop a tool, but a holder can't cut, so stock that's in its way
 // matters too. This finds the cuts that a step can't make without running its holder into some.
-import ./geometry { Length, Span, span_of }
+import ./geometry { Length, Span, all_stay_above, span_of }
 import ./leftovers
 import ./plan
 import ./slide { Ground }
 import ./tools { Reach, air }
 import ./workpiece { Workpiece }
+
+// Starting from the surface `before`, the tool can make its cut, to within the tolerance, from
+// positions where its holder is free.
+pub spec fn is_clear(work: Workpiece, reach: Reach, before: [Int], tolerance: Int) -> Bool {
+  every column, reached in reach.surface {
+    before[column] <= reached + tolerance or any at in 0..reach.path.size {
+      any r: Int {
+        cuts_freely(work, reach, before, at, r, column, reached + tolerance)
+      }
+    }
+  }
+}
+
+// At its position `at` along the bar, and backed out to `r`, the tool takes this column down to
+// `level` with its holder free.
+spec fn cuts_freely(
+  work: Workpiece,
+  reach: Reach,
+  before: [Int],
+  at: Int,
+  r: Int,
+  column: Int,
+  level: Int,
+) -> Bool {
+  z = reach.tool.positions(work).start + at
+  r >= reach.path[at]
+    and holder_is_free(work, reach, before, z, r)
+    and not all_stay_above(reach.tool.cutter.sides, column - z, level + 1 - r)
+}
+
+// With the tool's origin at (z, r), its holder is outside all uncut stock that outlasts the step.
+spec fn holder_is_free(work: Workpiece, reach: Reach, before: [Int], z: Int, r: Int) -> Bool {
+  every column, finished in work.radii {
+    left = min(before[column], reach.surface[column])
+    left <= finished or all_stay_above(reach.tool.holder.sides, column - z, left - r)
+  }
+}
 
 // Where the cutter is working while its holder rubs, if the step starts from the surface `before`.
 pub fn find(work: Workpiece, reach: Reach, before: [Int], tolerance: Length) -> List<Span> {

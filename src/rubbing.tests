@@ -1,4 +1,6 @@
-import ./samples { AnyJob, bar, blade, box, heights_in, tool }
+import ./plan { Step }
+import ./samples { AnyComb, AnyJob, bar, blade, box, heights_in, tool }
+import ./survey { Survey }
 import ./tools { Tool }
 
 // Each tool's warnings, if they're used in this order.
@@ -64,16 +66,50 @@ fn cut_freely(work: Workpiece, reach: Reach, before: [Int], after: [Int]) -> Lis
   left
 }
 
-test "a survey's warnings agree with a slow model" (job: AnyJob) {
-  survey = job.survey()
-  var before = survey.work.radii.map(_ => Int(survey.work.stock.radius))
-  for step in survey.plan.steps {
-    reach = survey.reaches[step.tool]
-    after = List.filled_by(before.size, column => min(before[column], reach.surface[column]))
-    left = cut_freely(survey.work, reach, before, after)
+// The tool's step, if it starts from `before`, and the surface that it leaves.
+fn model_step(survey: Survey, tool: Size, before: [Int]) -> (Step, List<Int>) {
+  reach = survey.reaches[tool]
+  after = List.filled_by(before.size, column => min(before[column], reach.surface[column]))
+  left = cut_freely(survey.work, reach, before, after)
 
-    // Finding the stretches is proved.
-    expect step.rubs == leftovers.stretches(left, after, survey.tolerance)
-    before = after
+  // Finding the stretches is proved.
+  spans = leftovers.stretches(left, after, survey.tolerance)
+  (Step { tool, removed: before.sum() - after.sum(), rubs: spans }, after)
+}
+
+fn fresh(survey: Survey) -> List<Int> { survey.work.radii.map(_ => Int(survey.work.stock.radius)) }
+fn chosen(survey: Survey) -> List<Size> { survey.plan.steps.map(step => step.tool).sorted() }
+
+fn expect_model_steps(survey: Survey) {
+  var before = fresh(survey), unused = chosen(survey)
+  for step in survey.plan.steps {
+    options = unused.map(tool => model_step(survey, tool, before).0)
+    clear = options.filter(option => option.rubs.is_empty())
+    allowed = if clear.is_empty() { options } else { clear }
+    most = allowed.map(option => option.removed).max()
+    expect allowed.first_where(option => option.removed == most) == step
+
+    before = model_step(survey, step.tool, before).1
+    unused.retain(tool => tool != step.tool)
   }
+}
+
+test "a survey's order and warnings agree with a slow model" (job: AnyJob) {
+  expect_model_steps(job.survey())
+}
+
+test "they agree where the order matters" (job: AnyComb) { expect_model_steps(job.survey()) }
+
+// Tries every order of the unused tools.
+fn has_clear_order(survey: Survey, unused: [Size], before: [Int]) -> Bool {
+  unused.is_empty() or unused.any(tool => {
+    (step, after) = model_step(survey, tool, before)
+    step.rubs.is_empty() and has_clear_order(survey, unused.filter(other => other != tool), after)
+  })
+}
+
+test "there's a warning only if every order of the chosen tools has one" (job: AnyComb) {
+  survey = job.survey()
+  expect survey.plan.steps.all(step => step.rubs.is_empty())
+    == has_clear_order(survey, chosen(survey), fresh(survey))
 }

@@ -82,6 +82,25 @@ pub fn AnyJob.survey(self) -> Survey {
   Survey(@work.build(), rack.first_items(8 - @missing), @slack / 4)
 }
 
+// A shoulder and three grooves, with a blade for each, in any order in the rack. The grooving blades'
+// holders reach back toward the shoulder, and over stock that only other tools can remove.
+pub data AnyComb { grooves: [(Small, Small, Small); 3], first: Small, slack: Small }
+
+pub fn AnyComb.survey(self) -> Survey {
+  var profile: List<(Int, Int)> = [(0, 20), (1, 20), (1, 10)], z = 5
+  var rack: List<Tool> = [blade("turner", 4, 10, 0)]
+  for at, (gap, extra, overhang) in @grooves {
+    (width, depth) = (1 + at, 1 + 3 * at + extra / 3)
+    z += 1 + gap / 2
+    profile.extend([(z, 10), (z, 10 - depth), (z + width, 10 - depth), (z + width, 10)])
+    holder = box(-overhang, depth, width, depth + 9)
+    rack.insert(@first % (at + 2), tool("groover{at}", box(0, 0, width, depth), holder))
+    z += width
+  }
+
+  Survey(bar(20, z + 2, profile + [(z + 2, 10)]), rack, @slack / 6)
+}
+
 // An 8 mm pin with a groove 1 mm wide and 2 mm deep. Both holders overhang by 2 mm, so the chuck
 // stops the blades at radii of 17 and 15 mm beside it. Only the narrow blade fits the groove.
 pub fn pin_by_chuck() -> Survey {

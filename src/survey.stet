@@ -2,7 +2,7 @@
 import parallel
 import ./geometry { Length }
 import ./leftovers { Leftover }
-import ./plan { Plan }
+import ./plan { Plan, Step }
 import ./tools { Reach, Tool, holds_part }
 import ./workpiece { Workpiece }
 
@@ -32,6 +32,19 @@ pub type Survey {
   // A step is credited with just that metal.
   claim every at, step in @plan.steps {
     step.removed == plan.new_area(@work, @reaches, @plan.steps[..at], step.tool)
+  }
+
+  // A step has a warning just when its holder would meet uncut stock.
+  claim every at, step in @plan.steps {
+    step.rubs.is_empty()
+      == plan.is_clear_after(@work, @reaches, @tolerance, @plan.steps[..at], step.tool)
+  }
+
+  // It only has one if each of the later steps' tools would have had one in its place.
+  claim every at, step in @plan.steps {
+    step.rubs.is_empty() or every later in @plan.steps[at..] {
+      not plan.is_clear_after(@work, @reaches, @tolerance, @plan.steps[..at], later.tool)
+    }
   }
 
   // No step could be left out.
@@ -71,6 +84,17 @@ pub fn Survey.new(take work: Workpiece, rack: [Tool], tolerance: Length) -> Surv
   chosen = plan.choose(work, reaches, tolerance)
   found = leftovers.find(work, chosen.surface, tolerance)
   Survey { work, tolerance, reaches, plan: chosen, leftovers: found }
+}
+
+// If some order of the chosen tools has no warning, the survey has none.
+pub proof fn no_warning_is_avoidable(survey: Survey, order: [Step]) {
+  require every step in survey.plan.steps { order.any(other => other.tool == step.tool) }
+  require every other in order { survey.plan.steps.any(step => step.tool == other.tool) }
+  require every at, other in order {
+    plan.is_clear_after(survey.work, survey.reaches, survey.tolerance, order[..at], other.tool)
+  }
+
+  claim every step in survey.plan.steps { step.rubs.is_empty() }
 }
 
 // Areas are in square microns.
