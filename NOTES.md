@@ -1,9 +1,6 @@
 # Notes
 
 ## Open questions about the spec
-- **Should the steps be ordered to avoid those warnings?** The tool that removes most goes first,
-  even where its holder meets stock that the next step would have cleared. The warning would often
-  go if those two changed places, but a finishing tool might then come before a rougher.
 - **Is a line of no thickness part of a tool?** A polygon can go out along a line and come straight
   back. Unless that line is upright, it counts as a side like any other, so it stops the tool, which
   is the safe choice, and on a cutter it also cuts, so a groove can be called reached by a line
@@ -16,6 +13,7 @@
 3. The area removed and the area remaining add up exactly to the starting stock.
 4. A tool is in the sequence only if it removes something new.
 5. Keeping the sequence short never leaves metal, beyond the tolerance, that some tool could remove.
+6. If some order of the chosen tools has no warning, the report has none.
 
 ## Other rules
 - Only the finished part and the chuck stop a tool. A step gets a warning where its cut can't be
@@ -35,7 +33,9 @@
 - A polygon needs three corners that aren't in a line. It may be concave or cross itself.
 - Tools' names have to differ, and an unknown field in either file is refused.
 - Tools are dropped while the rest can do without them, beginning with those that remove least, and
-  of two that are alike the later one. Each step then takes the tool that removes most.
+  of two that are alike the later one.
+- Each step takes the chosen tool that removes most, of those that would get no warning there, or of
+  all that are unused if each would get one. A tie goes to the tool that's listed first.
 - Thickness and tolerance are measured along the radius.
 - A leftover is "by the chuck" if it starts at z = 0, a "groove" if the part rises on both sides of
   it, and otherwise a "corner". Thinner metal between two thick places joins them into one.

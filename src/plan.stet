@@ -228,7 +228,8 @@ fn meets_goals(work: Workpiece, reaches: [Reach], chosen: [Size], goals: [Int]) 
   true
 }
 
-// Roughs before it finishes: each step takes the tool that removes the most of what's left.
+// Puts the chosen tools in order. Cutting never puts metal in a holder's way, so taking a tool
+// that's clear now can't cause a warning later.
 fn sequence(work: Workpiece, reaches: [Reach], chosen: [Size], tolerance: Length) -> Plan {
   proved require every reach in reaches { holds_part(work, reach.surface) }
   proved require every tool in chosen { tool < reaches.size }
@@ -260,18 +261,24 @@ fn sequence(work: Workpiece, reaches: [Reach], chosen: [Size], tolerance: Length
       done.removed == new_area(work, reaches, steps[..at], done.tool)
     }
 
-    step = largest_step(surface, reaches, chosen) else break
+    step = next_step(work, reaches, chosen, surface, tolerance) else break
     prove step.removed == new_area(work, reaches, steps, step.tool)
-    rubs = rubbing.find(work, reaches[step.tool], surface, tolerance)
     cut(edit surface, reaches[step.tool].surface)
-    steps.push(Step { ..step, rubs })
+    steps.push(step)
   }
 
   Plan { steps, surface }
 }
 
-// Returns none if no tool would remove anything new.
-fn largest_step(surface: [Int], reaches: [Reach], chosen: [Size]) -> Step? {
+// Of the tools that would get no warning, or else of them all, takes the one that removes the most.
+// A tie goes to the first in the rack. Returns none if no tool would remove anything new.
+fn next_step(
+  work: Workpiece,
+  reaches: [Reach],
+  chosen: [Size],
+  surface: [Int],
+  tolerance: Length,
+) -> Step? {
   proved require every tool in chosen {
     tool < reaches.size and reaches[tool].surface.size == surface.size
   }
@@ -287,10 +294,18 @@ fn largest_step(surface: [Int], reaches: [Reach], chosen: [Size]) -> Step? {
     every tool in chosen { is_nowhere_above(surface, reaches[tool].surface) }
   }
 
-  chosen
+  var options = chosen
     .map(tool => Step { tool, removed: area_above(surface, reaches[tool].surface) })
     .filter(step => step.removed > 0)
-    .max_by(step => step.removed)
+    .sorted_by(step => (-step.removed, step.tool))
+
+  // Finding rubs is slow, so it stops at the first tool that has none.
+  for edit step in options {
+    step.rubs = rubbing.find(work, reaches[step.tool], surface, tolerance)
+    if step.rubs.is_empty() { return step }
+  }
+
+  options.first()
 }
 
 spec fn is_nowhere_above(surface: [Int], other: [Int]) -> Bool {

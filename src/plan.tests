@@ -33,6 +33,29 @@ test "of two tools that would each do, the one that removes more is used" {
   expect plan_for(two_grooves(), rack, 2).steps == [Step { tool: 1, removed: 43 }]
 }
 
+test "a tie between two steps goes to the tool that's listed first" {
+  work = bar(9, 8, [
+    (0, 9),
+    (1, 9),
+    (1, 5),
+    (3, 5),
+    (3, 9),
+    (4, 9),
+    (4, 7),
+    (5, 7),
+    (5, 9),
+    (6, 9),
+    (6, 7),
+    (7, 7),
+    (7, 9),
+    (8, 9),
+  ])
+  (wide, slim) = (blade("wide", 2, 4, 9), blade("slim", 1, 2, 9))
+  rack = each([wide, slim], [slim, wide])
+  expect plan_for(work, rack, 0).steps
+    == [Step { tool: 0, removed: 8 }, Step { tool: 1, removed: 4 }]
+}
+
 test "with no tools, or nothing to remove, there are no steps" {
   expect plan_for(two_grooves(), [], 0) == Plan { steps: [], surface: List.filled(9, 10) }
   expect plan_for(bar(4, 3, [(0, 4), (3, 4)]), [blade("a", 1, 9, 0)], 0).steps == []

@@ -82,8 +82,8 @@ pub fn AnyJob.survey(self) -> Survey {
   Survey(@work.build(), rack.first_items(8 - @missing), @slack / 4)
 }
 
-// A shoulder and three grooves, with a blade for each, in any order in the rack. The grooving blades'
-// holders reach back toward the shoulder, and over stock that only other tools can remove.
+// A shoulder and three grooves, with a blade for each, in any order in the rack. The grooving
+// blades' holders reach back toward the shoulder, and over stock that only other tools can remove.
 pub data AnyComb { grooves: [(Small, Small, Small); 3], first: Small, slack: Small }
 
 pub fn AnyComb.survey(self) -> Survey {
