@@ -29,7 +29,8 @@ or 141 if that's because a pipe was closed.
 
 Only the finished part and the chuck stop a tool. Where a holder would meet uncut stock, the report
 warns, and still counts the cut. So after a warning, the rest of that step, the later steps and the
-totals all assume that the metal it names was removed somehow.
+totals all assume that the metal it names was removed somehow. No warning doesn't mean that any
+order of cuts within a step is safe: you still have to rough in layers.
 
 ## The two files
 
@@ -86,13 +87,16 @@ For every part and every set of tools, once they've been read, if the run doesn'
 - Each tool in the sequence removes metal that no earlier one did.
 - The sequence comes within the tolerance of what any tool could do, everywhere, and finishes to
   within the tolerance whatever a tool could. With any one step left out, it wouldn't.
+- A step has a warning just when it can't make its cut, to within the tolerance, without its holder
+  entering uncut stock that's still there when the step ends. If some order of the chosen tools has
+  no warning, the sequence has none.
 - All that's left beyond the tolerance is in a listed place, and no tool could have finished it.
   Places are listed once each, in order, with their true thickness and area.
 - A profile, a stock and a chuck whose numbers are in range are accepted just when they fit
   together.
 
-The rules on areas, steps and places are claims of the `Survey` type, which is what the report and
-the pictures are made from. The proofs stop there, and say nothing of the text that's written.
+The rules on areas, steps, warnings and places are claims about the `Survey` type, which the report
+and the pictures are made from. The proofs stop there, and say nothing of the text that's written.
 
 ## What's only tested
 
@@ -101,10 +105,9 @@ the pictures are made from. The proofs stop there, and say nothing of the text t
   figure in the report, the sketch's heights and shading, the SVG's color at each spot and where it
   draws each tool, and every position in the CSV. The colors of up to 24 steps are tested to look
   different. No test opens the SVG in a viewer.
-- Which of two tools is kept, and the order of the steps. The sequence isn't always the shortest
-  possible.
+- Which of two tools is kept, and that each step takes the one that removes most of those it may
+  take. The sequence isn't always the shortest possible.
 - Whether a leftover is called a groove, a corner or by the chuck.
-- The warning that a holder would meet uncut stock, against a slow model. No warning doesn't mean
-  that any order of cuts is safe: you still have to rough in layers.
+- The range of z that a warning names, against a slow model.
 - That `--svg` doesn't overwrite an input. The runtime also refuses a write to any other file.
 - That the program doesn't crash. Overflow and indexes are checked as it runs.

@@ -1,8 +1,10 @@
 // Chooses a short sequence of tools, and adds up what each removes.
 import ./geometry { Length, Span }
 import ./rubbing
-import ./tools { Reach, holds_part }
+import ./tools { Reach, fits_path, holds_part }
 import ./workpiece { Workpiece }
+
+part proofs/plan
 
 // `tool` is a position in the list of reaches, and `removed` is in square microns. The report warns
 // of each of the `rubs`, where the holder meets uncut stock.
@@ -62,8 +64,27 @@ pub spec fn is_clear_after(
   earlier: [Step],
   tool: Int,
 ) -> Bool {
-  before = range_list(0, work.radii.size).map(at => radius_after(work, reaches, earlier, at))
-  rubbing.is_clear(work, reaches[tool], before, tolerance)
+  rubbing.is_clear(work, reaches[tool], surface_after(work, reaches, earlier), tolerance)
+}
+
+spec fn surface_after(work: Workpiece, reaches: [Reach], steps: [Step]) -> [Int] {
+  range_list(0, work.radii.size).map(column => radius_after(work, reaches, steps, column))
+}
+
+// A step has a warning just when its holder would meet uncut stock, and only has one if each of the
+// later steps' tools would have had one in its place.
+pub spec fn warns_only_if_stuck(
+  work: Workpiece,
+  reaches: [Reach],
+  tolerance: Int,
+  steps: [Step],
+) -> Bool {
+  every at, step in steps {
+    step.rubs.is_empty() == is_clear_after(work, reaches, tolerance, steps[..at], step.tool)
+      and (step.rubs.is_empty() or every later in at..steps.size {
+        not is_clear_after(work, reaches, tolerance, steps[..at], steps[later].tool)
+      })
+  }
 }
 
 // Without the step at `skipped`, some column would be left more than the tolerance above what a
@@ -96,7 +117,11 @@ spec fn falls_short(left: Int, finished: Int, reachable: Int, tolerance: Int) ->
 }
 
 pub fn choose(work: Workpiece, reaches: [Reach], tolerance: Length) -> Plan {
-  proved require every reach in reaches { holds_part(work, reach.surface) }
+  proved require every reach in reaches {
+    holds_part(work, reach.surface) and fits_path(work, reach)
+  }
+
+  claim warns_only_if_stuck(work, reaches, tolerance, result.steps)
   claim holds_part(work, result.surface)
   claim every step in result.steps { step.tool < reaches.size and step.removed > 0 }
   claim is_what_remains(work, reaches, result.steps, result.surface)
@@ -231,7 +256,11 @@ fn meets_goals(work: Workpiece, reaches: [Reach], chosen: [Size], goals: [Int]) 
 // Puts the chosen tools in order. Cutting never puts metal in a holder's way, so taking a tool
 // that's clear now can't cause a warning later.
 fn sequence(work: Workpiece, reaches: [Reach], chosen: [Size], tolerance: Length) -> Plan {
-  proved require every reach in reaches { holds_part(work, reach.surface) }
+  proved require every reach in reaches {
+    holds_part(work, reach.surface) and fits_path(work, reach)
+  }
+
+  claim warns_only_if_stuck(work, reaches, tolerance, result.steps)
   proved require every tool in chosen { tool < reaches.size }
   claim every tool in chosen { is_nowhere_above(result.surface, reaches[tool].surface) }
   claim holds_part(work, result.surface)
@@ -261,7 +290,11 @@ fn sequence(work: Workpiece, reaches: [Reach], chosen: [Size], tolerance: Length
       done.removed == new_area(work, reaches, steps[..at], done.tool)
     }
 
+    invariant warns_only_if_stuck(work, reaches, tolerance, steps)
+    invariant were_stuck(work, reaches, chosen, tolerance, steps, surface)
+
     step = next_step(work, reaches, chosen, surface, tolerance) else break
+    proof one_more_step(work, reaches, chosen, tolerance, steps, surface, step)
     prove step.removed == new_area(work, reaches, steps, step.tool)
     cut(edit surface, reaches[step.tool].surface)
     steps.push(step)
@@ -280,7 +313,14 @@ fn next_step(
   tolerance: Length,
 ) -> Step? {
   proved require every tool in chosen {
-    tool < reaches.size and reaches[tool].surface.size == surface.size
+    tool < reaches.size
+      and holds_part(work, reaches[tool].surface)
+      and fits_path(work, reaches[tool])
+  }
+
+  proved require holds_part(work, surface)
+  claim if result is some(step) {
+    is_clear_if_any_is(work, reaches, chosen, tolerance, surface, step)
   }
 
   claim if result is some(step) {

@@ -1,21 +1,26 @@
 // Only the part and the chuck stop a tool, but a holder can't cut, so stock that's in its way
 // matters too. This finds the cuts that a step can't make without running its holder into some.
-import ./geometry { Length, Span, all_stay_above, span_of }
+import ./geometry { Length, Span, all_stay_above, max_microns, span_of }
 import ./leftovers
 import ./plan
 import ./slide { Ground }
-import ./tools { Reach, air }
+import ./tools { Reach, Tool, air, holds_part, spares }
 import ./workpiece { Workpiece }
+
+part proofs/rubbing
 
 // Starting from the surface `before`, the tool can make its cut, to within the tolerance, from
 // positions where its holder is free.
 pub spec fn is_clear(work: Workpiece, reach: Reach, before: [Int], tolerance: Int) -> Bool {
   every column, reached in reach.surface {
-    before[column] <= reached + tolerance or any at in 0..reach.path.size {
-      any r: Int {
-        cuts_freely(work, reach, before, at, r, column, reached + tolerance)
-      }
-    }
+    before[column] <= reached + tolerance
+      or can_cut(work, reach, before, column, reached + tolerance)
+  }
+}
+
+spec fn can_cut(work: Workpiece, reach: Reach, before: [Int], column: Int, level: Int) -> Bool {
+  any at in 0..reach.path.size {
+    any r: Int { cuts_freely(work, reach, before, at, r, column, level) }
   }
 }
 
@@ -46,17 +51,36 @@ spec fn holder_is_free(work: Workpiece, reach: Reach, before: [Int], z: Int, r: 
 
 // Where the cutter is working while its holder rubs, if the step starts from the surface `before`.
 pub fn find(work: Workpiece, reach: Reach, before: [Int], tolerance: Length) -> List<Span> {
+  proved require holds_part(work, reach.surface),
+    holds_part(work, before),
+    tools.fits_path(work, reach)
+  claim result.is_empty() == is_clear(work, reach, before, tolerance)
+
   var after = copy before, without_rubbing = copy before
   plan.cut(edit after, reach.surface)
 
   // Metal that outlasts the step is in the holder's way, whatever order the cuts are made in.
-  plan.cut(edit without_rubbing, reach.tool.surface_after(work, path_over(work, reach, after)))
+  path = path_over(work, reach, after)
+  freely_cut = reach.tool.surface_after(work, path)
+  plan.cut(edit without_rubbing, freely_cut)
+  prove every column, reached in reach.surface {
+    if before[column] > reached + tolerance {
+      (freely_cut[column] <= reached + tolerance)
+        == can_cut(work, reach, before, column, reached + tolerance)
+    }
+  } by {
+    cut_from_path(work, reach, before, after, path, column, freely_cut[column], reached + tolerance)
+  }
+
   leftovers.stretches(without_rubbing, after, tolerance)
 }
 
 // The tool's path, raised wherever its holder would be inside `metal`. Finished columns are left
 // out, since the path clears the part already, and may touch it below their rounded radii.
 fn path_over(work: Workpiece, reach: Reach, metal: [Int]) -> List<Int> {
+  proved require holds_part(work, metal), tools.fits_path(work, reach)
+  claim is_lowest_over(work, reach, metal, result)
+
   (tool, count) = (reach.tool, reach.path.size)
   span = span_of(tool.holder.sides)
   first = tool.positions(work).start
@@ -72,5 +96,17 @@ fn path_over(work: Workpiece, reach: Reach, metal: [Int]) -> List<Int> {
 
   ground = Ground { start, levels }
   heights = slide.resting_heights(tool.holder.sides, ground, first, count, tool.full_plunge())
-  List.filled_by(count, at => max(heights[at], reach.path[at]))
+  path = List.filled_by(count, at => max(heights[at], reach.path[at]))
+  prove every at in 0..count {
+    is_over(work, tool, metal, first + at, path[at])
+      and (path[at] == reach.path[at] or not is_over(work, tool, metal, first + at, path[at] - 1))
+  } by {
+    over_is_clear(work, tool, metal, ground, first + at, heights[at])
+    over_higher(work, tool, metal, first + at, heights[at], path[at])
+    if path[at] != reach.path[at] {
+      over_is_clear(work, tool, metal, ground, first + at, path[at] - 1)
+    }
+  }
+
+  path
 }

@@ -34,18 +34,8 @@ pub type Survey {
     step.removed == plan.new_area(@work, @reaches, @plan.steps[..at], step.tool)
   }
 
-  // A step has a warning just when its holder would meet uncut stock.
-  claim every at, step in @plan.steps {
-    step.rubs.is_empty()
-      == plan.is_clear_after(@work, @reaches, @tolerance, @plan.steps[..at], step.tool)
-  }
-
-  // It only has one if each of the later steps' tools would have had one in its place.
-  claim every at, step in @plan.steps {
-    step.rubs.is_empty() or every later in @plan.steps[at..] {
-      not plan.is_clear_after(@work, @reaches, @tolerance, @plan.steps[..at], later.tool)
-    }
-  }
+  // A step's warning is true, and no other tool could have gone there without one.
+  claim plan.warns_only_if_stuck(@work, @reaches, @tolerance, @plan.steps)
 
   // No step could be left out.
   claim every at in 0..@plan.steps.size {
@@ -95,6 +85,17 @@ pub proof fn no_warning_is_avoidable(survey: Survey, order: [Step]) {
   }
 
   claim every step in survey.plan.steps { step.rubs.is_empty() }
+
+  spec steps = survey.plan.steps
+  prove every at in 0..steps.size { steps[at].rubs.is_empty() } by {
+    if not steps[at].rubs.is_empty() {
+      plan.clear_tools_come_first(
+        survey.work, survey.reaches, survey.tolerance, steps, at, order, order.size,
+      )
+      prove plan.removes_new(survey.work, survey.reaches, steps[..at], steps[at].tool)
+      prove every earlier in 0..at { steps[earlier].tool != steps[at].tool }
+    }
+  }
 }
 
 // Areas are in square microns.

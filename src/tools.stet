@@ -53,6 +53,7 @@ pub const air = -2 * max_microns
 // The r of the tool's deepest safe position, for each of its positions along the bar.
 pub fn Tool.deepest_path(self, work: Workpiece) -> List<Int> {
   claim result.size == @positions(work).size()
+  claim every r in result { r >= @full_plunge() }
   claim every at in 0..result.size { is_safe(work, self, @positions(work).start + at, result[at]) }
   claim every at in 0..result.size {
     result[at] == @full_plunge()
@@ -139,10 +140,16 @@ pub spec fn holds_part(work: Workpiece, surface: [Int]) -> Bool {
   }
 }
 
+// The path has an r for each of the tool's positions, and goes no deeper than a full plunge could.
+pub spec fn fits_path(work: Workpiece, reach: Reach) -> Bool {
+  reach.path.size == reach.tool.positions(work).size()
+    and every r in reach.path { r >= reach.tool.full_plunge() }
+}
+
 pub fn Tool.reach(self, work: Workpiece) -> Reach {
   claim result.tool == self and result.path == @deepest_path(work)
   claim result.surface == @surface_after(work, result.path)
-  claim holds_part(work, result.surface)
+  claim holds_part(work, result.surface) and fits_path(work, result)
 
   // The way in is safe too, and not only where the tool stops.
   claim result.path.size == @positions(work).size()

@@ -26,7 +26,7 @@ pub proof fn safe_higher(work: Workpiece, tool: Tool, z: Int, r: Int, higher: In
   }
 }
 
-proof fn spares_lower(
+pub proof fn spares_lower(
   work: Workpiece,
   tool: Tool,
   path: [Int],
