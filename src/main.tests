@@ -292,3 +292,55 @@ test "a profile may touch the axis before its end, for a parting cut" with scena
     expect run_command("part rack").stdout.contains("The whole part is reached")
   })
 }
+
+// A bar with a groove that's 0.5 mm wide, and a 2 mm groover that can't enter it.
+
+const slotted = """
+  \{"stock": \{"radius": 5000, "length": 12000}, "tolerance": 10,
+   "chuck": \{"jaw_radius": 6000, "jaw_length": 8000, "body_radius": 8000},
+   "profile": [[0, 5000], [6000, 5000], [6000, 3000], [6500, 3000], [6500, 5000], [12000, 5000]]}
+  """
+
+const blunt = """
+  \{"name": "groover", "cutter": [[0, 0], [2000, 0], [2000, 3500], [0, 3500]],
+   "holder": [[0, 3500], [9000, 3500], [9000, 40000], [0, 40000]]}
+  """
+
+test "a cutter with a slanted line of no thickness is refused" with scenarios {
+  with_files(() => {
+    write_job(slotted, [blunt.replace("[0, 0],", "[0, 0], [1000, 0], [1001, -3000], [1000, 0],")])
+    message = "lathe: rack: tools[0].cutter: doubles back at [1000, 0]\n"
+    expect run_command(each("part rack", "part rack --svg out.svg"))
+      == CommandResult { exit_code: 2, stderr: message }
+    expect read_file("out.svg") is none
+  })
+}
+
+test "a holder with an upright one is refused, whichever tool --path names" with scenarios {
+  pinned = blunt.replace("groover", "pinned").replace("[9000, 3500]", "[9000, 3500], [9000, -1000]")
+  with_files(() => {
+    write_job(slotted, [blunt, pinned])
+    message = "lathe: rack: tools[1].holder: doubles back at [9000, -1000]\n"
+    expect run_command("part rack --path {each("pinned", "groover")}")
+      == CommandResult { exit_code: 2, stderr: message }
+  })
+}
+
+test "repeated corners, a corner midway along a side and sides that cross are fine" with scenarios {
+  small = """
+    \{"stock": \{"radius": 10, "length": 12}, "tolerance": 0,
+     "chuck": \{"jaw_radius": 12, "jaw_length": 8, "body_radius": 20},
+     "profile": [[0, 10], [4, 10], [4, 6], [8, 6], [8, 10], [12, 10]]}
+    """
+
+  odd = """
+    \{"name": "odd", "cutter": [[0, 0], [1, 0], [3, 0], [3, 0], [3, 5], [0, 5], [0, 0]],
+     "holder": [[0, 5], [6, 5], [0, 15], [6, 15]]}
+    """
+
+  with_files(() => {
+    write_job(small, [odd])
+    expect run_command("part rack --path odd")
+      == CommandResult { stdout: "z,r\n-3,12\n0,10\n4,6\n6,10\n11,10\n" }
+  })
+}
