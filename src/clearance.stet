@@ -17,8 +17,18 @@ spec fn line_at(edge: Edge, spot: Spot) -> Int {
     + edge.right.r * (spot.z - edge.left.z * spot.scale)
 }
 
-// An upright side is left out, since no area of a polygon is lower than its other sides.
 pub spec fn lies_on(spot: Spot, side: Edge) -> Bool {
+  lies_on_slanted(spot, side) or lies_on_upright(spot, side)
+}
+
+spec fn lies_on_upright(spot: Spot, side: Edge) -> Bool {
+  side.left.z == side.right.z
+    and spot.z == side.left.z * spot.scale
+    and min(side.left.r, side.right.r) * spot.scale <= spot.r <= max(side.left.r, side.right.r) * spot.scale
+}
+
+// A level side counts as slanted.
+spec fn lies_on_slanted(spot: Spot, side: Edge) -> Bool {
   side.left.z < side.right.z
     and side.left.z * spot.scale <= spot.z <= side.right.z * spot.scale
     and spot.r * (side.right.z - side.left.z) == line_at(side, spot)
@@ -37,6 +47,30 @@ spec fn is_in_chuck(spot: Spot, work: Workpiece) -> Bool {
     or (spot.z < back and spot.r < work.chuck.body_radius * spot.scale)
 }
 
+// An upright side can be just where two pieces of profile meet, or the part and the chuck, or the
+// jaws and the body. It's inside if it has metal on both hands, and otherwise only touches a face.
+spec fn is_buried(spot: Spot, work: Workpiece) -> Bool {
+  has_metal_beside(spot, work, -1) and has_metal_beside(spot, work, 1)
+}
+
+// `way` is -1 to look toward smaller z, and 1 to look toward greater.
+spec fn has_metal_beside(spot: Spot, work: Workpiece, way: Int) -> Bool {
+  is_in_chuck(nudged(spot, way), work) or any at in 1..work.profile.size {
+    is_beside_piece(spot, Edge { left: work.profile[at - 1], right: work.profile[at] }, way)
+  }
+}
+
+spec fn is_beside_piece(spot: Spot, piece: Edge, way: Int) -> Bool {
+  2 * piece.left.z * spot.scale < nudged(spot, way).z < 2 * piece.right.z * spot.scale
+    and line_at(piece, spot) > 0
+    and spot.r * (piece.right.z - piece.left.z) < line_at(piece, spot)
+}
+
+// The spot, moved along the bar by too little to reach another whole micron.
+spec fn nudged(spot: Spot, way: Int) -> Spot {
+  Spot { z: 2 * spot.z + way, r: 2 * spot.r, scale: 2 * spot.scale }
+}
+
 // Where a spot on a tool is, once the tool's origin is at (z, r).
 spec fn moved(spot: Spot, z: Int, r: Int) -> Spot {
   Spot { z: spot.z + z * spot.scale, r: spot.r + r * spot.scale, scale: spot.scale }
@@ -53,6 +87,8 @@ pub proof fn never_enters(work: Workpiece, tool: Tool, z: Int, r: Int, side: Edg
     not is_in_part(moved(spot, z, r), Edge { left: work.profile[at - 1], right: work.profile[at] })
   }
 
+  claim not is_buried(moved(spot, z, r), work)
+
   spec at = z - tool.positions(work).start
   tools.safe_higher(work, tool, z, tool.deepest_path(work)[at], r)
   safe_is_outside(work, tool, z, r, side, spot)
@@ -61,7 +97,7 @@ pub proof fn never_enters(work: Workpiece, tool: Tool, z: Int, r: Int, side: Edg
 // With the tool's origin at (z, r), some point on this side is inside the part or the chuck.
 spec fn side_enters(work: Workpiece, side: Edge, z: Int, r: Int) -> Bool {
   any spot: Spot {
-    spot.scale > 0 and lies_on(spot, side) and is_inside(moved(spot, z, r), work)
+    spot.scale > 0 and lies_on_slanted(spot, side) and is_inside(moved(spot, z, r), work)
   }
 }
 

@@ -1,5 +1,6 @@
 // Points and straight edges, in whole microns. z runs along the bar, away from the chuck, and r
 // runs outward from its axis. Column c is the strip from z = c to z = c + 1.
+import ./overlap
 
 // Ten meters. The work and the memory grow with each micron of length.
 pub const max_microns = 10_000_000
@@ -35,6 +36,10 @@ pub type Polygon { pub readonly corners: List<Point>, pub readonly sides: List<E
   claim every at in 0..@corners.size {
     @sides[at] == Edge.between(@corners[at], @corners[(at + 1) % @corners.size])
   }
+
+  // No part of it is a line of no thickness, and nor is it just a point.
+  claim not overlap.doubles_back(@sides)
+  claim any corner in @corners { corner != @corners[0] }
 
 pub fn Polygon.new(corners: [Point]) -> Polygon {
   require corners.size >= 3

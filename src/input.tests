@@ -1,3 +1,5 @@
+import ./samples { doubled_points }
+
 const chuck = `"chuck": {"jaw_radius": 9, "jaw_length": 2, "body_radius": 20}`
 
 fn part_with(fields: Str) -> Text {
@@ -72,20 +74,48 @@ test "a mistake in a tool says where it is" {
 }
 
 type Near = Int where -1 <= it <= 1
+type Nearby = Int where -3 <= it <= 3
 
-test "a polygon is accepted just when three of its corners aren't in a line" (
-  corners: List<(Near, Near)>,
-) {
-  cutter = corners.map(((z, r)) => "[{z},{r}]").join(",")
+// The outline is read as `place` lays it out, which has to keep lines straight and points apart.
+fn expect_right_verdict(corners: [(Int, Int)], place: fn((Int, Int)) -> Text) {
   has_triangle = corners.any(a => {
     corners.any(
       b => corners.any(c => a.0 * (b.1 - c.1) + b.0 * (c.1 - a.1) + c.0 * (a.1 - b.1) != 0)
     )
   })
 
-  refusal = "tools[0].cutter: needs three corners that aren't in a line"
-  expect tools_error([vee.replace("[0,0],[2,4],[-2,4]", cutter)])
-    == if has_triangle { "accepted" } else { refusal }
+  doubled = doubled_points(corners).filter(point => corners.has(point))
+  outline = corners.map(corner => place(corner)).join(",")
+  (field, original) = each(("cutter", "[0,0],[2,4],[-2,4]"), ("holder", "[-2,4],[2,4],[0,9]"))
+  verdict = tools_error([vee.replace(original, outline)])
+  if not has_triangle {
+    expect verdict == "tools[0].{field}: needs three corners that aren't in a line"
+  } else if doubled.is_empty() {
+    expect verdict == "accepted"
+  } else {
+    expect doubled.map(corner => "tools[0].{field}: doubles back at {place(corner)}").has(verdict)
+  }
+}
+
+test "a polygon is accepted just when it isn't all in a line, and doesn't double back" (
+  corners: List<(Near, Near)>,
+) {
+  expect_right_verdict(corners.map(((z, r)) => (Int(z), Int(r))), ((z, r)) => "[{z}, {r}]")
+}
+
+// These axes are meters long, and so nearly parallel that rounding would confuse different slopes.
+test "so is one that's large and thin" (corners: [(Nearby, Nearby); 6]) {
+  expect_right_verdict(corners[..].map(((z, r)) => (Int(z), Int(r))), ((z, r)) => {
+    "[{1_600_001 * z + 1_600_000 * r}, {7 - 1_600_000 * z - 1_599_999 * r}]"
+  })
+}
+
+test "sides that aren't neighbors may touch at a point, but not along a stretch" {
+  notched = "[0,0],[6,0],[6,6],[4,6],[4,0],[2,0],[2,6],[0,6]"
+  expect tools_error([vee.replace("[0,0],[2,4],[-2,4]", notched)])
+    == "tools[0].cutter: doubles back at [2, 0]"
+  expect tools_error([vee.replace("[0,0],[2,4],[-2,4]", notched.replace("[2,0],", ""))])
+    == "accepted"
 }
 
 test "a damaged file is read or refused, without a panic" (position: u16, new_byte: u8?) {

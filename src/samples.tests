@@ -31,6 +31,31 @@ pub fn heights_in(a: Point, b: Point, column: Int) -> List<(Int, Int)> {
   [column, column + 1].map(z => (a.r * (b.z - z) + b.r * (z - a.z), b.z - a.z))
 }
 
+fn whole_points(a: (Int, Int), b: (Int, Int)) -> List<(Int, Int)> {
+  var found = List<(Int, Int)>()
+  for z in min(a.0, b.0)..=max(a.0, b.0) {
+    for r in min(a.1, b.1)..=max(a.1, b.1) {
+      if (z - a.0) * (b.1 - a.1) == (r - a.1) * (b.0 - a.0) { found.push((z, r)) }
+    }
+  }
+
+  found
+}
+
+// A slow model of where an outline doubles back: the points of any two sides that share several.
+pub fn doubled_points(corners: [(Int, Int)]) -> List<(Int, Int)> {
+  sides = List.filled_by(corners.size, at => whole_points(corners[at], corners[(at + 1) % corners.size]))
+  var doubled = List<(Int, Int)>()
+  for at, side in sides {
+    for earlier in sides[..at] {
+      common = side.filter(point => earlier.has(point))
+      if common.size > 1 { doubled.extend(common) }
+    }
+  }
+
+  doubled
+}
+
 // Generated shapes are small, so that every position and height can be tried.
 pub type Offset = Int where -6 <= it <= 6
 pub type Small = Int where 0 <= it <= 8

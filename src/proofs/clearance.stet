@@ -3,7 +3,7 @@ part of clearance
 proof fn safe_is_outside(work: Workpiece, tool: Tool, z: Int, r: Int, side: Edge, spot: Spot) {
   require is_safe(work, tool, z, r), -2 * max_microns <= z <= 2 * max_microns
   require tool.cutter.sides.has(side) or tool.holder.sides.has(side)
-  require spot.scale > 0, lies_on(spot, side)
+  require spot.scale > 0, lies_on_slanted(spot, side)
   claim not is_in_chuck(moved(spot, z, r), work)
   claim every at in 1..work.profile.size {
     not is_in_part(moved(spot, z, r), Edge { left: work.profile[at - 1], right: work.profile[at] })
@@ -39,7 +39,7 @@ proof fn blend(edge: Edge, column: Int, level: Int, spot: Spot) {
 }
 
 proof fn above_between(side: Edge, column: Int, level: Int, spot: Spot) {
-  require lies_on(spot, side), stays_above(side, column, level)
+  require lies_on_slanted(spot, side), stays_above(side, column, level)
   require side.left.z <= column < side.right.z
   require column * spot.scale <= spot.z <= (column + 1) * spot.scale
   claim spot.r >= level * spot.scale
@@ -48,7 +48,7 @@ proof fn above_between(side: Edge, column: Int, level: Int, spot: Spot) {
 }
 
 proof fn over_between(side: Edge, z: Int, r: Int, piece: Edge, column: Int, spot: Spot) {
-  require lies_on(spot, side), stays_over(side, z, r, piece, column)
+  require lies_on_slanted(spot, side), stays_over(side, z, r, piece, column)
   require side.left.z <= column - z < side.right.z, piece.left.z <= column < piece.right.z
   require (column - z) * spot.scale <= spot.z <= (column - z + 1) * spot.scale
   claim moved(spot, z, r).r * piece.width() >= line_at(piece, moved(spot, z, r))
@@ -67,7 +67,7 @@ spec fn room(side: Edge, z: Int, r: Int, piece: Edge, along: Int) -> Int {
 
 // That's a blend too.
 proof fn blend_both(side: Edge, z: Int, r: Int, piece: Edge, column: Int, spot: Spot) {
-  require lies_on(spot, side)
+  require lies_on_slanted(spot, side)
   claim (moved(spot, z, r).r * piece.width() - line_at(piece, moved(spot, z, r))) * side.width()
     == room(side, z, r, piece, column) * ((column - z + 1) * spot.scale - spot.z)
       + room(side, z, r, piece, column + 1) * (spot.z - (column - z) * spot.scale)
@@ -98,7 +98,7 @@ proof fn mean_is_inside(side: Edge, column: Int, left: Int, right: Int) {
   require side.left.z <= column < side.right.z, left > 0, right > 0
 
   spec spot = mean(side, column, left, right)
-  claim spot.scale > 0 and lies_on(spot, side)
+  claim spot.scale > 0 and lies_on_slanted(spot, side)
   claim (column + 1) * spot.scale - spot.z == left * side.width()
   claim spot.z - column * spot.scale == right * side.width()
   claim column * spot.scale < spot.z < (column + 1) * spot.scale
