@@ -1,14 +1,10 @@
 # Notes
 
 ## Open questions about the spec
-- **Is a line of no thickness part of a tool?** A polygon can go out along a line and come straight
-  back. Unless that line is upright, it counts as a side like any other, so it stops the tool, which
-  is the safe choice, and on a cutter it also cuts, so a groove can be called reached by a line
-  alone. An upright one stops nothing, and passes through the part. Such an outline could be refused
-  instead.
+None.
 
 ## Rules that must always hold
-1. Neither a tool nor its holder ever enters the finished part or the chuck.
+1. Neither a tool nor its holder ever enters the finished part or the chuck, upright sides included.
 2. A tool goes as deep as it safely can, so a groove is only called out of reach if it is.
 3. The area removed and the area remaining add up exactly to the starting stock.
 4. A tool is in the sequence only if it removes something new.
@@ -29,8 +25,11 @@
 - The jaws reach back from z = 0 by `jaw_length`, and the chuck's body goes on behind them without
   end. Jaws can't be narrower than the stock.
 - Where there's no part, a cutter may pass the axis.
-- An upright line of no thickness, in a profile or a polygon, isn't metal.
-- A polygon needs three corners that aren't in a line. It may be concave or cross itself.
+- An upright line of no thickness in a profile isn't metal.
+- A polygon needs three corners that aren't in a line. It may be concave, cross or touch itself at
+  a point, repeat a corner in a row or at the end, and have a corner midway along a side.
+- A cutter or a holder is refused if any two of its sides share more than a point, whichever tool
+  `--path` names. The message gives one corner on one such stretch, in the first outline with any.
 - Tools' names have to differ, and an unknown field in either file is refused.
 - Tools are dropped while the rest can do without them, beginning with those that remove least, and
   of two that are alike the later one.

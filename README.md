@@ -59,7 +59,8 @@ you give it, isn't worth a tool or a mention.
 ```
 
 A tool is drawn as it's mounted, pointing toward smaller r, with both polygons around one origin of
-your choice. Only the cutter removes metal.
+your choice. Only the cutter removes metal. An outline's sides may cross or touch at a point, but if
+two share a stretch, it's refused with a message like `tools[1].holder: doubles back at [9000, 0]`.
 
 ## How it measures
 

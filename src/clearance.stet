@@ -24,7 +24,9 @@ pub spec fn lies_on(spot: Spot, side: Edge) -> Bool {
 spec fn lies_on_upright(spot: Spot, side: Edge) -> Bool {
   side.left.z == side.right.z
     and spot.z == side.left.z * spot.scale
-    and min(side.left.r, side.right.r) * spot.scale <= spot.r <= max(side.left.r, side.right.r) * spot.scale
+    and min(side.left.r, side.right.r) * spot.scale
+      <= spot.r
+      <= max(side.left.r, side.right.r) * spot.scale
 }
 
 // A level side counts as slanted.

@@ -41,13 +41,21 @@ pub type Polygon { pub readonly corners: List<Point>, pub readonly sides: List<E
   claim not overlap.doubles_back(@sides)
   claim any corner in @corners { corner != @corners[0] }
 
-pub fn Polygon.new(corners: [Point]) -> Polygon {
-  require corners.size >= 3
-  claim result.corners == corners
+// The corner is on a stretch that two sides share.
+pub data DoublesBack { corner: Point }
 
-  sides =
-    List.filled_by(corners.size, at => Edge.between(corners[at], corners[(at + 1) % corners.size]))
+pub fn Polygon.new(corners: [Point]) -> Polygon {
+  require corners.size >= 3, corners.any(corner => corner != corners[0])
+  claim fails == overlap.doubles_back(sides_of(corners))
+  claim if succeeds { result.corners == corners }
+
+  sides = sides_of(corners)
+  if overlap.find(sides) is some(corner) { fail DoublesBack { corner } }
   Polygon { corners, sides }
+}
+
+fn sides_of(corners: [Point]) -> List<Edge> {
+  List.filled_by(corners.size, at => Edge.between(corners[at], corners[(at + 1) % corners.size]))
 }
 
 // The columns between the leftmost and the rightmost of these edges.

@@ -39,11 +39,18 @@ pub fn read_tools(source: [u8]) -> List<Tool> {
       fail Invalid { message: "tools[{at}].name: an earlier tool has this name" }
     }
 
-    (cutter, holder) = (Polygon(points(entry.cutter)), Polygon(points(entry.holder)))
+    cutter = read_outline(entry.cutter, "tools[{at}].cutter")
+    holder = read_outline(entry.holder, "tools[{at}].holder")
     rack.push(Tool { name: entry.name, cutter, holder })
   }
 
   rack
+}
+
+fn read_outline(corners: Corners, place: Str) -> Polygon {
+  Polygon(points(corners)) catch e {
+    fail Invalid { message: "{place}: doubles back at [{e.corner.z}, {e.corner.r}]" }
+  }
 }
 
 fn decode<T: Json + Owned>(source: [u8]) -> T {

@@ -44,7 +44,8 @@ fn whole_points(a: (Int, Int), b: (Int, Int)) -> List<(Int, Int)> {
 
 // A slow model of where an outline doubles back: the points of any two sides that share several.
 pub fn doubled_points(corners: [(Int, Int)]) -> List<(Int, Int)> {
-  sides = List.filled_by(corners.size, at => whole_points(corners[at], corners[(at + 1) % corners.size]))
+  sides =
+    List.filled_by(corners.size, at => whole_points(corners[at], corners[(at + 1) % corners.size]))
   var doubled = List<(Int, Int)>()
   for at, side in sides {
     for earlier in sides[..at] {
@@ -61,8 +62,13 @@ pub type Offset = Int where -6 <= it <= 6
 pub type Small = Int where 0 <= it <= 8
 pub type Corner = (Offset, Offset)
 
-// The corners are in any order, so an outline may be concave, or cross itself.
-pub data AnyTool { cutter: [Corner; 4], holder: [Corner; 4], stickout: Small }
+// The corners are in any order, so an outline may be concave, or cross itself. The program refuses
+// one that's just a point, or that doubles back, as any other that's all in a line does.
+pub type Outline = [Corner; 4]
+  where it.any(corner => corner != it[0])
+    and doubled_points(it.map(((z, r)) => (Int(z), Int(r)))).is_empty()
+
+pub data AnyTool { cutter: Outline, holder: Outline, stickout: Small }
 
 pub fn AnyTool.build(self, name: Str) -> Tool {
   cutter = @cutter.map(((z, r)) => (Int(z), Int(r)))

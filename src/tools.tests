@@ -23,7 +23,14 @@ test "a cutter of the part's own shape finishes it" (any_work: AnyWork) {
   work = any_work.build()
   profile = work.profile.map(point => (Int(point.z), Int(point.r)))
   (end, length) = (profile[profile.size - 1].0, Int(work.stock.length))
-  outline = profile + [(end, 0), (length, 0), (length, 10), (0, 10)]
+
+  // A profile may double back along a shoulder. A cutter may not, so it has only each one's ends.
+  var outline = List<(Int, Int)>()
+  for shoulder in (profile + [(end, 0), (length, 0), (length, 10)]).chunks_by(point => point.0) {
+    outline.extend([shoulder[0], shoulder[shoulder.size - 1]])
+  }
+
+  outline.push((0, 10))
   expect surface(work, tool("form", outline, box(0, 10, length, 20))) == work.radii
 }
 
@@ -35,15 +42,6 @@ test "the holder stops on the part, and on the chuck" {
 test "a blunt tool passes the axis to face the end" {
   blunt = tool("blunt", [(0, 2), (4, 0), (4, 20), (0, 20)], box(0, 20, 4, 30))
   expect surface(bar(9, 8, [(0, 5), (5, 5)]), blunt)[5..] == [0, 0, 0]
-}
-
-test "a line of no thickness is a side like any other, unless it's upright" {
-  holder = box(0, 20, 4, 30)
-  upright = tool("upright", box(0, 5, 4, 20) + [(0, 5), (0, 0)], holder)
-  slanted = tool("slanted", box(0, 5, 4, 20) + [(0, 5), (1, 0)], holder)
-  cylinder = bar(9, 9, [(0, 8), (9, 8)])
-  expect upright.deepest_path(cylinder).last() == 3
-  expect slanted.deepest_path(cylinder).last() == 8
 }
 
 // The rest is a slow model, which tries every height and compares edges as exact fractions.
