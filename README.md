@@ -77,8 +77,8 @@ and a 10 m bar with its five tools about 8 s and 1.5 GB.
 
 For every part and every set of tools, once they've been read, if the run doesn't crash:
 - No point on a side of a cutter or a holder is inside the profile that you gave or the chuck, at
-  the deepest position or on the way in. That includes points between whole microns. Upright sides
-  are left out, since the other sides bound a polygon from below.
+  the deepest position or on the way in. That includes upright sides, points between whole microns,
+  and the seams where two pieces of the profile or the chuck meet.
 - One micron deeper, such a point would be inside that profile or that chuck, unless the whole
   cutter has already passed the axis.
 - What a tool leaves is the rounded part, and just what its cutter misses from those positions,
@@ -95,13 +95,16 @@ For every part and every set of tools, once they've been read, if the run doesn'
   Places are listed once each, in order, with their true thickness and area.
 - A profile, a stock and a chuck whose numbers are in range are accepted just when they fit
   together.
+- An outline whose corners aren't all in a line is accepted just when no two of its sides share more
+  than a point.
 
 The rules on areas, steps, warnings and places are claims about the `Survey` type, which the report
 and the pictures are made from. The proofs stop there, and say nothing of the text that's written.
 
 ## What's only tested
 
-- Reading the files, and passing what they say to the survey.
+- Reading the files, and passing what they say to the survey. That includes refusing an outline
+  that's all in a line, and the message for one that doubles back.
 - The report, the sketch, the SVG and the CSV. Tests read each back on random input: every name and
   figure in the report, the sketch's heights and shading, the SVG's color at each spot and where it
   draws each tool, and every position in the CSV. The colors of up to 24 steps are tested to look

@@ -2,7 +2,8 @@
 // chuck, and nothing else stops it. The other claims speak of columns, through helpers that the
 // code shares. These use only the outlines that the user gave, and cover the points between whole
 // microns too.
-import ./geometry { Edge, gap_above, max_microns, stays_above, stays_over }
+import ./geometry { Edge, Point, Polygon, gap_above, max_microns, stays_above, stays_over }
+import ./overlap
 import ./tools { Tool, is_safe, side_is_safe }
 import ./workpiece { Workpiece }
 
@@ -93,7 +94,9 @@ pub proof fn never_enters(work: Workpiece, tool: Tool, z: Int, r: Int, side: Edg
 
   spec at = z - tool.positions(work).start
   tools.safe_higher(work, tool, z, tool.deepest_path(work)[at], r)
-  safe_is_outside(work, tool, z, r, side, spot)
+  spec outline = if tool.cutter.sides.has(side) { tool.cutter } else { tool.holder }
+  safe_is_outside(work, tool, z, r, outline, side, spot)
+  inside_is_buried(work, moved(spot, z, r))
 }
 
 // With the tool's origin at (z, r), some point on this side is inside the part or the chuck.

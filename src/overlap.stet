@@ -1,5 +1,7 @@
 // Finds where an outline doubles back along itself.
-import ./geometry { Edge, Point, gap_above }
+import ./geometry { Edge, Point, gap_above, max_microns }
+
+part proofs/overlap
 
 // Two of the sides, neighbors or not, share more than a single point.
 pub spec fn doubles_back(sides: [Edge]) -> Bool {
@@ -47,14 +49,24 @@ pub fn find(sides: [Edge]) -> Point? {
     .filter(at => stretches[at].start < stretches[at].end)
     .sorted_by(at => (stretches[at].line, stretches[at].start))
   for at in 1..order.size {
+    invariant every done in 1..at {
+      not runs_into(stretches[order[done - 1]], stretches[order[done]])
+    }
+
     (earlier, later) = (stretches[order[at - 1]], stretches[order[at]])
-    if later.line == earlier.line and later.start < earlier.end { return later.first_corner }
+    if later.line == earlier.line and later.start < earlier.end {
+      proof overlap_is_shared(sides, order[at - 1], order[at], earlier, later)
+      return later.first_corner
+    }
   }
 
+  proof none_is_shared(sides, stretches, order)
   none
 }
 
 fn stretch_of(side: Edge) -> Stretch {
+  claim is_stretch_of(result, side)
+
   (left, right) = (side.left, side.right)
   if side.width() == 0 {
     (low, high) = if left.r < right.r { (left, right) } else { (right, left) }
@@ -63,6 +75,7 @@ fn stretch_of(side: Edge) -> Stretch {
 
   steps = side.width().gcd(side.rise())
   (run, rise) = (side.width() / steps, side.rise() / steps)
+  proof reduces(side.width(), side.rise(), run, rise)
   Stretch {
     line: (run, rise, run * left.r - rise * left.z),
     start: left.z,

@@ -1,34 +1,138 @@
 part of clearance
 
-proof fn safe_is_outside(work: Workpiece, tool: Tool, z: Int, r: Int, side: Edge, spot: Spot) {
+proof fn safe_is_outside(
+  work: Workpiece,
+  tool: Tool,
+  z: Int,
+  r: Int,
+  outline: Polygon,
+  side: Edge,
+  spot: Spot,
+) {
   require is_safe(work, tool, z, r), -2 * max_microns <= z <= 2 * max_microns
-  require tool.cutter.sides.has(side) or tool.holder.sides.has(side)
-  require spot.scale > 0, lies_on_slanted(spot, side)
-  claim not is_in_chuck(moved(spot, z, r), work)
-  claim every at in 1..work.profile.size {
-    not is_in_part(moved(spot, z, r), Edge { left: work.profile[at - 1], right: work.profile[at] })
+  require outline == tool.cutter or outline == tool.holder, outline.sides.has(side)
+  require spot.scale > 0, lies_on(spot, side)
+  claim not is_buried(moved(spot, z, r), work)
+
+  if lies_on_slanted(spot, side) {
+    slanted_is_outside(work, z, r, side, spot)
+  } else {
+    spec foot = if side.left.r < side.right.r { side.left } else { side.right }
+    prove outline.corners.has(foot)
+    slanted_side_below(outline, foot)
+    prove every other in outline.sides {
+      if ends_below(other, foot) { not is_buried(moved(spot, z, r), work) }
+    } by {
+      spec corner = if other.left.z == foot.z { other.left } else { other.right }
+      spec lower = Spot { z: spot.z, r: corner.r * spot.scale, scale: spot.scale }
+      mul_monotonic(corner.r, foot.r, spot.scale)
+      slanted_is_outside(work, z, r, other, lower)
+      buried_lower(work, moved(spot, z, r), moved(lower, z, r))
+    }
+  }
+}
+
+proof fn inside_is_buried(work: Workpiece, spot: Spot) {
+  require spot.scale > 0
+  claim if is_inside(spot, work) { is_buried(spot, work) }
+}
+
+proof fn buried_lower(work: Workpiece, spot: Spot, lower: Spot) {
+  require lower.z == spot.z, lower.scale == spot.scale, lower.r <= spot.r, spot.scale > 0
+  claim if is_buried(spot, work) { is_buried(lower, work) }
+
+  prove every piece: Edge {
+    if is_beside_piece(spot, piece, 1) { is_beside_piece(lower, piece, 1) }
   }
 
+  prove every piece: Edge {
+    if is_beside_piece(spot, piece, -1) { is_beside_piece(lower, piece, -1) }
+  }
+}
+
+// The side goes on from the spot on at least one hand, and is above the metal there.
+proof fn slanted_is_outside(work: Workpiece, z: Int, r: Int, side: Edge, spot: Spot) {
+  require side_is_safe(work, side, z, r), -2 * max_microns <= z <= 2 * max_microns
+  require spot.scale > 0, lies_on_slanted(spot, side)
+  claim not is_buried(moved(spot, z, r), work)
+
   spec placed = moved(spot, z, r)
+  spec way = if spot.z < side.right.z * spot.scale { 1 } else { -1 }
   spec own = min(spot.z.floor_div(spot.scale), side.right.z - 1)
   spec column = own + z
   prove column * spot.scale <= placed.z <= (column + 1) * spot.scale
-  prove side_is_safe(work, side, z, r)
+  prove 2 * column * spot.scale < nudged(placed, way).z < 2 * (column + 1) * spot.scale
   if column < 0 {
     spec level = work.radius_at(column)
     above_between(side, own, level - r, spot)
   }
 
+  prove not is_in_chuck(nudged(placed, way), work)
   prove every at in 1..work.profile.size {
-    not is_in_part(placed, Edge { left: work.profile[at - 1], right: work.profile[at] })
+    not is_beside_piece(placed, Edge { left: work.profile[at - 1], right: work.profile[at] }, way)
   } by {
     spec piece = Edge { left: work.profile[at - 1], right: work.profile[at] }
-    if is_in_part(placed, piece) {
+    if is_beside_piece(placed, piece, way) {
       prove work.pieces().has(piece)
       prove piece.left.z <= column < piece.right.z
       over_between(side, z, r, piece, column, spot)
     }
   }
+
+  prove not has_metal_beside(placed, work, way)
+}
+
+// The side isn't upright, and has an end at the point or straight below it.
+spec fn ends_below(side: Edge, point: Point) -> Bool {
+  side.left.z < side.right.z
+    and ((side.left.z == point.z and side.left.r <= point.r)
+      or (side.right.z == point.z and side.right.r <= point.r))
+}
+
+// One side arrives at a corner and another leaves it. Unless one is slanted or leads to a lower
+// corner, both rise straight from it, and the outline doubles back.
+proof fn slanted_side_below(outline: Polygon, foot: Point) {
+  require outline.corners.has(foot)
+  claim any side in outline.sides { ends_below(side, foot) }
+  decreases foot.r + max_microns
+
+  spec corners = outline.corners
+  spec leaving = leaves(corners, foot, true)
+  spec arriving = leaves(corners, foot, false)
+  spec next = corners[(leaving + 1) % corners.size]
+  spec previous = corners[arriving]
+  prove outline.sides[leaving] == Edge.between(foot, next)
+  prove outline.sides[arriving] == Edge.between(previous, foot)
+  if next.z != foot.z {
+    prove ends_below(outline.sides[leaving], foot)
+  } else if previous.z != foot.z {
+    prove ends_below(outline.sides[arriving], foot)
+  } else if next.r < foot.r {
+    slanted_side_below(outline, next)
+  } else if previous.r < foot.r {
+    slanted_side_below(outline, previous)
+  } else {
+    spec nearer = if next.r < previous.r { next } else { previous }
+    prove overlap.share(
+      outline.sides[max(leaving, arriving)],
+      outline.sides[min(leaving, arriving)],
+      foot,
+      nearer,
+    )
+    prove overlap.is_on_shared_stretch(outline.sides, foot)
+  }
+}
+
+// The place of a side that goes from `point` to another corner, or else the other way.
+spec fn leaves(corners: [Point], point: Point, is_leaving: Bool) -> Int {
+  require corners.has(point), any corner in corners { corner != point }
+  claim 0 <= result < corners.size
+  claim (corners[result] == point) == is_leaving
+  claim (corners[(result + 1) % corners.size] == point) != is_leaving
+
+  start = corners.find_where(corner => (corner == point) == is_leaving) else 0
+  skipped = corners[start..].find_where(corner => (corner == point) != is_leaving)
+  if skipped is some(count) { start + count - 1 } else { corners.size - 1 }
 }
 
 // A straight line's gap inside a column is a blend of its gaps at the column's two sides.
