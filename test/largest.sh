@@ -53,3 +53,21 @@ cat > form.json <<'END'
 END
 
 "$PROGRAM" cone.json form.json | grep 'The whole part is reached, to within 0.000 mm'
+
+# An outline of 200,000 corners, whose sides all span the same 20 m, is checked for doubling back.
+zigzag() {
+  awk -v last="$1" 'BEGIN {
+    printf "{\"tools\": [{\"name\": \"plain\", \"cutter\": [[0, 0], [1, 0], [1, 1]], \"holder\": [[0, 1], [1, 1], [1, 2]]},\n"
+    printf "{\"name\": \"zigzag\", \"cutter\": [[0, 0], [1, 0], [1, 1]], \"holder\": [\n"
+    for (r = 0; r < 200000; r++) printf "[%d, %d],\n", (r % 2 ? 10000000 : -10000000), r
+    printf "%s]}]}\n", last
+  }' > zigzag.json
+  "$PROGRAM" speck.json zigzag.json --path plain
+}
+
+zigzag '[10000000, 200000]' > path
+printf 'z,r\n-1,2\n0,1\n' | diff - path
+code=0
+zigzag '[10000000, 1]' 2> error || code=$?
+test "$code" = 2
+grep -F 'tools[1].holder: doubles back at [-10000000, 0]' error
