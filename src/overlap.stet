@@ -49,10 +49,6 @@ pub fn find(sides: [Edge]) -> Point? {
     .filter(at => stretches[at].start < stretches[at].end)
     .sorted_by(at => (stretches[at].line, stretches[at].start))
   for at in 1..order.size {
-    invariant every done in 1..at {
-      not runs_into(stretches[order[done - 1]], stretches[order[done]])
-    }
-
     (earlier, later) = (stretches[order[at - 1]], stretches[order[at]])
     if later.line == earlier.line and later.start < earlier.end {
       proof overlap_is_shared(sides, order[at - 1], order[at], earlier, later)

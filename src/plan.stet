@@ -260,8 +260,8 @@ fn sequence(work: Workpiece, reaches: [Reach], chosen: [Size], tolerance: Length
     holds_part(work, reach.surface) and fits_path(work, reach)
   }
 
-  claim warns_only_if_stuck(work, reaches, tolerance, result.steps)
   proved require every tool in chosen { tool < reaches.size }
+  claim warns_only_if_stuck(work, reaches, tolerance, result.steps)
   claim every tool in chosen { is_nowhere_above(result.surface, reaches[tool].surface) }
   claim holds_part(work, result.surface)
   claim every step in result.steps { chosen.has(step.tool) and step.removed > 0 }

@@ -72,7 +72,15 @@ pub fn find(work: Workpiece, reach: Reach, before: [Int], tolerance: Length) -> 
     cut_from_path(work, reach, before, after, path, column, freely_cut[column], reached + tolerance)
   }
 
-  leftovers.stretches(without_rubbing, after, tolerance)
+  rubs = leftovers.stretches(without_rubbing, after, tolerance)
+
+  // A rub starts at a column that can't be cut freely.
+  prove every rub in rubs {
+    before[rub.start] > reach.surface[rub.start] + tolerance
+      and not can_cut(work, reach, before, rub.start, reach.surface[rub.start] + tolerance)
+  }
+
+  rubs
 }
 
 // The tool's path, raised wherever its holder would be inside `metal`. Finished columns are left

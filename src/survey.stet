@@ -92,8 +92,6 @@ pub proof fn no_warning_is_avoidable(survey: Survey, order: [Step]) {
       plan.clear_tools_come_first(
         survey.work, survey.reaches, survey.tolerance, steps, at, order, order.size,
       )
-      prove plan.removes_new(survey.work, survey.reaches, steps[..at], steps[at].tool)
-      prove every earlier in 0..at { steps[earlier].tool != steps[at].tool }
     }
   }
 }

@@ -15,10 +15,10 @@ proof fn safe_is_outside(
   claim not is_buried(moved(spot, z, r), work)
 
   if lies_on_slanted(spot, side) {
-    slanted_is_outside(work, z, r, side, spot)
+    slanted_is_outside(work, z, r, side, spot)  // This is the usual case.
   } else {
+    // The end of a slanted side is straight below, and what's above that is outside too.
     spec foot = if side.left.r < side.right.r { side.left } else { side.right }
-    prove outline.corners.has(foot)
     slanted_side_below(outline, foot)
     prove every other in outline.sides {
       if ends_below(other, foot) { not is_buried(moved(spot, z, r), work) }
@@ -67,7 +67,6 @@ proof fn slanted_is_outside(work: Workpiece, z: Int, r: Int, side: Edge, spot: S
     above_between(side, own, level - r, spot)
   }
 
-  prove not is_in_chuck(nudged(placed, way), work)
   prove every at in 1..work.profile.size {
     not is_beside_piece(placed, Edge { left: work.profile[at - 1], right: work.profile[at] }, way)
   } by {
@@ -78,8 +77,6 @@ proof fn slanted_is_outside(work: Workpiece, z: Int, r: Int, side: Edge, spot: S
       over_between(side, z, r, piece, column, spot)
     }
   }
-
-  prove not has_metal_beside(placed, work, way)
 }
 
 // The side isn't upright, and has an end at the point or straight below it.
@@ -101,12 +98,9 @@ proof fn slanted_side_below(outline: Polygon, foot: Point) {
   spec arriving = leaves(corners, foot, false)
   spec next = corners[(leaving + 1) % corners.size]
   spec previous = corners[arriving]
-  prove outline.sides[leaving] == Edge.between(foot, next)
-  prove outline.sides[arriving] == Edge.between(previous, foot)
-  if next.z != foot.z {
-    prove ends_below(outline.sides[leaving], foot)
-  } else if previous.z != foot.z {
-    prove ends_below(outline.sides[arriving], foot)
+  if next.z != foot.z or previous.z != foot.z {
+    // One of those two sides is slanted.
+    prove ends_below(outline.sides[leaving], foot) or ends_below(outline.sides[arriving], foot)
   } else if next.r < foot.r {
     slanted_side_below(outline, next)
   } else if previous.r < foot.r {

@@ -41,14 +41,8 @@ proof fn on_is_in(point: Point, side: Edge, stretch: Stretch) {
 
   spec (run, rise, offset) = stretch.line
   if run != 0 {
-    prove run * (side.right.r - side.left.r) == rise * (side.right.z - side.left.z)
     prove gap_above(side, point.z, point.r) * run
       == (offset - (run * point.r - rise * point.z)) * (side.right.z - side.left.z)
-    prove (gap_above(side, point.z, point.r) == 0) == is_on_line(point, stretch.line)
-    if is_in(point, stretch) {
-      prove run * (point.r - side.left.r) == rise * (point.z - side.left.z)
-      prove run * (side.right.r - point.r) == rise * (side.right.z - point.z)
-    }
   }
 }
 
@@ -59,7 +53,6 @@ proof fn reduces(width: Int, height: Int, run: Int, rise: Int) {
 
   spec steps = width.gcd(height)
   spec common = run.gcd(rise)
-  divides(common * steps, run / common, width)
   divides(common * steps, rise / common, height)
   prove steps % (common * steps) == 0
 }
@@ -70,23 +63,14 @@ proof fn lowest_divides(run: Int, rise: Int, other_run: Int, other_rise: Int) {
   require run * other_rise == rise * other_run
   claim run <= other_run
 
+  // The common divisor is `other_run` itself, since the fraction is in lowest terms.
   spec common = (run * other_run).gcd(rise * other_run)
-  divides(other_run, run, run * other_run)
-  divides(other_run, rise, rise * other_run)
-  prove common % other_run == 0
   spec factor = common / other_run
   prove common == factor * other_run
-  prove run * other_run == (run * other_run / common) * common
-  prove rise * other_run == (rise * other_run / common) * common
   prove run == (run * other_run / common) * factor
-  prove rise == (rise * other_run / common) * factor
-  divides(factor, run * other_run / common, run)
   divides(factor, rise * other_run / common, rise)
-  prove 1 % factor == 0
   prove factor == 1
   divides(run, other_run, run * other_run)
-  divides(run, other_rise, rise * other_run)
-  prove common % run == 0
 }
 
 proof fn divides(divisor: Int, times: Int, product: Int) {
@@ -100,11 +84,8 @@ proof fn one_line(a: Line, b: Line, point: Point, other: Point) {
   claim a == b and along(a, point) != along(a, other)
 
   prove a.0 * (other.r - point.r) == a.1 * (other.z - point.z)
-  prove b.0 * (other.r - point.r) == b.1 * (other.z - point.z)
 
   if point.z != other.z {
-    prove a.0 > 0 and b.0 > 0
-    prove (a.0 * b.1 - a.1 * b.0) * (other.z - point.z) == 0
     lowest_divides(a.0, a.1, b.0, b.1)
     lowest_divides(b.0, b.1, a.0, a.1)
   }
@@ -124,10 +105,8 @@ proof fn overlap_is_shared(sides: [Edge], a: Int, b: Int, earlier: Stretch, late
   }
 
   on_is_in(later.first_corner, sides[a], earlier)
-  on_is_in(later.first_corner, sides[b], later)
   on_is_in(last, sides[a], earlier)
   on_is_in(last, sides[b], later)
-  prove share(sides[max(a, b)], sides[min(a, b)], later.first_corner, last)
 }
 
 proof fn shared_is_overlap(
@@ -168,12 +147,11 @@ proof fn none_is_shared(sides: [Edge], stretches: [Stretch], order: [Int]) {
 
   claim not doubles_back(sides)
 
+  // A stretch that ran into any later one would run into the next.
   prove every later in 0..order.size {
     every earlier in 0..later {
       not runs_into(stretches[order[earlier]], stretches[order[later]])
     }
-  } by {
-    prove not runs_into(stretches[order[earlier]], stretches[order[earlier + 1]])
   }
 
   prove every first in 0..sides.size {

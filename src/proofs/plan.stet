@@ -54,8 +54,6 @@ proof fn one_more_step(
   claim were_stuck(work, reaches, chosen, tolerance, steps + [step], surface)
 
   prove surface == surface_after(work, reaches, steps)
-  prove (steps + [step])[..steps.size] == steps
-  prove every at in 0..steps.size { (steps + [step])[..at] == steps[..at] }
 }
 
 proof fn radius_is_lowest(work: Workpiece, reaches: [Reach], steps: [Step], column: Int) {

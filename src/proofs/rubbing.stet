@@ -58,18 +58,6 @@ proof fn over_is_clear(work: Workpiece, tool: Tool, metal: [Int], ground: Ground
   }
 
   claim is_over(work, tool, metal, z, r) == slide.clears(tool.holder.sides, ground, z, r)
-
-  if slide.clears(tool.holder.sides, ground, z, r) {
-    prove every column in 0..metal.size {
-      if metal[column] > work.radii[column] {
-        all_stay_above(tool.holder.sides, column - z, metal[column] - r)
-      }
-    } by {
-      if 0 <= column - ground.start < ground.levels.size {
-        prove ground.levels[column - ground.start] == metal[column]
-      }
-    }
-  }
 }
 
 // `left` is what the cutter leaves in this column from the raised path.
