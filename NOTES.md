@@ -33,8 +33,8 @@ None.
 - Tools' names have to differ, and an unknown field in either file is refused.
 - Tools are dropped while the rest can do without them, beginning with those that remove least, and
   of two that are alike the later one.
-- Each step takes the chosen tool that removes most, of those that would get no warning there, or of
-  all that are unused if each would get one. A tie goes to the tool that's listed first.
+- Each step takes the unused chosen tool that removes most, of those that would get no warning
+  there, or of them all if each would get one. A tie goes to the tool that's listed first.
 - Thickness and tolerance are measured along the radius.
 - A leftover is "by the chuck" if it starts at z = 0, a "groove" if the part rises on both sides of
   it, and otherwise a "corner". Thinner metal between two thick places joins them into one.

@@ -32,6 +32,9 @@ warns, and still counts the cut. So after a warning, the rest of that step, the 
 totals all assume that the metal it names was removed somehow. No warning doesn't mean that any
 order of cuts within a step is safe: you still have to rough in layers.
 
+Each step takes the tool that removes most, of those that would get no warning there. If every one
+would get a warning, it takes the one that removes most anyway.
+
 ## The two files
 
 Every number is in whole microns, up to 10 m. A point is `[z, r]`: z runs along the bar from the
@@ -71,7 +74,8 @@ To measure metal, the bar is divided into columns 1 µm wide. The part is rounde
 micron in each, and a column counts as cut to the lowest that a cutter gets in it, rounded down, but
 no lower than the rounded part. So cylinders and shoulders are exact, and a taper is a staircase of
 1 µm columns. Areas are of the half section, from the axis outward. The example takes under 0.1 s,
-and a 10 m bar with its five tools about 8 s and 1.5 GB.
+and a 10 m bar with its five tools about 8 s and 1.5 GB. Warnings make it slower, since each step
+then tries other tools: 24 steps on a 1 m bar take about 30 s if every one has a warning.
 
 ## What's proved
 
