@@ -5,19 +5,26 @@ None.
 
 ## Rules that must always hold
 1. Neither a tool nor its holder ever enters the finished part or the chuck, upright sides included.
-2. A tool goes as deep as it safely can, so a groove is only called out of reach if it is.
-3. The area removed and the area remaining add up exactly to the starting stock.
-4. A tool is in the sequence only if it removes something new.
-5. Keeping the sequence short never leaves metal, beyond the tolerance, that some tool could remove.
-6. If some order of the chosen tools has no warning, the report has none.
+2. No point of a roughing tool or its holder ever enters the roughed shape, so the whole allowance
+   is there when roughing ends.
+3. A tool goes as deep as it safely can, so a groove is only called out of reach if it is.
+4. The area removed and the area remaining add up exactly to the starting stock.
+5. Every step removes something new, and none can be left out of its own stage.
+6. The whole sequence leaves no metal, beyond the tolerance, that some tool could remove.
+7. The stages are roughing, finishing and grooving, in that order, and they never mix.
+8. If some order of the chosen tools that keeps the stages has no warning, the report has none.
 
 ## Other rules
-- Only the finished part and the chuck stop a tool. A step gets a warning where its cut can't be
-  made without the holder entering stock that's still there when the step ends. That cut still
-  counts, and `--path` still lists it.
-- The sequence needn't be the shortest, so long as no step can be left out.
+- Only the finished part, the chuck and, for a roughing tool, the roughed shape stop a tool. A step
+  gets a warning where its cut can't be made without the holder entering stock that's still there
+  when the step ends. That cut still counts, and `--path` still lists it.
+- The roughed shape ends where the stock does, and the chuck doesn't count as part beside it.
+- A `use` or an `allowance` of `null` is refused. With no roughing tool, an allowance does nothing.
+- The sequence needn't be the shortest, so long as no step can be left out of its stage.
+- In every stage, roughing too, a column is finished when it's within the tolerance of the part.
+- A `use` on any tool in the rack, chosen or not, adds the `use` column and the table of cuts.
 - A profile may touch the axis before its end, as a parting cut does. What lies beyond is still part.
-- A tool that's given only as outlines is judged by its shape, so a parting blade may rough.
+- Within its stage a tool is judged by its shape, so a parting blade with no `use` may turn a shaft.
 - Areas are of the half section, so the stock's is its radius times its length.
 - Numbers beyond 10 m are refused. There's no limit on tools or corners.
 - Touching isn't entering, so a tool fits a groove of exactly its own shape.
@@ -31,10 +38,10 @@ None.
 - A cutter or a holder is refused if any two of its sides share more than a point, whichever tool
   `--path` names. The message gives one corner on one such stretch, in the first outline with any.
 - Tools' names have to differ, and an unknown field in either file is refused.
-- Tools are dropped while the rest can do without them, beginning with those that remove least, and
-  of two that are alike the later one.
-- Each step takes the unused chosen tool that removes most, of those that would get no warning
-  there, or of them all if each would get one. A tie goes to the tool that's listed first.
+- A stage's tools are dropped while the rest of them can do without them, beginning with those that
+  remove least of what the earlier stages left, and of two that are alike the later one.
+- Each step takes its stage's unused chosen tool that removes most, of those that would get no
+  warning there, or of them all if each would get one. A tie goes to the tool that's listed first.
 - Thickness and tolerance are measured along the radius.
 - A leftover is "by the chuck" if it starts at z = 0, a "groove" if the part rises on both sides of
   it, and otherwise a "corner". Thinner metal between two thick places joins them into one.
