@@ -2,7 +2,7 @@
 import json { Json }
 import ./geometry { Coordinate, Length, Point, Polygon }
 import ./tools { Tool }
-import ./workpiece { Chuck, Mistake, Stock, Workpiece }
+import ./workpiece { Allowance, Chuck, Mistake, Stock, Workpiece, no_allowance }
 
 // The message begins with the place in the file, as in `profile[2]`.
 pub data Invalid { message: Text }
@@ -16,7 +16,13 @@ type Name = Text
     "can't be blank or have control characters"
 
 // Rounding to whole microns can leave 1 µm on a taper, which isn't worth a tool or a mention.
-data PartFile is Json { stock: Stock, chuck: Chuck, profile: Pairs, tolerance: Length = 1 }
+data PartFile is Json {
+  stock: Stock,
+  chuck: Chuck,
+  profile: Pairs,
+  tolerance: Length = 1,
+  allowance: Allowance = no_allowance,
+}
 
 data ToolEntry is Json { name: Name, cutter: Corners, holder: Corners }
 data ToolsFile is Json { tools: List<ToolEntry> }
@@ -25,7 +31,7 @@ pub data Job { work: Workpiece, tolerance: Length }
 
 pub fn read_job(source: [u8]) -> Job {
   file = decode<PartFile>(source)
-  work = Workpiece(points(file.profile), file.stock, file.chuck) catch mistake {
+  work = Workpiece(points(file.profile), file.stock, file.chuck, file.allowance) catch mistake {
     fail Invalid { message: explain(mistake) }
   }
 

@@ -24,6 +24,34 @@ test "a part is read, with a tolerance of 1 unless it gives one" {
   expect read_job(part_with(`"profile": [[0, 4], [2, 2]], "tolerance": 0`)).tolerance == 0
 }
 
+fn part_with_allowance(allowance: Str) -> Text {
+  part_with(`"profile": [[0, 4], [2, 2]], "allowance": ` + allowance)
+}
+
+test "an allowance is 0 unless the part gives one" {
+  expect read_job(part_with(`"profile": [[0, 4], [2, 2]]`)).work.allowance
+    == Allowance { radial: 0, axial: 0 }
+  expect read_job(part_with_allowance(`{"radial": 10000000, "axial": 0}`)).work.allowance
+    == Allowance { radial: 10_000_000, axial: 0 }
+}
+
+test "an allowance needs both numbers, each from 0 to 10 m" {
+  (allowance, place) = each(
+    (`{"radial": 3}`, "allowance.axial"),
+    (`{"axial": 3}`, "allowance.radial"),
+    (`{"radial": -1, "axial": 0}`, "allowance.radial"),
+    (`{"radial": 0, "axial": 10000001}`, "allowance.axial"),
+    (`{"radial": 0.5, "axial": 0}`, "allowance.radial"),
+    (`{"radial": 0, "axial": null}`, "allowance.axial"),
+    (`{"radial": 0, "axial": 0, "face": 0}`, "allowance.face"),
+    ("[3, 1]", "allowance"),
+    ("3", "allowance"),
+    ("null", "allowance"),
+  )
+
+  expect part_error(part_with_allowance(allowance)).starts_with("{place}: ")
+}
+
 test "every field of a part and of a tool arrives in its place" {
   work = read_job(part_with(`"profile": [[0, 4], [3, 2]]`)).work
   expect work.stock == Stock { radius: 5, length: 4 }

@@ -2,7 +2,7 @@
 import ./geometry { Point, Polygon }
 import ./survey { Survey }
 import ./tools { Tool }
-import ./workpiece { Chuck, Stock, Workpiece }
+import ./workpiece { Allowance, Chuck, Stock, Workpiece }
 
 pub fn points(pairs: [(Int, Int)]) -> List<Point> { pairs.map(((z, r)) => Point { z, r }) }
 
@@ -10,6 +10,20 @@ pub fn points(pairs: [(Int, Int)]) -> List<Point> { pairs.map(((z, r)) => Point 
 pub fn bar(radius: Int, length: Int, profile: [(Int, Int)]) -> Workpiece {
   chuck = Chuck { jaw_radius: radius, jaw_length: 0, body_radius: radius }
   Workpiece(points(profile), Stock { radius, length }, chuck)
+}
+
+pub fn with_allowance(work: Workpiece, radial: Int, axial: Int) -> Workpiece {
+  Workpiece(work.profile, work.stock, work.chuck, Allowance { radial, axial })
+}
+
+// A slow model of the roughed shape in a column of the stock.
+pub fn model_roughed(work: Workpiece, column: Int) -> Int {
+  var highest = 0
+  for other, radius in work.radii {
+    if (other - column).abs() <= work.allowance.axial { highest = max(highest, radius) }
+  }
+
+  if highest == 0 { 0 } else { min(highest + work.allowance.radial, work.stock.radius) }
 }
 
 pub fn tool(name: Str, cutter: [(Int, Int)], holder: [(Int, Int)]) -> Tool {
@@ -80,6 +94,7 @@ pub data AnyWork {
   spare: Small,
   jaws: (Small, Small),
   body: Small,
+  allowance: (Small, Small),
 }
 
 pub fn AnyWork.build(self) -> Workpiece {
@@ -90,7 +105,8 @@ pub fn AnyWork.build(self) -> Workpiece {
   }
 
   chuck = Chuck { jaw_radius: 9 + @jaws.0, jaw_length: @jaws.1, body_radius: 1 + 3 * @body }
-  Workpiece(points(profile), Stock { radius: 9, length: z + @spare }, chuck)
+  allowance = Allowance { radial: @allowance.0 / 3, axial: @allowance.1 / 3 }
+  Workpiece(points(profile), Stock { radius: 9, length: z + @spare }, chuck, allowance)
 }
 
 pub data AnyJob {

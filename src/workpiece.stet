@@ -1,6 +1,7 @@
 // The bar in its chuck, and the part that's to be left of it. The bar leaves the jaws at z = 0.
 import json { Json }
 import ./geometry { Edge, Length, Point, max_microns, stays_below }
+import ./windows
 
 pub type Extent = Int where 1 <= it <= max_microns
 
@@ -8,6 +9,11 @@ pub data Stock is Json { radius: Extent, length: Extent }
 
 // The jaws reach back from z = 0, and the body goes on behind them without end.
 pub data Chuck is Json { jaw_radius: Extent, jaw_length: Length, body_radius: Extent }
+
+// The metal that roughing leaves for finishing, on the radius and along the bar.
+pub data Allowance is Json { radial: Length, axial: Length }
+
+pub const no_allowance = Allowance { radial: 0, axial: 0 }
 
 // Each number is a point's place in the profile, counted from 0.
 pub type Mistake =
@@ -21,6 +27,7 @@ pub type Workpiece {
   pub readonly stock: Stock,
   pub readonly chuck: Chuck,
   pub readonly profile: List<Point>,
+  pub readonly allowance: Allowance,
   pub readonly radii: List<Int>,  // The finished part's radius in each column of the stock.
 }
   claim is_valid(@profile, @stock, @chuck)
@@ -53,10 +60,18 @@ spec fn is_rounded_up(profile: [Point], column: Int, radius: Int) -> Bool {
   is_under(profile, column, radius) and (radius == 0 or not is_under(profile, column, radius - 1))
 }
 
-pub fn Workpiece.new(profile: [Point], stock: Stock, chuck: Chuck) -> Workpiece {
+pub fn Workpiece.new(
+  profile: [Point],
+  stock: Stock,
+  chuck: Chuck,
+  allowance: Allowance = no_allowance,
+) -> Workpiece {
   claim succeeds == is_valid(profile, stock, chuck)
   claim if succeeds {
-    result.profile == profile and result.stock == stock and result.chuck == chuck
+    result.profile == profile
+      and result.stock == stock
+      and result.chuck == chuck
+      and result.allowance == allowance
   }
 
   if chuck.jaw_radius < stock.radius { fail Mistake.jaws_inside_stock }
@@ -67,7 +82,7 @@ pub fn Workpiece.new(profile: [Point], stock: Stock, chuck: Chuck) -> Workpiece 
   }
 
   if profile.all(point => point.z == 0) { fail Mistake.no_length }
-  Workpiece { stock, chuck, profile, radii: column_radii(profile, stock) }
+  Workpiece { stock, chuck, profile, allowance, radii: column_radii(profile, stock) }
 }
 
 fn Stock.holds(self, point: Point) -> Bool { 0 <= point.z <= @length and 0 <= point.r <= @radius }
@@ -149,4 +164,29 @@ pub fn Workpiece.radius_at(self, column: Int) -> Length {
   } else {
     0
   }
+}
+
+// The radius of the roughed shape in this column, or 0 if it has nothing there.
+pub spec fn roughed_radius(work: Workpiece, column: Int) -> Int {
+  if column < 0 or column >= work.radii.size { return 0 }
+
+  (radial, axial) = (work.allowance.radial, work.allowance.axial)
+  highest =
+    work.radii[max(column - axial, 0)..min(column + axial + 1, work.radii.size)].max() else 0
+  if highest == 0 { 0 } else { min(highest + radial, work.stock.radius) }
+}
+
+// The staircase that roughing tools rest on, with a radius for each column of the stock.
+pub fn Workpiece.roughed(self) -> List<Int> {
+  claim result.size == @stock.length
+  claim every column, radius in result { radius == roughed_radius(self, column) }
+
+  // A window that's as long as the bar on each side already holds all of it.
+  margin = List.filled(min(@allowance.axial, @stock.length), 0)
+  highest = windows.maxima(margin + @radii + margin, 2 * margin.size + 1)
+  highest.map(radius => if radius == 0 {
+    0
+  } else {
+    min(radius + @allowance.radial, @stock.radius)
+  })
 }

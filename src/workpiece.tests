@@ -1,4 +1,4 @@
-import ./samples { bar, points }
+import ./samples { AnyWork, Small, bar, model_roughed, points, with_allowance }
 
 test "a shoulder is exact, and there's no part past the profile's end" {
   expect bar(9, 6, [(0, 5), (2, 5), (2, 3), (4, 3)]).radii == [5, 5, 3, 3, 0, 0]
@@ -31,4 +31,19 @@ test "a part that can't be turned from this bar is refused" {
     Stock { radius: 5, length: 2 },
     chuck,
   ) fails Mistake.jaws_inside_stock
+}
+
+test "the roughed shape is the part and its allowance, within the stock" {
+  work = bar(9, 9, [(0, 2), (3, 2), (3, 8), (4, 8), (4, 4), (6, 4)])
+  expect work.roughed() == work.radii
+  expect with_allowance(work, 2, 0).roughed() == [4, 4, 4, 9, 6, 6, 0, 0, 0]
+  expect with_allowance(work, 0, 1).roughed() == [2, 2, 8, 8, 8, 4, 4, 0, 0]
+  expect with_allowance(work, 2, 1).roughed() == [4, 4, 9, 9, 9, 6, 6, 0, 0]
+  expect with_allowance(work, 0, max_microns).roughed() == List.filled(9, 8)
+  expect with_allowance(work, max_microns, 0).roughed() == [9, 9, 9, 9, 9, 9, 0, 0, 0]
+}
+
+test "the roughed shape agrees with a slow model" (any_work: AnyWork, radial: Small, axial: Small) {
+  work = with_allowance(any_work.build(), radial, each(Int(axial), 4 * axial))
+  expect work.roughed() == List.filled_by(work.stock.length, column => model_roughed(work, column))
 }
