@@ -1,7 +1,7 @@
 // Reads the part's file and the tools' file, which are JSON.
 import json { Json }
 import ./geometry { Coordinate, Length, Point, Polygon }
-import ./tools { Tool }
+import ./tools { Tool, Use }
 import ./workpiece { Allowance, Chuck, Mistake, Stock, Workpiece, no_allowance }
 
 // The message begins with the place in the file, as in `profile[2]`.
@@ -24,7 +24,10 @@ data PartFile is Json {
   allowance: Allowance = no_allowance,
 }
 
-data ToolEntry is Json { name: Name, cutter: Corners, holder: Corners }
+data ToolEntry { name: Name, use: Use?, cutter: Corners, holder: Corners }
+
+ToolEntry is Json { null_is_none = false }
+
 data ToolsFile is Json { tools: List<ToolEntry> }
 
 pub data Job { work: Workpiece, tolerance: Length }
@@ -47,7 +50,7 @@ pub fn read_tools(source: [u8]) -> List<Tool> {
 
     cutter = read_outline(entry.cutter, "tools[{at}].cutter")
     holder = read_outline(entry.holder, "tools[{at}].holder")
-    rack.push(Tool { name: entry.name, cutter, holder })
+    rack.push(Tool { name: entry.name, cutter, holder, use: entry.use })
   }
 
   rack

@@ -101,6 +101,30 @@ test "a mistake in a tool says where it is" {
     == "tools[0].holder: needs three corners that aren't in a line"
 }
 
+fn vee_for(use: Str) -> Text { vee.replace(`"vee",`, "\"other\", \"use\": {use},") }
+
+test "a tool may have a use, and one without is a finishing tool" {
+  use = each(Use.all)
+  rack = read_tools("\{\"tools\": [{vee}, {vee_for("\"{use.name}\"")}]}")
+  expect rack[0].use is none and rack[0].stage() == :finishing
+  expect rack[1].use == use and rack[1].stage() == use
+}
+
+test "any other use is refused" {
+  use = each(
+    `"rough"`,
+    `"Roughing"`,
+    `""`,
+    "null",
+    "0",
+    `["roughing"]`,
+    `{"roughing": []}`,
+    `{"roughing": null}`,
+    `{"roughing": {}}`,
+  )
+  expect tools_error([vee, vee_for(use)]).starts_with("tools[1].use: ")
+}
+
 type Near = Int where -1 <= it <= 1
 type Nearby = Int where -3 <= it <= 3
 

@@ -1,7 +1,7 @@
 // Small shapes that the tests share.
 import ./geometry { Point, Polygon }
 import ./survey { Survey }
-import ./tools { Tool }
+import ./tools { Tool, Use }
 import ./workpiece { Allowance, Chuck, Stock, Workpiece }
 
 pub fn points(pairs: [(Int, Int)]) -> List<Point> { pairs.map(((z, r)) => Point { z, r }) }
@@ -29,6 +29,8 @@ pub fn model_roughed(work: Workpiece, column: Int) -> Int {
 pub fn tool(name: Str, cutter: [(Int, Int)], holder: [(Int, Int)]) -> Tool {
   Tool { name, cutter: Polygon(points(cutter)), holder: Polygon(points(holder)) }
 }
+
+pub fn used_for(use: Use?, plain: Tool) -> Tool { Tool { ..plain, use } }
 
 pub fn box(left: Int, bottom: Int, right: Int, top: Int) -> List<(Int, Int)> {
   [(left, bottom), (right, bottom), (right, top), (left, top)]
@@ -82,11 +84,11 @@ pub type Outline = [Corner; 4]
   where it.any(corner => corner != it[0])
     and doubled_points(it.map(((z, r)) => (Int(z), Int(r)))).is_empty()
 
-pub data AnyTool { cutter: Outline, holder: Outline, stickout: Small }
+pub data AnyTool { cutter: Outline, holder: Outline, stickout: Small, use: Use? }
 
 pub fn AnyTool.build(self, name: Str) -> Tool {
   cutter = @cutter.map(((z, r)) => (Int(z), Int(r)))
-  tool(name, cutter, @holder.map(((z, r)) => (Int(z), r + 2 * @stickout)))
+  used_for(@use, tool(name, cutter, @holder.map(((z, r)) => (Int(z), r + 2 * @stickout))))
 }
 
 pub data AnyWork {

@@ -1,19 +1,37 @@
 // Slides one tool in from the side at every micron along the bar, and finds what it cuts.
+import json { Json }
 import ./geometry {
   Coordinate, Edge, Polygon, Span, all_stay_above, max_microns, span_of, stays_above, stays_over,
 }
 import ./slide { Ground }
-import ./workpiece { Workpiece }
+import ./workpiece { Workpiece, roughed_radius }
 
 part proofs/tools
 
+// What a tool is for. These are also the stages of a sequence, in their order.
+pub type Use = roughing | finishing | grooving
+
+pub Use is Json
+
 // Both outlines are drawn around one origin, and a position says where that origin is. Only the
 // cutter removes metal.
-pub data Tool { name: Text, cutter: Polygon, holder: Polygon }
+pub data Tool { name: Text, cutter: Polygon, holder: Polygon, use: Use? = none }
 
-// With its origin at (z, r), no point of the cutter or the holder is inside the part or the chuck.
+pub fn Tool.stage(self) -> Use { @use else :finishing }
+
+// With its origin at (z, r), no point of the cutter or the holder is inside the part or the chuck,
+// or inside the roughed shape if it's a roughing tool.
 pub spec fn is_safe(work: Workpiece, tool: Tool, z: Int, r: Int) -> Bool {
-  every side in tool.cutter.sides + tool.holder.sides { side_is_safe(work, side, z, r) }
+  every side in tool.cutter.sides + tool.holder.sides {
+    side_is_safe(work, side, z, r) and if tool.use == :roughing { spares_roughed(work, side, z, r) }
+  }
+}
+
+pub spec fn spares_roughed(work: Workpiece, side: Edge, z: Int, r: Int) -> Bool {
+  every column in 0..work.stock.length {
+    level = roughed_radius(work, column)
+    level == 0 or stays_above(side, column - z, level - r)
+  }
 }
 
 pub spec fn side_is_safe(work: Workpiece, side: Edge, z: Int, r: Int) -> Bool {
@@ -65,12 +83,21 @@ pub fn Tool.deepest_path(self, work: Workpiece) -> List<Int> {
   span = span_of(outline)
   start = positions.start + span.start
 
-  // The tool rests on the profile itself. On a steep wall, the rounded radii are far above it.
-  chuck = List.filled_by(positions.size() + span.size(), at => {
-    if start + at < 0 { Int(work.radius_at(start + at)) } else { air }
+  // A tool rests on the profile itself, since on a steep wall the rounded radii are far above it.
+  // Only a roughing tool has a staircase to clear as well.
+  stairs = if @stage() == :roughing { work.roughed() } else { List<Int>() }
+  levels = List.filled_by(positions.size() + span.size(), at => {
+    column = start + at
+    if column < 0 {
+      Int(work.radius_at(column))
+    } else if column < stairs.size and stairs[column] > 0 {
+      stairs[column]
+    } else {
+      air
+    }
   })
 
-  ground = Ground { start, levels: chuck, slopes: work.pieces() }
+  ground = Ground { start, levels, slopes: work.pieces() }
   path = slide.resting_heights(outline, ground, positions.start, positions.size(), @full_plunge())
   prove every at in 0..path.size {
     path[at] == @full_plunge() or not is_safe(work, self, positions.start + at, path[at] - 1)

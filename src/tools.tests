@@ -1,4 +1,6 @@
-import ./samples { AnyTool, AnyWork, bar, blade, box, heights_in, tool }
+import ./samples {
+  AnyTool, AnyWork, bar, blade, box, heights_in, model_roughed, tool, used_for, with_allowance,
+}
 
 fn surface(work: Workpiece, cutter: Tool) -> List<Int> { cutter.reach(work).surface }
 
@@ -44,6 +46,28 @@ test "a blunt tool passes the axis to face the end" {
   expect surface(bar(9, 8, [(0, 5), (5, 5)]), blunt)[5..] == [0, 0, 0]
 }
 
+test "only a roughing tool leaves the allowance, and the chuck has none" {
+  work = with_allowance(bar(12, 12, [(0, 8), (3, 8), (3, 2), (8, 2), (8, 8), (9, 8)]), 2, 1)
+  slim = blade("3", 3, 12, 0)
+  rougher = used_for(:roughing, slim)
+  expect surface(work, rougher) == [10, 10, 10, 10, 4, 4, 4, 10, 10, 10, 0, 0]
+  expect rougher.deepest_path(work)[..4] == [12, 12, 12, 10]
+  expect surface(work, used_for(each(none, :finishing, :grooving), slim)) == work.radii
+}
+
+test "a roughing tool's holder stops on the allowance too" {
+  short = used_for(:roughing, blade("short", 1, 4, 2))
+  expect surface(with_allowance(grooved(), 1, 0), short) == [9, 9, 9, 5, 5, 5, 9, 9, 9]
+}
+
+test "a roughing tool rests on the staircase, even with no allowance" {
+  work = bar(9, 4, [(0, 9), (2, 1), (4, 9)])
+  vee = tool("vee", [(0, 9), (2, 1), (4, 9)], box(0, 9, 4, 20))
+  expect surface(work, vee) == work.radii
+  expect vee.deepest_path(work)[4] == 0
+  expect used_for(:roughing, vee).deepest_path(work)[4] == 4
+}
+
 // The rest is a slow model, which tries every height and compares edges as exact fractions.
 
 // The top of the part or the chuck at a column's two sides. It's empty if there's nothing there.
@@ -64,11 +88,19 @@ fn model_finished(work: Workpiece, column: Int) -> Int {
   model_metal(work, column).map(((over, under)) => over.ceil_div(under)).max() else 0
 }
 
+// The same, for what stops this tool.
+fn model_obstacle(work: Workpiece, cutter: Tool, column: Int) -> List<(Int, Int)> {
+  if cutter.use != :roughing or column < 0 { return model_metal(work, column) }
+
+  level = if column < work.stock.length { model_roughed(work, column) } else { 0 }
+  if level == 0 { [] } else { List.filled(2, (level, 1)) }
+}
+
 fn model_collides(work: Workpiece, cutter: Tool, z: Int, r: Int) -> Bool {
   for edge in cutter.cutter.sides + cutter.holder.sides {
     for column in edge.left.z..edge.right.z {
       heights = heights_in(edge.left, edge.right, column)
-      for side, (metal_over, metal_under) in model_metal(work, z + column) {
+      for side, (metal_over, metal_under) in model_obstacle(work, cutter, z + column) {
         (over, under) = heights[side]
         if (over + r * under) * metal_under < metal_over * under { return true }
       }
@@ -101,4 +133,11 @@ test "the path and the surface agree with a slow model" (any_work: AnyWork, any_
   }
 
   expect cutter.surface_after(work, path) == left
+}
+
+test "a roughing tool leaves the whole allowance" (any_work: AnyWork, any_tool: AnyTool) {
+  work = any_work.build()
+  for column, left in surface(work, used_for(:roughing, any_tool.build("any"))) {
+    expect left >= model_roughed(work, column)
+  }
 }
