@@ -1,7 +1,7 @@
-// Chooses a short sequence of tools, and adds up what each removes.
+// Chooses a short sequence of tools, one stage after another, and adds up what each removes.
 import ./geometry { Length, Span }
 import ./rubbing
-import ./tools { Reach, fits_path, holds_part }
+import ./tools { Reach, Use, fits_path, holds_part }
 import ./workpiece { Workpiece }
 
 part proofs/plan
@@ -71,8 +71,20 @@ spec fn surface_after(work: Workpiece, reaches: [Reach], steps: [Step]) -> [Int]
   range_list(0, work.radii.size).map(column => radius_after(work, reaches, steps, column))
 }
 
-// A step has a warning just when its holder would meet uncut stock, and only has one if each of the
-// later steps' tools would have had one in its place.
+// The place of the tool's stage in the order of stages.
+pub spec fn rank(reaches: [Reach], tool: Int) -> Int { Int(reaches[tool].tool.stage()) }
+
+// No step comes after one of a later stage.
+pub spec fn keeps_stages(reaches: [Reach], steps: [Step]) -> Bool {
+  every at, step in steps {
+    every earlier in 0..at {
+      rank(reaches, steps[earlier].tool) <= rank(reaches, step.tool)
+    }
+  }
+}
+
+// A step has a warning just when its holder would meet uncut stock, and only has one if the tool of
+// each later step in its stage would have had one in its place.
 pub spec fn warns_only_if_stuck(
   work: Workpiece,
   reaches: [Reach],
@@ -82,13 +94,14 @@ pub spec fn warns_only_if_stuck(
   every at, step in steps {
     step.rubs.is_empty() == is_clear_after(work, reaches, tolerance, steps[..at], step.tool)
       and (step.rubs.is_empty() or every later in at..steps.size {
-        not is_clear_after(work, reaches, tolerance, steps[..at], steps[later].tool)
+        rank(reaches, steps[later].tool) != rank(reaches, step.tool)
+          or not is_clear_after(work, reaches, tolerance, steps[..at], steps[later].tool)
       })
   }
 }
 
-// Without the step at `skipped`, some column would be left more than the tolerance above what a
-// tool could reach, or unfinished though a tool could finish it.
+// Without the step at `skipped`, its stage would leave some column more than the tolerance above
+// what one of the stage's tools could reach, or unfinished though one could finish it.
 pub spec fn is_needed(
   work: Workpiece,
   reaches: [Reach],
@@ -96,11 +109,14 @@ pub spec fn is_needed(
   steps: [Step],
   skipped: Int,
 ) -> Bool {
+  stage = rank(reaches, steps[skipped].tool)
   any column, finished in work.radii {
     any reach in reaches {
-      falls_short(work.stock.radius, finished, reach.surface[column], tolerance)
+      Int(reach.tool.stage()) == stage
+        and falls_short(work.stock.radius, finished, reach.surface[column], tolerance)
         and every at, step in steps {
           at == skipped
+            or rank(reaches, step.tool) > stage
             or falls_short(
               reaches[step.tool].surface[column],
               finished,
@@ -109,6 +125,29 @@ pub spec fn is_needed(
             )
         }
     }
+  }
+}
+
+// By the end of this tool's stage, it would do no better by more than the tolerance, and finish
+// nothing more.
+pub spec fn is_matched(
+  work: Workpiece,
+  reaches: [Reach],
+  tolerance: Int,
+  steps: [Step],
+  reach: Reach,
+) -> Bool {
+  every column, finished in work.radii {
+    not falls_short(work.stock.radius, finished, reach.surface[column], tolerance)
+      or any step in steps {
+        rank(reaches, step.tool) <= Int(reach.tool.stage())
+          and not falls_short(
+            reaches[step.tool].surface[column],
+            finished,
+            reach.surface[column],
+            tolerance,
+          )
+      }
   }
 }
 
@@ -135,7 +174,9 @@ pub fn choose(work: Workpiece, reaches: [Reach], tolerance: Length) -> Plan {
     step.removed == new_area(work, reaches, result.steps[..at], step.tool)
   }
 
+  claim keeps_stages(reaches, result.steps)
   claim every at in 0..result.steps.size { is_needed(work, reaches, tolerance, result.steps, at) }
+  claim every reach in reaches { is_matched(work, reaches, tolerance, result.steps, reach) }
 
   // No tool, used or not, would do better by more than the tolerance, or finish what the plan
   // doesn't.
@@ -148,36 +189,46 @@ pub fn choose(work: Workpiece, reaches: [Reach], tolerance: Length) -> Plan {
     }
   }
 
-  best = best_surface(work, reaches)
-  goals = List.filled_by(best.size, at => allowed_radius(work.radii[at], best[at], tolerance))
-  needed = needed_tools(work, reaches, goals)
-  plan = sequence(work, reaches, needed, tolerance)
-  prove every at in 0..plan.steps.size { is_needed(work, reaches, tolerance, plan.steps, at) } by {
-    prove needed.has(plan.steps[at].tool)
-    prove is_essential(work, reaches, needed, goals, plan.steps[at].tool)
-    prove every other, step in plan.steps {
-      needed.has(step.tool) and (other == at or step.tool != plan.steps[at].tool)
-    }
-  }
+  var plan = Plan { steps: [], surface: List.filled(work.stock.length, Int(work.stock.radius)) }
+  for stage in Use.all { plan = add_stage(work, reaches, tolerance, plan, stage) }
 
   plan
 }
 
-// What would be left if every tool were used.
-fn best_surface(work: Workpiece, reaches: [Reach]) -> List<Int> {
-  proved require every reach in reaches { holds_part(work, reach.surface) }
-  claim holds_part(work, result)
-  claim every reach in reaches {
-    every column in 0..result.size { result[column] <= reach.surface[column] }
+// Chooses and orders one stage's tools, for the metal that the earlier stages have left.
+fn add_stage(
+  work: Workpiece,
+  reaches: [Reach],
+  tolerance: Length,
+  take earlier: Plan,
+  stage: Use,
+) -> Plan {
+  rack = List
+    .filled_by(reaches.size, tool => Size(tool))
+    .filter(tool => reaches[tool].tool.stage() == stage)
+  if rack.is_empty() { return earlier }
+
+  best = best_surface(work, reaches, rack)
+  goals = List.filled_by(best.size, at => allowed_radius(work.radii[at], best[at], tolerance))
+  needed = needed_tools(reaches, rack, earlier.surface, goals)
+  sequence(work, reaches, needed, tolerance, earlier)
+}
+
+// What would be left of fresh stock if all of these tools were used.
+fn best_surface(work: Workpiece, reaches: [Reach], rack: [Size]) -> List<Int> {
+  proved require every tool in rack {
+    tool < reaches.size and holds_part(work, reaches[tool].surface)
   }
 
+  claim holds_part(work, result)
+  claim every tool in rack { is_nowhere_above(result, reaches[tool].surface) }
   claim every column in 0..result.size {
     result[column] == work.stock.radius
-      or any reach in reaches { result[column] == reach.surface[column] }
+      or any tool in rack { result[column] == reaches[tool].surface[column] }
   }
 
   var best = List.filled(work.stock.length, Int(work.stock.radius))
-  for reach in reaches { cut(edit best, reach.surface) }
+  for tool in rack { cut(edit best, reaches[tool].surface) }
 
   best
 }
@@ -188,74 +239,79 @@ fn allowed_radius(finished: Int, reached: Int, tolerance: Length) -> Int {
   if reached <= finished + tolerance { finished + tolerance } else { reached + tolerance }
 }
 
-// Starts with every tool, and drops each that the rest can do without. Those that remove the least
-// go first, and of two that remove the same, the one that's listed later.
-fn needed_tools(work: Workpiece, reaches: [Reach], goals: [Int]) -> List<Size> {
-  proved require goals.size == work.radii.size,
-    every reach in reaches { holds_part(work, reach.surface) }
-  proved require every column, goal in goals {
-    work.stock.radius <= goal or any reach in reaches { reach.surface[column] <= goal }
-  }
+// Starts with the whole rack, and drops each tool that the rest can do without. Those that remove
+// the least from the surface `before` go first, and of two that remove the same, the later one.
+fn needed_tools(reaches: [Reach], rack: [Size], before: [Int], goals: [Int]) -> List<Size> {
+  proved require before.size == goals.size,
+    every reach in reaches { reach.surface.size == goals.size }
+  proved require every tool in rack { tool < reaches.size }
+  proved require are_enough(reaches, rack, before, goals)
+  claim every tool in result { rack.has(tool) }
+  claim are_enough(reaches, result, before, goals)
+  claim every tool in result { is_essential(reaches, result, before, goals, tool) }
 
-  claim every tool in result { tool < reaches.size }
-  claim are_enough(work, reaches, result, goals)
-  claim every tool in result { is_essential(work, reaches, result, goals, tool) }
-
-  var kept = List.filled_by(reaches.size, tool => Size(tool))
-  left_by = reaches.map(reach => reach.surface.sum())
-  order = kept.sorted_by(each => (-left_by[each], -each))
+  var kept = copy rack
+  removed_by = reaches.map(reach => area_above(before, reach.surface))
+  order = kept.sorted_by(each => (removed_by[each], -each))
   for done, tool in order {
-    invariant every each in kept { each < reaches.size }
-    invariant are_enough(work, reaches, kept, goals)
+    invariant every each in kept { rack.has(each) }
+    invariant are_enough(reaches, kept, before, goals)
     invariant every each in kept {
-      order[done..].has(each) or is_essential(work, reaches, kept, goals, each)
+      order[done..].has(each) or is_essential(reaches, kept, before, goals, each)
     }
 
     others = kept.filter(other => other != tool)
-    if meets_goals(work, reaches, others, goals) { kept = others }
+    if meets_goals(reaches, others, before, goals) { kept = others }
   }
 
   kept
 }
 
-spec fn are_enough(work: Workpiece, reaches: [Reach], chosen: [Size], goals: [Int]) -> Bool {
+spec fn are_enough(reaches: [Reach], chosen: [Size], before: [Int], goals: [Int]) -> Bool {
   every column, goal in goals {
-    work.stock.radius <= goal or any tool in chosen { reaches[tool].surface[column] <= goal }
+    before[column] <= goal or any tool in chosen { reaches[tool].surface[column] <= goal }
   }
 }
 
 // In some column, none of the others meets the goal.
 spec fn is_essential(
-  work: Workpiece,
   reaches: [Reach],
   chosen: [Size],
+  before: [Int],
   goals: [Int],
   tool: Int,
 ) -> Bool {
   any column, goal in goals {
-    work.stock.radius > goal
+    before[column] > goal
       and every other in chosen { other == tool or reaches[other].surface[column] > goal }
   }
 }
 
-fn meets_goals(work: Workpiece, reaches: [Reach], chosen: [Size], goals: [Int]) -> Bool {
+fn meets_goals(reaches: [Reach], chosen: [Size], before: [Int], goals: [Int]) -> Bool {
+  proved require before.size == goals.size
   proved require every tool in chosen {
     tool < reaches.size and reaches[tool].surface.size == goals.size
   }
 
-  claim result == are_enough(work, reaches, chosen, goals)
+  claim result == are_enough(reaches, chosen, before, goals)
 
   for column, goal in goals {
-    if work.stock.radius <= goal { continue }
+    if before[column] <= goal { continue }
     if not chosen.any(tool => reaches[tool].surface[column] <= goal) { return false }
   }
 
   true
 }
 
-// Puts the chosen tools in order. Cutting never puts metal in a holder's way, so taking a tool
-// that's clear now can't cause a warning later.
-fn sequence(work: Workpiece, reaches: [Reach], chosen: [Size], tolerance: Length) -> Plan {
+// Puts one stage's chosen tools in order, after the earlier stages' steps. Cutting never puts metal
+// in a holder's way, so taking a tool that's clear now can't cause a warning later.
+fn sequence(
+  work: Workpiece,
+  reaches: [Reach],
+  chosen: [Size],
+  tolerance: Length,
+  take earlier: Plan,
+) -> Plan {
   proved require every reach in reaches {
     holds_part(work, reach.surface) and fits_path(work, reach)
   }
@@ -274,10 +330,10 @@ fn sequence(work: Workpiece, reaches: [Reach], chosen: [Size], tolerance: Length
   }
 
   claim every at, step in result.steps {
-    every earlier in 0..at { result.steps[earlier].tool != step.tool }
+    every other in 0..at { result.steps[other].tool != step.tool }
   }
 
-  var surface = List.filled(work.stock.length, Int(work.stock.radius)), steps = List<Step>()
+  var surface = take earlier.surface, steps = take earlier.steps
   loop {
     invariant holds_part(work, surface)
     invariant every done in steps { done.tool < reaches.size and done.removed > 0 }

@@ -1,7 +1,7 @@
 import ./plan { Step }
 import ./samples { AnyComb, AnyJob, bar, blade, box, heights_in, tool }
 import ./survey { Survey }
-import ./tools { Tool }
+import ./tools { Tool, Use }
 
 // Each tool's warnings, if they're used in this order.
 fn rubs(rack: [Tool]) -> List<List<Span>> {
@@ -80,10 +80,20 @@ fn model_step(survey: Survey, tool: Size, before: [Int]) -> (Step, List<Int>) {
 fn fresh(survey: Survey) -> List<Int> { survey.work.radii.map(_ => Int(survey.work.stock.radius)) }
 fn chosen(survey: Survey) -> List<Size> { survey.plan.steps.map(step => step.tool).sorted() }
 
+// The unused tools whose stage comes first.
+fn due(survey: Survey, unused: [Size]) -> List<Size> {
+  for stage in [Use.roughing, Use.finishing, Use.grooving] {
+    found = unused.filter(tool => (survey.reaches[tool].tool.use else :finishing) == stage)
+    if not found.is_empty() { return found }
+  }
+
+  []
+}
+
 fn expect_model_steps(survey: Survey) {
   var before = fresh(survey), unused = chosen(survey)
   for step in survey.plan.steps {
-    options = unused.map(tool => model_step(survey, tool, before).0)
+    options = due(survey, unused).map(tool => model_step(survey, tool, before).0)
     clear = options.filter(option => option.rubs.is_empty())
     allowed = if clear.is_empty() { options } else { clear }
     most = allowed.map(option => option.removed).max()
@@ -100,9 +110,13 @@ test "a survey's order and warnings agree with a slow model" (job: AnyJob) {
 
 test "they agree where the order matters" (job: AnyComb) { expect_model_steps(job.survey()) }
 
-// Tries every order of the unused tools.
+test "they agree where stages limit the order" (job: AnyComb, rack_uses: [Use?; 4]) {
+  expect_model_steps(job.survey(rack_uses))
+}
+
+// Tries every order of the unused tools that keeps the stages.
 fn has_clear_order(survey: Survey, unused: [Size], before: [Int]) -> Bool {
-  unused.is_empty() or unused.any(tool => {
+  unused.is_empty() or due(survey, unused).any(tool => {
     (step, after) = model_step(survey, tool, before)
     step.rubs.is_empty() and has_clear_order(survey, unused.filter(other => other != tool), after)
   })
@@ -110,6 +124,12 @@ fn has_clear_order(survey: Survey, unused: [Size], before: [Int]) -> Bool {
 
 test "there's a warning only if every order of the chosen tools has one" (job: AnyComb) {
   survey = job.survey()
+  expect survey.plan.steps.all(step => step.rubs.is_empty())
+    == has_clear_order(survey, chosen(survey), fresh(survey))
+}
+
+test "with stages, only the orders that keep them count" (job: AnyComb, rack_uses: [Use?; 4]) {
+  survey = job.survey(rack_uses)
   expect survey.plan.steps.all(step => step.rubs.is_empty())
     == has_clear_order(survey, chosen(survey), fresh(survey))
 }

@@ -115,6 +115,7 @@ pub data AnyJob {
   work: AnyWork,
   rack: [AnyTool; 2],
   blades: [Small; 3],
+  blade_uses: [Use?; 3],
   missing: Small,
   slack: Small,
 }
@@ -124,7 +125,7 @@ pub data AnyJob {
 pub fn AnyJob.survey(self) -> Survey {
   var rack = List<Tool>()
   for at, extra in @blades {
-    rack.push(blade("tool{at}", 1 + at, 1 + 2 * at + extra / 4, 3))
+    rack.push(used_for(@blade_uses[at], blade("tool{at}", 1 + at, 1 + 2 * at + extra / 4, 3)))
   }
 
   for any_tool in @rack { rack.push(any_tool.build("tool{rack.size}")) }
@@ -135,7 +136,7 @@ pub fn AnyJob.survey(self) -> Survey {
 // blades' holders reach back toward the shoulder, and over stock that only other tools can remove.
 pub data AnyComb { grooves: [(Small, Small, Small); 3], first: Small, slack: Small }
 
-pub fn AnyComb.survey(self) -> Survey {
+pub fn AnyComb.survey(self, rack_uses: [Use?; 4] = [none; 4]) -> Survey {
   var profile: List<(Int, Int)> = [(0, 20), (1, 20), (1, 10)], z = 5
   var rack: List<Tool> = [blade("turner", 4, 10, 0)]
   for at, (gap, extra, overhang) in @grooves {
@@ -147,6 +148,7 @@ pub fn AnyComb.survey(self) -> Survey {
     z += width
   }
 
+  for at, use in rack_uses { rack[at].use = use }
   Survey(bar(20, z + 2, profile + [(z + 2, 10)]), rack, @slack / 6)
 }
 

@@ -34,12 +34,20 @@ pub type Survey {
     step.removed == plan.new_area(@work, @reaches, @plan.steps[..at], step.tool)
   }
 
-  // A step's warning is true, and no other tool could have gone there without one.
+  // Roughing comes first, then finishing, then grooving.
+  claim plan.keeps_stages(@reaches, @plan.steps)
+
+  // A step's warning is true, and no other tool of its stage could have gone there without one.
   claim plan.warns_only_if_stuck(@work, @reaches, @tolerance, @plan.steps)
 
-  // No step could be left out.
+  // No step could be left out of its stage.
   claim every at in 0..@plan.steps.size {
     plan.is_needed(@work, @reaches, @tolerance, @plan.steps, at)
+  }
+
+  // No stage leaves its own work to a later one.
+  claim every reach in @reaches {
+    plan.is_matched(@work, @reaches, @tolerance, @plan.steps, reach)
   }
 
   // No tool, used or not, would do better by more than the tolerance.
@@ -76,10 +84,11 @@ pub fn Survey.new(take work: Workpiece, rack: [Tool], tolerance: Length) -> Surv
   Survey { work, tolerance, reaches, plan: chosen, leftovers: found }
 }
 
-// If some order of the chosen tools has no warning, the survey has none.
+// If some order of the chosen tools that keeps the stages has no warning, the survey has none.
 pub proof fn no_warning_is_avoidable(survey: Survey, order: [Step]) {
   require every step in survey.plan.steps { order.any(other => other.tool == step.tool) }
   require every other in order { survey.plan.steps.any(step => step.tool == other.tool) }
+  require plan.keeps_stages(survey.reaches, order)
   require every at, other in order {
     plan.is_clear_after(survey.work, survey.reaches, survey.tolerance, order[..at], other.tool)
   }
