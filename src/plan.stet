@@ -37,7 +37,7 @@ pub spec fn removes_new(work: Workpiece, reaches: [Reach], earlier: [Step], tool
 }
 
 // The radius in this column once these steps are done.
-spec fn radius_after(work: Workpiece, reaches: [Reach], steps: [Step], column: Int) -> Int {
+pub spec fn radius_after(work: Workpiece, reaches: [Reach], steps: [Step], column: Int) -> Int {
   last = steps.last() else return work.stock.radius
   before = radius_after(work, reaches, steps[..steps.size - 1], column)
   min(before, radius_by(work, reaches, last.tool, column))
@@ -67,7 +67,7 @@ pub spec fn is_clear_after(
   rubbing.is_clear(work, reaches[tool], surface_after(work, reaches, earlier), tolerance)
 }
 
-spec fn surface_after(work: Workpiece, reaches: [Reach], steps: [Step]) -> [Int] {
+pub spec fn surface_after(work: Workpiece, reaches: [Reach], steps: [Step]) -> [Int] {
   range_list(0, work.radii.size).map(column => radius_after(work, reaches, steps, column))
 }
 

@@ -1,5 +1,6 @@
 // Everything that's worked out for one part and one rack of tools.
 import parallel
+import ./cuts { Cut }
 import ./geometry { Length }
 import ./leftovers { Leftover }
 import ./plan { Plan, Step }
@@ -103,6 +104,28 @@ pub proof fn no_warning_is_avoidable(survey: Survey, order: [Step]) {
       )
     }
   }
+}
+
+// Where each step cuts.
+pub fn Survey.cuts(self) -> List<List<Cut>> {
+  claim result.size == @plan.steps.size
+  claim every at, listed in result { are_cuts_of(self, at, listed) }
+
+  var found = List<List<Cut>>(), before = List.filled(@work.stock.length, Int(@work.stock.radius))
+  for step in @plan.steps {
+    var after = copy before
+    plan.cut(edit after, @reaches[step.tool].surface)
+    found.push(cuts.find(@work, before, after, @tolerance))
+    before = after
+  }
+
+  found
+}
+
+spec fn are_cuts_of(survey: Survey, step: Int, listed: [Cut]) -> Bool {
+  before = plan.surface_after(survey.work, survey.reaches, survey.plan.steps[..step])
+  after = plan.surface_after(survey.work, survey.reaches, survey.plan.steps[..step + 1])
+  cuts.are_listed(survey.work, before, after, survey.tolerance, listed)
 }
 
 // Areas are in square microns.
