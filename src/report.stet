@@ -26,12 +26,21 @@ fn each_tool(survey: Survey) -> Text {
 fn sequence(survey: Survey) -> Text {
   if survey.plan.steps.is_empty() { return "No tool removes more than the tolerance.\n" }
 
-  var rows: List<List<Text>> = [["step", "tool", "removes mm²"]]
+  var rows: List<List<Text>> = [["step", "tool", "use", "removes mm²"]]
+  var alignments: List<unicode.Align> = [:right, :left, :left, :right]
   for at, step in survey.plan.steps {
-    rows.push(["{at + 1}", survey.reaches[step.tool].tool.name, square_mm(step.removed)])
+    tool = survey.reaches[step.tool].tool
+    rows.push(["{at + 1}", tool.name, tool.stage().name, square_mm(step.removed)])
   }
 
-  var out = section("Sequence", rows, [:right, :left, :right])
+  has_uses = survey.reaches.any(reach => reach.tool.use is not none)
+  if not has_uses {
+    use_column = 2
+    for edit row in rows { _ = row.remove(use_column) }
+    _ = alignments.remove(use_column)
+  }
+
+  var out = section("Sequence", rows, alignments)
   for at, step in survey.plan.steps {
     for rub in step.rubs {
       place = "from z {mm(rub.start)} to {mm(rub.end)} mm"
@@ -39,7 +48,20 @@ fn sequence(survey: Survey) -> Text {
     }
   }
 
+  if has_uses { out.add("\n{where_steps_cut(survey)}") }
   out
+}
+
+fn where_steps_cut(survey: Survey) -> Text {
+  var rows: List<List<Text>> = [["step", "from z mm", "to z mm", "down to r mm", "removes mm²"]]
+  for at, cuts in survey.cuts() {
+    for cut in cuts {
+      (from, to) = (mm(cut.span.start), mm(cut.span.end))
+      rows.push(["{at + 1}", from, to, mm(cut.lowest), square_mm(cut.area)])
+    }
+  }
+
+  section("Where each step cuts", rows, [:right, :right, :right, :right, :right])
 }
 
 fn out_of_reach(survey: Survey) -> Text {

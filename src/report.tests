@@ -33,10 +33,19 @@ test "a report of two steps that each have a warning, worked out by hand" {
 fn length(microns: Int) -> Text { "0.{microns.zero_pad(3)}" }
 fn area(square_microns: Int) -> Text { "0.{square_microns.zero_pad(6)}" }
 
-// One of the report's blocks, with single spaces between the words of each line.
+// The report's blocks, with single spaces between the words of each line.
+fn blocks(survey: Survey) -> List<List<Text>> {
+  text(survey)
+    .split_text("\n\n")
+    .map(part => part.lines().map(line => line.words().list().join(" ")))
+}
+
+fn has_uses(survey: Survey) -> Bool { not survey.reaches.all(reach => reach.tool.use is none) }
+fn lists_cuts(survey: Survey) -> Bool { has_uses(survey) and not survey.plan.steps.is_empty() }
+
+// One of the blocks that every report has.
 fn block(survey: Survey, index: Size) -> List<Text> {
-  blocks = text(survey).split_text("\n\n").list()
-  blocks[index].lines().map(line => line.words().list().join(" "))
+  blocks(survey)[if index >= 2 and lists_cuts(survey) { index + 1 } else { index }]
 }
 
 test "each tool's row is its own" (job: AnyJob) {
@@ -57,7 +66,12 @@ test "each tool's row is its own" (job: AnyJob) {
 test "each step names its tool, and each warning its step" (job: AnyJob) {
   survey = job.survey()
   var rows = List<Text>()
-  for at, step in survey.plan.steps { rows.push("{at + 1} tool{step.tool} {area(step.removed)}") }
+  for at, step in survey.plan.steps {
+    use = survey.reaches[step.tool].tool.use else :finishing
+    named = if has_uses(survey) { "tool{step.tool} {use.name}" } else { "tool{step.tool}" }
+    rows.push("{at + 1} {named} {area(step.removed)}")
+  }
+
   for at, step in survey.plan.steps {
     for rub in step.rubs {
       place = "from z {length(rub.start)} to {length(rub.end)} mm"
@@ -69,6 +83,23 @@ test "each step names its tool, and each warning its step" (job: AnyJob) {
     expect block(survey, 1) == ["No tool removes more than the tolerance."]
   } else {
     expect block(survey, 1)[2..] == rows
+  }
+}
+
+test "each cut has a row, if there are steps and some tool has a use" (job: AnyJob) {
+  survey = job.survey()
+  var rows: List<Text> = ["Where each step cuts", "step from z mm to z mm down to r mm removes mm²"]
+  for at, cuts in survey.cuts() {
+    for cut in cuts {
+      place = "{length(cut.span.start)} {length(cut.span.end)}"
+      rows.push("{at + 1} {place} {length(cut.lowest)} {area(cut.area)}")
+    }
+  }
+
+  if lists_cuts(survey) {
+    expect blocks(survey)[2] == rows
+  } else {
+    expect not text(survey).contains(rows[0])
   }
 }
 

@@ -116,6 +116,7 @@ pub data AnyJob {
   rack: [AnyTool; 2],
   blades: [Small; 3],
   blade_uses: [Use?; 3],
+  has_uses: Bool,
   missing: Small,
   slack: Small,
 }
@@ -129,6 +130,7 @@ pub fn AnyJob.survey(self) -> Survey {
   }
 
   for any_tool in @rack { rack.push(any_tool.build("tool{rack.size}")) }
+  if not @has_uses { rack = rack.map(each => used_for(none, each)) }
   Survey(@work.build(), rack.first_items(8 - @missing), @slack / 4)
 }
 
