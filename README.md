@@ -1,8 +1,9 @@
 # What the Lathe Can Reach
 
 `lathe` compares a turned part's profile with your tools. It slides each tool in from the side at
-every micron along the bar, and reports what each can remove, a short sequence of tools, and the
-grooves and corners that none can reach. It also draws the metal that would remain.
+every micron along the bar, and reports what each can remove, a short sequence of tools that roughs,
+finishes and then grooves, and the grooves and corners that none can reach. It also draws the metal
+that would remain.
 
     stet build -o tmp/lathe
     tmp/lathe examples/shaft.json examples/tools.json
@@ -27,13 +28,53 @@ or 141 if that's because a pipe was closed.
                          A    B                        C
       chuck                                                              62.000 mm
 
-Only the finished part and the chuck stop a tool. Where a holder would meet uncut stock, the report
-warns, and still counts the cut. So after a warning, the rest of that step, the later steps and the
-totals all assume that the metal it names was removed somehow. No warning doesn't mean that any
-order of cuts within a step is safe: you still have to rough in layers.
+Only the finished part and the chuck stop a tool, and for a roughing tool the allowance. Where a
+holder would meet uncut stock, the report warns, and still counts the cut. So after a warning, the
+rest of that step, the later steps and the totals all assume that the metal it names was removed
+somehow. No warning doesn't mean that any order of cuts within a step is safe: you still have to
+rough in layers.
 
-Each step takes the tool that removes most, of those that would get no warning there. If every one
-would get a warning, it takes the one that removes most anyway.
+## Uses and the allowance
+
+A tool's `use` is `"roughing"`, `"finishing"` or `"grooving"`, and one without is a finishing tool.
+The sequence has those three stages, in that order. Each stage chooses among its own tools, for the
+metal that the earlier ones left. So the rougher stays even if the finisher could do it all, and a
+groover is only chosen for what turning leaves. A stage with nothing to do has no steps.
+
+Each step takes the tool of its stage that removes most, of those that would get no warning there.
+If every one would get a warning, it takes the one that removes most anyway. Stages never mix, even
+to avoid a warning.
+
+The part's `allowance` is the metal that roughing leaves for finishing. A roughing tool and its
+holder rest on the *roughed shape*. In each 1 µm column of the stock, that's the highest of the part
+within `axial` columns, plus `radial`, but no more than the stock's radius. It has nothing where no
+part is that near, and the chuck gets no allowance. It's a staircase even with no allowance.
+Allowance that no tool removes is reported like any uncut metal.
+
+The example leaves 0.3 mm on the radius and 0.1 mm on each face. Its parting blade and its threader
+count as grooving tools. If any tool has a `use`, the report gives each step's, and where it cuts:
+
+    Sequence
+      step  tool                use        removes mm²
+         1  80° rougher         roughing    317.017397
+         2  35° finisher        finishing    29.614530
+         3  3 mm parting blade  grooving     10.037009
+         4  60° threader        grooving      0.107512
+         5  2 mm groover        grooving      0.048100
+
+    Where each step cuts
+      step  from z mm  to z mm  down to r mm  removes mm²
+         1      8.100   62.000         0.000   317.017397
+         2      8.000   60.100         0.000    29.614530
+         3      8.000    8.483        14.000     0.024460
+         3     16.000   20.000         9.000    10.011685
+         4     40.362   41.099         8.048     0.107368
+         5      8.000    8.197        14.000     0.011820
+         5     46.000   46.483         5.000     0.036280
+
+A cut is a whole run of columns in each of which the step removes something, and "down to r" is the
+lowest radius that it leaves there. A cut isn't listed if all its metal was already within the
+tolerance of the part, so a step's rows may add up to less than its area.
 
 ## The two files
 
@@ -45,17 +86,20 @@ face of the jaws, and r runs outward from the axis.
   "stock": {"radius": 5000, "length": 12000},
   "chuck": {"jaw_radius": 9000, "jaw_length": 8000, "body_radius": 40000},
   "tolerance": 10,
+  "allowance": {"radial": 300, "axial": 100},
   "profile": [[0, 5000], [3000, 5000], [3000, 3000], [9000, 3000], [10000, 2000]]
 }
 ```
 
 The profile starts at z = 0 and never runs backward. Two points at one z make a shoulder, and any
 stock past the last point is faced off. Metal that's no thicker than `tolerance`, which is 1 unless
-you give it, isn't worth a tool or a mention.
+you give it, isn't worth a tool or a mention. An `allowance` needs both numbers, and without one
+both are 0.
 
 ```json
 {"tools": [{
   "name": "2 mm groover",
+  "use": "grooving",
   "cutter": [[0, 0], [2000, 0], [2000, 3500], [0, 3500]],
   "holder": [[0, 3500], [9000, 3500], [9000, 40000], [0, 40000]]
 }]}

@@ -2,6 +2,7 @@
   "stock": {"radius": 16000, "length": 62000},
   "chuck": {"jaw_radius": 24000, "jaw_length": 12000, "body_radius": 50000},
   "tolerance": 10,
+  "allowance": {"radial": 300, "axial": 100},
   "profile": [
     [0, 16000], [8000, 16000], [8000, 14000],
     [16000, 14000], [16000, 9000], [20000, 9000], [20000, 14000],

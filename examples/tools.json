@@ -2,6 +2,7 @@
   "tools": [
     {
       "name": "80° rougher",
+      "use": "roughing",
       "cutter": [
         [3, 870], [48, 526], [234, 234], [526, 48], [870, 3], [11828, 962], [12353, 12353],
         [962, 11828]
@@ -13,6 +14,7 @@
     },
     {
       "name": "35° finisher",
+      "use": "finishing",
       "cutter": [
         [1, 421], [65, 181], [260, 25], [509, 15], [715, 154], [6872, 8034], [7038, 18154],
         [524, 10407]
@@ -23,6 +25,7 @@
     },
     {
       "name": "3 mm parting blade",
+      "use": "grooving",
       "cutter": [
         [0, 200], [60, 60], [200, 0], [2800, 0], [2940, 60], [3000, 200], [3000, 17000],
         [0, 17000]
@@ -33,6 +36,7 @@
     },
     {
       "name": "2 mm groover",
+      "use": "grooving",
       "cutter": [
         [0, 0], [2000, 0], [2000, 3500], [0, 3500]
       ],
@@ -42,6 +46,7 @@
     },
     {
       "name": "60° threader",
+      "use": "grooving",
       "cutter": [
         [0, 0], [1732, 3000], [-1732, 3000]
       ],

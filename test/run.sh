@@ -8,8 +8,22 @@ examples="$(dirname "$0")/../examples"
 # The circlip groove is 1.2 mm deep, and the threader's flank takes 2 µm from the column at each wall.
 grep -E 'groove +40\.000 +41\.100 +1\.198 ' report
 
-# The sequence isn't in the order of the tools' file, and has no use for the rougher.
-sed -n 's/^ *\([0-9]\)  \(.*[a-z]\)  *[0-9.]*$/\1 \2/p' report > steps
+steps() { sed -n 's/^ *\([0-9]\)  \(.*[a-z]\)  *[0-9.]*$/\1 \2/p' | tr -s ' '; }
+
+# The shaft is roughed, finished and then grooved, and the rougher stays 0.1 mm from the shoulder.
+steps < report > steps
+diff - steps <<'END'
+1 80° rougher roughing
+2 35° finisher finishing
+3 3 mm parting blade grooving
+4 60° threader grooving
+5 2 mm groover grooving
+END
+grep -E '^ +1 +8\.100 +62\.000 +0\.000 ' report
+
+# By shape alone, the sequence isn't in the order of the tools' file, and leaves the rougher out.
+grep -v '"use"' "$examples/tools.json" > shapes.json
+"$PROGRAM" "$examples/shaft.json" shapes.json | steps > steps
 printf '1 3 mm parting blade\n2 35° finisher\n3 60° threader\n4 2 mm groover\n' | diff - steps
 
 # An input isn't overwritten through a link.
