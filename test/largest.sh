@@ -26,6 +26,24 @@ grep -E '^  remaining +90000000\.000000$' report
 grep -E '^    uncut +2000\.000000$' report
 test "$(grep -c '<circle' long.svg)" = 1000
 
+# A rougher leaves 1 µm over the whole bar, since the largest axial allowance fills every groove.
+# The finisher takes that, and the groover makes 1,000 cuts.
+sed 's/^"profile"/"tolerance": 0, "allowance": {"radial": 1, "axial": 10000000}, &/' long.json > spare.json
+cat > staged.json <<'END'
+{"tools": [
+  {"name": "groover", "use": "grooving", "cutter": [[0, 0], [1000, 0], [1000, 10000000], [0, 10000000]],
+   "holder": [[0, 9000000], [1000, 9000000], [1000, 10000000]]},
+  {"name": "finisher", "cutter": [[0, 0], [2000, 0], [2000, 10000000], [0, 10000000]],
+   "holder": [[0, 9000000], [2000, 9000000], [2000, 10000000]]},
+  {"name": "rougher", "use": "roughing", "cutter": [[0, 0], [2000, 0], [2000, 10000000], [0, 10000000]],
+   "holder": [[0, 9000000], [10000000, 9000000], [10000000, 10000000]]}]}
+END
+
+"$PROGRAM" spare.json staged.json > report
+grep -E '^ +1 +0\.000 +10000\.000 +9000\.001 +9999990\.000000$' report
+grep -E '^ +2 +0\.000 +10000\.000 +9000\.000 +10\.000000$' report
+test "$(grep -cE '^ +3 .* 8998\.000 +2\.000000$' report)" = 1000
+
 cat > speck.json <<'END'
 {"stock": {"radius": 2, "length": 1}, "chuck": {"jaw_radius": 2, "jaw_length": 0, "body_radius": 2},
  "tolerance": 0, "profile": [[0, 1], [1, 1]]}
