@@ -1,11 +1,11 @@
-// The first two rules in a machinist's terms: no point of a tool is ever inside the part or the
-// chuck, and nothing else stops it. The other claims speak of columns, through helpers that the
-// code shares. These use only the outlines that the user gave, and cover the points between whole
-// microns too.
+// The first three rules in a machinist's terms: no point of a tool is ever inside the part or the
+// chuck, nor of a roughing tool inside the roughed shape, and nothing else stops it. The other
+// claims speak of columns, through helpers that the code shares. These use only the outlines that
+// the user gave and the roughed shape's definition, and cover the points between whole microns too.
 import ./geometry { Edge, Point, Polygon, gap_above, max_microns, stays_above, stays_over }
 import ./overlap
-import ./tools { Tool, is_safe, side_is_safe }
-import ./workpiece { Workpiece }
+import ./tools { Tool, is_safe, side_is_safe, spares_roughed }
+import ./workpiece { Workpiece, roughed_radius }
 
 part proofs/clearance
 
@@ -50,17 +50,31 @@ spec fn is_in_chuck(spot: Spot, work: Workpiece) -> Bool {
     or (spot.z < back and spot.r < work.chuck.body_radius * spot.scale)
 }
 
+// The spot is inside one of the roughed shape's columns.
+spec fn is_in_roughed(spot: Spot, work: Workpiece) -> Bool {
+  any column in 0..work.stock.length { is_in_stair(spot, column, roughed_radius(work, column)) }
+}
+
+spec fn is_in_stair(spot: Spot, column: Int, radius: Int) -> Bool {
+  column * spot.scale < spot.z < (column + 1) * spot.scale
+    and radius > 0
+    and spot.r < radius * spot.scale
+}
+
 // An upright side can be just where two pieces of profile meet, or the part and the chuck, or the
-// jaws and the body. It's inside if it has metal on both hands, and otherwise only touches a face.
-spec fn is_buried(spot: Spot, work: Workpiece) -> Bool {
-  has_metal_beside(spot, work, -1) and has_metal_beside(spot, work, 1)
+// jaws and the body, or two stairs. It's inside if it has metal on both hands, and otherwise only
+// touches a face. The roughed shape only counts as metal for a roughing tool.
+spec fn is_buried(spot: Spot, work: Workpiece, tool: Tool) -> Bool {
+  has_metal_beside(spot, work, tool, -1) and has_metal_beside(spot, work, tool, 1)
 }
 
 // `way` is -1 to look toward smaller z, and 1 to look toward greater.
-spec fn has_metal_beside(spot: Spot, work: Workpiece, way: Int) -> Bool {
-  is_in_chuck(nudged(spot, way), work) or any at in 1..work.profile.size {
-    is_beside_piece(spot, Edge { left: work.profile[at - 1], right: work.profile[at] }, way)
-  }
+spec fn has_metal_beside(spot: Spot, work: Workpiece, tool: Tool, way: Int) -> Bool {
+  is_in_chuck(nudged(spot, way), work)
+    or (tool.use == :roughing and is_in_roughed(nudged(spot, way), work))
+    or any at in 1..work.profile.size {
+      is_beside_piece(spot, Edge { left: work.profile[at - 1], right: work.profile[at] }, way)
+    }
 }
 
 spec fn is_beside_piece(spot: Spot, piece: Edge, way: Int) -> Bool {
@@ -90,19 +104,27 @@ pub proof fn never_enters(work: Workpiece, tool: Tool, z: Int, r: Int, side: Edg
     not is_in_part(moved(spot, z, r), Edge { left: work.profile[at - 1], right: work.profile[at] })
   }
 
-  claim not is_buried(moved(spot, z, r), work)
+  claim if tool.use == :roughing { not is_in_roughed(moved(spot, z, r), work) }
+  claim not is_buried(moved(spot, z, r), work, tool)
 
   spec at = z - tool.positions(work).start
   tools.safe_higher(work, tool, z, tool.deepest_path(work)[at], r)
   spec outline = if tool.cutter.sides.has(side) { tool.cutter } else { tool.holder }
   safe_is_outside(work, tool, z, r, outline, side, spot)
-  inside_is_buried(work, moved(spot, z, r))
+  inside_is_buried(work, tool, moved(spot, z, r))
 }
 
 // With the tool's origin at (z, r), some point on this side is inside the part or the chuck.
 spec fn side_enters(work: Workpiece, side: Edge, z: Int, r: Int) -> Bool {
   any spot: Spot {
     spot.scale > 0 and lies_on_slanted(spot, side) and is_inside(moved(spot, z, r), work)
+  }
+}
+
+// The same, for the roughed shape.
+spec fn side_enters_roughed(work: Workpiece, side: Edge, z: Int, r: Int) -> Bool {
+  any spot: Spot {
+    spot.scale > 0 and lies_on_slanted(spot, side) and is_in_roughed(moved(spot, z, r), work)
   }
 }
 
@@ -117,11 +139,20 @@ pub proof fn never_stops_short(work: Workpiece, tool: Tool, z: Int, r: Int) {
   require tool.positions(work).start <= z < tool.positions(work).end
   require r == tool.deepest_path(work)[z - tool.positions(work).start]
   claim (any side in tool.cutter.sides + tool.holder.sides { side_enters(work, side, z, r - 1) })
+    or (tool.use == :roughing and any side in tool.cutter.sides + tool.holder.sides {
+      side_enters_roughed(work, side, z, r - 1)
+    })
     or every side in tool.cutter.sides { side.left.r + r <= 0 and side.right.r + r <= 0 }
 
   prove every side in tool.cutter.sides + tool.holder.sides {
     side_is_safe(work, side, z, r - 1) or side_enters(work, side, z, r - 1)
   } by {
     unsafe_enters(work, side, z, r - 1)
+  }
+
+  prove every side in tool.cutter.sides + tool.holder.sides {
+    spares_roughed(work, side, z, r - 1) or side_enters_roughed(work, side, z, r - 1)
+  } by {
+    unsparing_enters(work, side, z, r - 1)
   }
 }

@@ -20,9 +20,7 @@ pub spec fn are_listed(
     and (every cut in cuts {
       is_whole_run(before, after, cut.span)
         and is_measured(before, after, cut)
-        and any column in cut.span.start..cut.span.end {
-          before[column] > work.radii[column] + tolerance
-        }
+        and has_excess(work, before, cut.span, tolerance)
     })
     and (every column, finished in work.radii {
       if before[column] > max(after[column], finished + tolerance) {
@@ -39,6 +37,10 @@ spec fn is_whole_run(before: [Int], after: [Int], span: Span) -> Bool {
     and (span.end == min(before.size, after.size) or before[span.end] <= after[span.end])
 }
 
+spec fn has_excess(work: Workpiece, before: [Int], span: Span, tolerance: Int) -> Bool {
+  any column in span.start..span.end { before[column] > work.radii[column] + tolerance }
+}
+
 spec fn is_measured(before: [Int], after: [Int], cut: Cut) -> Bool {
   (start, end) = (cut.span.start, cut.span.end)
   (every column in start..end { cut.lowest <= after[column] })
@@ -50,8 +52,26 @@ pub fn find(work: Workpiece, before: [Int], after: [Int], tolerance: Length) -> 
   require before.size == work.radii.size, after.size == work.radii.size
   claim are_listed(work, before, after, tolerance, result)
 
+  runs = leftovers.stretches(before, after, 0)
+  proof are_in_order(runs, runs.size)
+  prove every span in runs { is_whole_run(before, after, span) }
+
   var found = List<Cut>()
-  for span in leftovers.stretches(before, after, 0) {
+  for done, span in runs {
+    invariant every cut in found {
+      is_whole_run(before, after, cut.span)
+        and is_measured(before, after, cut)
+        and has_excess(work, before, cut.span, tolerance)
+    }
+
+    invariant every run in runs[..done] {
+      not has_excess(work, before, run, tolerance) or any cut in found { cut.span == run }
+    }
+
+    invariant every at in 1..found.size { found[at - 1].span.end < found[at].span.start }
+    invariant found.is_empty()
+      or every later in done..runs.size { found[found.size - 1].span.end < runs[later].start }
+
     if is_beyond_tolerance(work, before, span, tolerance) {
       found.push(measure(before, after, span))
     }
@@ -61,6 +81,9 @@ pub fn find(work: Workpiece, before: [Int], after: [Int], tolerance: Length) -> 
 }
 
 fn is_beyond_tolerance(work: Workpiece, before: [Int], span: Span, tolerance: Length) -> Bool {
+  proved require 0 <= span.start < span.end <= min(before.size, work.radii.size)
+  claim result == has_excess(work, before, span, tolerance)
+
   for column in span.start..span.end {
     if before[column] > work.radii[column] + tolerance { return true }
   }
@@ -69,7 +92,22 @@ fn is_beyond_tolerance(work: Workpiece, before: [Int], span: Span, tolerance: Le
 }
 
 fn measure(before: [Int], after: [Int], span: Span) -> Cut {
+  proved require 0 <= span.start < span.end <= min(before.size, after.size)
+  claim result.span == span and is_measured(before, after, result)
+
   left = after[span.start..span.end]
   lowest = left.min() else panic("a cut isn't empty")
   Cut { span, lowest, area: before[span.start..span.end].sum() - left.sum() }
+}
+
+// Each of the first `count` runs ends before the next begins, and so before every later one.
+proof fn are_in_order(runs: [Span], count: Int) {
+  require 0 <= count <= runs.size
+  require every run in runs { run.start < run.end }
+  require every at in 1..runs.size { runs[at - 1].end < runs[at].start }
+  claim every at in 0..count {
+    every earlier in 0..at { runs[earlier].end < runs[at].start }
+  }
+
+  if count > 0 { are_in_order(runs, count - 1) }
 }

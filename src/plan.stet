@@ -190,7 +190,12 @@ pub fn choose(work: Workpiece, reaches: [Reach], tolerance: Length) -> Plan {
   }
 
   var plan = Plan { steps: [], surface: List.filled(work.stock.length, Int(work.stock.radius)) }
-  for stage in Use.all { plan = add_stage(work, reaches, tolerance, plan, stage) }
+  for done, stage in Use.all {
+    invariant adds_up(work, reaches, plan.steps, plan.surface)
+    invariant has_stages(work, reaches, tolerance, plan.steps, done)
+
+    plan = add_stage(work, reaches, tolerance, plan, stage)
+  }
 
   plan
 }
@@ -203,6 +208,15 @@ fn add_stage(
   take earlier: Plan,
   stage: Use,
 ) -> Plan {
+  proved require every reach in reaches {
+    holds_part(work, reach.surface) and fits_path(work, reach)
+  }
+
+  proved require adds_up(work, reaches, earlier.steps, earlier.surface)
+  proved require has_stages(work, reaches, tolerance, earlier.steps, Int(stage))
+  claim adds_up(work, reaches, result.steps, result.surface)
+  claim has_stages(work, reaches, tolerance, result.steps, Int(stage) + 1)
+
   rack = List
     .filled_by(reaches.size, tool => Size(tool))
     .filter(tool => reaches[tool].tool.stage() == stage)
@@ -211,7 +225,10 @@ fn add_stage(
   best = best_surface(work, reaches, rack)
   goals = List.filled_by(best.size, at => allowed_radius(work.radii[at], best[at], tolerance))
   needed = needed_tools(reaches, rack, earlier.surface, goals)
-  sequence(work, reaches, needed, tolerance, earlier)
+  spec before = earlier
+  plan = sequence(work, reaches, needed, tolerance, earlier)
+  proof one_more_stage(work, reaches, tolerance, before, Int(stage), best, goals, needed, plan)
+  plan
 }
 
 // What would be left of fresh stock if all of these tools were used.
@@ -317,40 +334,27 @@ fn sequence(
   }
 
   proved require every tool in chosen { tool < reaches.size }
+  proved require adds_up(work, reaches, earlier.steps, earlier.surface)
+  proved require warns_only_if_stuck(work, reaches, tolerance, earlier.steps)
+  proved require every tool in chosen {
+    every done in earlier.steps { rank(reaches, done.tool) < rank(reaches, tool) }
+  }
+
+  claim adds_up(work, reaches, result.steps, result.surface)
   claim warns_only_if_stuck(work, reaches, tolerance, result.steps)
+  claim extends((old earlier).steps, chosen, result.steps)
   claim every tool in chosen { is_nowhere_above(result.surface, reaches[tool].surface) }
-  claim holds_part(work, result.surface)
-  claim every step in result.steps { chosen.has(step.tool) and step.removed > 0 }
-  claim is_what_remains(work, reaches, result.steps, result.surface)
-  claim result.steps.sum(step => step.removed) + result.surface.sum()
-    == work.stock.radius * work.stock.length
-  claim every at, step in result.steps {
-    removes_new(work, reaches, result.steps[..at], step.tool)
-      and step.removed == new_area(work, reaches, result.steps[..at], step.tool)
-  }
 
-  claim every at, step in result.steps {
-    every other in 0..at { result.steps[other].tool != step.tool }
-  }
-
+  spec first = earlier.steps
   var surface = take earlier.surface, steps = take earlier.steps
   loop {
-    invariant holds_part(work, surface)
-    invariant every done in steps { done.tool < reaches.size and done.removed > 0 }
-    invariant is_what_remains(work, reaches, steps, surface)
-    invariant steps.sum(done => done.removed) + surface.sum()
-      == work.stock.radius * work.stock.length
-    invariant every at in 0..steps.size { removes_new(work, reaches, steps[..at], steps[at].tool) }
-    invariant every column, left in surface { left == radius_after(work, reaches, steps, column) }
-    invariant every at, done in steps {
-      done.removed == new_area(work, reaches, steps[..at], done.tool)
-    }
-
+    invariant adds_up(work, reaches, steps, surface)
+    invariant extends(first, chosen, steps)
     invariant warns_only_if_stuck(work, reaches, tolerance, steps)
-    invariant were_stuck(work, reaches, chosen, tolerance, steps, surface)
+    invariant were_stuck(work, reaches, chosen, tolerance, steps, first.size, surface)
 
     step = next_step(work, reaches, chosen, surface, tolerance) else break
-    proof one_more_step(work, reaches, chosen, tolerance, steps, surface, step)
+    proof one_more_step(work, reaches, chosen, tolerance, steps, first.size, surface, step)
     prove step.removed == new_area(work, reaches, steps, step.tool)
     cut(edit surface, reaches[step.tool].surface)
     steps.push(step)

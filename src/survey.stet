@@ -4,8 +4,8 @@ import ./cuts { Cut }
 import ./geometry { Length }
 import ./leftovers { Leftover }
 import ./plan { Plan, Step }
-import ./tools { Reach, Tool, holds_part }
-import ./workpiece { Workpiece }
+import ./tools { Reach, Tool, holds_allowance, holds_part }
+import ./workpiece { Workpiece, roughed_radius }
 
 // The report and the pictures are made from a survey. The rules are claimed of its type, so they
 // hold of whichever survey they're given.
@@ -17,6 +17,10 @@ pub type Survey {
   pub readonly leftovers: List<Leftover>,
 }
   claim every reach in @reaches { holds_part(@work, reach.surface) }
+  claim every reach in @reaches {
+    if reach.tool.use == :roughing { holds_allowance(@work, reach.surface) }
+  }
+
   claim holds_part(@work, @plan.surface)
   claim every step in @plan.steps { step.tool < @reaches.size and step.removed > 0 }
 
@@ -85,6 +89,23 @@ pub fn Survey.new(take work: Workpiece, rack: [Tool], tolerance: Length) -> Surv
   Survey { work, tolerance, reaches, plan: chosen, leftovers: found }
 }
 
+// The whole allowance is there until a step that isn't roughing begins.
+pub proof fn roughing_leaves_allowance(survey: Survey, count: Int) {
+  require 0 <= count <= survey.plan.steps.size
+  require count == 0 or survey.reaches[survey.plan.steps[count - 1].tool].tool.use == :roughing
+
+  spec done = survey.plan.steps[..count]
+  claim holds_allowance(survey.work, plan.surface_after(survey.work, survey.reaches, done))
+
+  prove every step in done { survey.reaches[step.tool].tool.use == :roughing }
+  prove every column in 0..survey.work.radii.size {
+    plan.radius_after(survey.work, survey.reaches, done, column)
+      >= roughed_radius(survey.work, column)
+  } by {
+    plan.radius_is_lowest(survey.work, survey.reaches, done, column)
+  }
+}
+
 // If some order of the chosen tools that keeps the stages has no warning, the survey has none.
 pub proof fn no_warning_is_avoidable(survey: Survey, order: [Step]) {
   require every step in survey.plan.steps { order.any(other => other.tool == step.tool) }
@@ -99,8 +120,15 @@ pub proof fn no_warning_is_avoidable(survey: Survey, order: [Step]) {
   spec steps = survey.plan.steps
   prove every at in 0..steps.size { steps[at].rubs.is_empty() } by {
     if not steps[at].rubs.is_empty() {
+      spec place = order.find_where(other => other.tool == steps[at].tool) else 0
       plan.clear_tools_come_first(
-        survey.work, survey.reaches, survey.tolerance, steps, at, order, order.size,
+        survey.work,
+        survey.reaches,
+        survey.tolerance,
+        steps,
+        at,
+        order,
+        place + 1,
       )
     }
   }
@@ -112,7 +140,10 @@ pub fn Survey.cuts(self) -> List<List<Cut>> {
   claim every at, listed in result { are_cuts_of(self, at, listed) }
 
   var found = List<List<Cut>>(), before = List.filled(@work.stock.length, Int(@work.stock.radius))
-  for step in @plan.steps {
+  for done, step in @plan.steps {
+    invariant before == plan.surface_after(@work, @reaches, @plan.steps[..done])
+    invariant found.size == done and every at, listed in found { are_cuts_of(self, at, listed) }
+
     var after = copy before
     plan.cut(edit after, @reaches[step.tool].surface)
     found.push(cuts.find(@work, before, after, @tolerance))

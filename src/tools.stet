@@ -167,6 +167,11 @@ pub spec fn holds_part(work: Workpiece, surface: [Int]) -> Bool {
   }
 }
 
+// The surface is nowhere inside the roughed shape.
+pub spec fn holds_allowance(work: Workpiece, surface: [Int]) -> Bool {
+  every column, left in surface { left >= roughed_radius(work, column) }
+}
+
 // The path has an r for each of the tool's positions, and goes no deeper than a full plunge could.
 pub spec fn fits_path(work: Workpiece, reach: Reach) -> Bool {
   reach.path.size == reach.tool.positions(work).size()
@@ -177,6 +182,7 @@ pub fn Tool.reach(self, work: Workpiece) -> Reach {
   claim result.tool == self and result.path == @deepest_path(work)
   claim result.surface == @surface_after(work, result.path)
   claim holds_part(work, result.surface) and fits_path(work, result)
+  claim if @use == :roughing { holds_allowance(work, result.surface) }
 
   // The way in is safe too, and not only where the tool stops.
   claim result.path.size == @positions(work).size()
@@ -194,6 +200,12 @@ pub fn Tool.reach(self, work: Workpiece) -> Reach {
     }
   } by {
     safe_higher(work, self, @positions(work).start + at, path[at], r)
+  }
+
+  prove every column, left in surface {
+    if @use == :roughing { left >= roughed_radius(work, column) }
+  } by {
+    safe_leaves_allowance(work, self, path, column, left)
   }
 
   Reach { tool: self, path, surface }

@@ -168,6 +168,8 @@ pub fn Workpiece.radius_at(self, column: Int) -> Length {
 
 // The radius of the roughed shape in this column, or 0 if it has nothing there.
 pub spec fn roughed_radius(work: Workpiece, column: Int) -> Int {
+  claim 0 <= result <= work.stock.radius
+
   if column < 0 or column >= work.radii.size { return 0 }
 
   (radial, axial) = (work.allowance.radial, work.allowance.axial)

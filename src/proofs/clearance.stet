@@ -12,34 +12,35 @@ proof fn safe_is_outside(
   require is_safe(work, tool, z, r), -2 * max_microns <= z <= 2 * max_microns
   require outline == tool.cutter or outline == tool.holder, outline.sides.has(side)
   require spot.scale > 0, lies_on(spot, side)
-  claim not is_buried(moved(spot, z, r), work)
+  claim not is_buried(moved(spot, z, r), work, tool)
 
   if lies_on_slanted(spot, side) {
-    slanted_is_outside(work, z, r, side, spot)  // This is the usual case.
+    slanted_is_outside(work, tool, z, r, side, spot)  // This is the usual case.
   } else {
     // The end of a slanted side is straight below, and what's above that is outside too.
     spec foot = if side.left.r < side.right.r { side.left } else { side.right }
     slanted_side_below(outline, foot)
     prove every other in outline.sides {
-      if ends_below(other, foot) { not is_buried(moved(spot, z, r), work) }
+      if ends_below(other, foot) { not is_buried(moved(spot, z, r), work, tool) }
     } by {
       spec corner = if other.left.z == foot.z { other.left } else { other.right }
       spec lower = Spot { z: spot.z, r: corner.r * spot.scale, scale: spot.scale }
       mul_monotonic(corner.r, foot.r, spot.scale)
-      slanted_is_outside(work, z, r, other, lower)
-      buried_lower(work, moved(spot, z, r), moved(lower, z, r))
+      slanted_is_outside(work, tool, z, r, other, lower)
+      buried_lower(work, tool, moved(spot, z, r), moved(lower, z, r))
     }
   }
 }
 
-proof fn inside_is_buried(work: Workpiece, spot: Spot) {
+proof fn inside_is_buried(work: Workpiece, tool: Tool, spot: Spot) {
   require spot.scale > 0
-  claim if is_inside(spot, work) { is_buried(spot, work) }
+  claim if is_inside(spot, work) { is_buried(spot, work, tool) }
+  claim if tool.use == :roughing and is_in_roughed(spot, work) { is_buried(spot, work, tool) }
 }
 
-proof fn buried_lower(work: Workpiece, spot: Spot, lower: Spot) {
+proof fn buried_lower(work: Workpiece, tool: Tool, spot: Spot, lower: Spot) {
   require lower.z == spot.z, lower.scale == spot.scale, lower.r <= spot.r, spot.scale > 0
-  claim if is_buried(spot, work) { is_buried(lower, work) }
+  claim if is_buried(spot, work, tool) { is_buried(lower, work, tool) }
 
   prove every piece: Edge {
     if is_beside_piece(spot, piece, 1) { is_beside_piece(lower, piece, 1) }
@@ -51,10 +52,11 @@ proof fn buried_lower(work: Workpiece, spot: Spot, lower: Spot) {
 }
 
 // The side goes on from the spot on at least one hand, and is above the metal there.
-proof fn slanted_is_outside(work: Workpiece, z: Int, r: Int, side: Edge, spot: Spot) {
+proof fn slanted_is_outside(work: Workpiece, tool: Tool, z: Int, r: Int, side: Edge, spot: Spot) {
   require side_is_safe(work, side, z, r), -2 * max_microns <= z <= 2 * max_microns
+  require if tool.use == :roughing { spares_roughed(work, side, z, r) }
   require spot.scale > 0, lies_on_slanted(spot, side)
-  claim not is_buried(moved(spot, z, r), work)
+  claim not is_buried(moved(spot, z, r), work, tool)
 
   spec placed = moved(spot, z, r)
   spec way = if spot.z < side.right.z * spot.scale { 1 } else { -1 }
@@ -65,6 +67,17 @@ proof fn slanted_is_outside(work: Workpiece, z: Int, r: Int, side: Edge, spot: S
   if column < 0 {
     spec level = work.radius_at(column)
     above_between(side, own, level - r, spot)
+  }
+
+  if tool.use == :roughing {
+    prove every other in 0..work.stock.length {
+      not is_in_stair(nudged(placed, way), other, roughed_radius(work, other))
+    } by {
+      if is_in_stair(nudged(placed, way), other, roughed_radius(work, other)) {
+        prove other == column
+        above_between(side, own, roughed_radius(work, column) - r, spot)
+      }
+    }
   }
 
   prove every at in 1..work.profile.size {
@@ -271,6 +284,39 @@ proof fn unsafe_enters(work: Workpiece, side: Edge, z: Int, r: Int) {
     } by {
       if not stays_over(side, z, r, piece, column) {
         dips_into_part(work, side, z, r, piece, column)
+      }
+    }
+  }
+}
+
+proof fn dips_into_stair(work: Workpiece, side: Edge, z: Int, r: Int, column: Int) {
+  require 0 <= column < work.stock.length, roughed_radius(work, column) > 0
+  require not stays_above(side, column - z, roughed_radius(work, column) - r)
+  claim side_enters_roughed(work, side, z, r)
+
+  spec level = roughed_radius(work, column)
+  spec a = gap_above(side, column - z, level - r)
+  spec b = gap_above(side, column - z + 1, level - r)
+  spec spot = mean(side, column - z, weight(a, b), weight(b, a))
+  spec placed = moved(spot, z, r)
+  weights_tip(a, b)
+  mean_is_inside(side, column - z, weight(a, b), weight(b, a))
+  prove placed.r - level * spot.scale == a * weight(a, b) + b * weight(b, a)
+  prove is_in_stair(placed, column, level)
+  prove is_in_roughed(placed, work)
+}
+
+proof fn unsparing_enters(work: Workpiece, side: Edge, z: Int, r: Int) {
+  claim spares_roughed(work, side, z, r) or side_enters_roughed(work, side, z, r)
+
+  if not side_enters_roughed(work, side, z, r) {
+    prove every column in 0..work.stock.length {
+      roughed_radius(work, column) == 0
+        or stays_above(side, column - z, roughed_radius(work, column) - r)
+    } by {
+      if roughed_radius(work, column) > 0
+          and not stays_above(side, column - z, roughed_radius(work, column) - r) {
+        dips_into_stair(work, side, z, r, column)
       }
     }
   }

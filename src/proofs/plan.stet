@@ -1,5 +1,121 @@
 part of plan
 
+// The surface is what the steps leave, and each is credited with the new metal that it removes.
+spec fn adds_up(work: Workpiece, reaches: [Reach], steps: [Step], surface: [Int]) -> Bool {
+  holds_part(work, surface)
+    and (every reach in reaches { holds_part(work, reach.surface) })
+    and (every step in steps { step.tool < reaches.size and step.removed > 0 })
+    and is_what_remains(work, reaches, steps, surface)
+    and steps.sum(step => step.removed) + surface.sum() == work.stock.radius * work.stock.length
+    and (every at in 0..steps.size { removes_new(work, reaches, steps[..at], steps[at].tool) })
+    and (every column, left in surface { left == radius_after(work, reaches, steps, column) })
+    and every at, step in steps {
+      step.removed == new_area(work, reaches, steps[..at], step.tool)
+    }
+}
+
+// These are the steps of the first `count` stages.
+spec fn has_stages(
+  work: Workpiece,
+  reaches: [Reach],
+  tolerance: Int,
+  steps: [Step],
+  count: Int,
+) -> Bool {
+  (every step in steps { rank(reaches, step.tool) < count })
+    and keeps_stages(reaches, steps)
+    and warns_only_if_stuck(work, reaches, tolerance, steps)
+    and (every at in 0..steps.size { is_needed(work, reaches, tolerance, steps, at) })
+    and every reach in reaches {
+      Int(reach.tool.stage()) >= count or is_matched(work, reaches, tolerance, steps, reach)
+    }
+}
+
+// The earlier steps are followed by some of the chosen tools, with none used twice.
+spec fn extends(earlier: [Step], chosen: [Size], steps: [Step]) -> Bool {
+  earlier.size <= steps.size
+    and (every at, step in earlier { steps[at] == step })
+    and every at in earlier.size..steps.size {
+      chosen.has(steps[at].tool) and every other in 0..at { steps[other].tool != steps[at].tool }
+    }
+}
+
+proof fn one_more_stage(
+  work: Workpiece,
+  reaches: [Reach],
+  tolerance: Int,
+  earlier: Plan,
+  stage: Int,
+  best: [Int],
+  goals: [Int],
+  needed: [Size],
+  plan: Plan,
+) {
+  require tolerance >= 0, best.size == work.radii.size, goals.size == best.size
+  require adds_up(work, reaches, earlier.steps, earlier.surface)
+  require adds_up(work, reaches, plan.steps, plan.surface)
+  require has_stages(work, reaches, tolerance, earlier.steps, stage)
+  require warns_only_if_stuck(work, reaches, tolerance, plan.steps)
+  require extends(earlier.steps, needed, plan.steps)
+  require every tool in needed {
+    tool < reaches.size
+      and rank(reaches, tool) == stage
+      and is_essential(reaches, needed, earlier.surface, goals, tool)
+      and is_nowhere_above(plan.surface, reaches[tool].surface)
+  }
+
+  require are_enough(reaches, needed, earlier.surface, goals)
+  require every reach in reaches {
+    Int(reach.tool.stage()) != stage or is_nowhere_above(best, reach.surface)
+  }
+
+  require every column, finished in work.radii {
+    goals[column]
+        == if best[column] <= finished + tolerance {
+          finished + tolerance
+        } else {
+          best[column] + tolerance
+        }
+      and (best[column] == work.stock.radius or any reach in reaches {
+        Int(reach.tool.stage()) == stage and best[column] == reach.surface[column]
+      })
+  }
+
+  claim has_stages(work, reaches, tolerance, plan.steps, stage + 1)
+
+  spec steps = plan.steps
+  prove every at, step in steps {
+    if at < earlier.steps.size {
+      rank(reaches, step.tool) < stage
+    } else {
+      rank(reaches, step.tool) == stage
+    }
+  }
+
+  prove every at in 0..earlier.steps.size { is_needed(work, reaches, tolerance, steps, at) } by {
+    prove is_needed(work, reaches, tolerance, earlier.steps, at)
+  }
+
+  prove every at in earlier.steps.size..steps.size {
+    is_needed(work, reaches, tolerance, steps, at)
+  } by {
+    prove needed.has(steps[at].tool)
+    prove is_essential(reaches, needed, earlier.surface, goals, steps[at].tool)
+    prove every other in earlier.steps.size..steps.size {
+      needed.has(steps[other].tool) and (other == at or steps[other].tool != steps[at].tool)
+    }
+  }
+
+  prove every column, goal in goals { plan.surface[column] <= goal }
+  prove every reach in reaches {
+    Int(reach.tool.stage()) != stage or is_matched(work, reaches, tolerance, steps, reach)
+  }
+
+  prove every reach in reaches {
+    Int(reach.tool.stage()) >= stage or is_matched(work, reaches, tolerance, steps, reach)
+  }
+}
+
 spec fn is_clear_if_any_is(
   work: Workpiece,
   reaches: [Reach],
@@ -15,17 +131,19 @@ spec fn is_clear_if_any_is(
     })
 }
 
-// At each step with a warning, no tool was clear that still has something to take from `surface`.
+// At each step from `first` on with a warning, no chosen tool was clear that still has something to
+// take from `surface`.
 spec fn were_stuck(
   work: Workpiece,
   reaches: [Reach],
   chosen: [Size],
   tolerance: Int,
   steps: [Step],
+  first: Int,
   surface: [Int],
 ) -> Bool {
   every at, step in steps {
-    step.rubs.is_empty() or every tool in chosen {
+    at < first or step.rubs.is_empty() or every tool in chosen {
       is_nowhere_above(surface, reaches[tool].surface)
         or not is_clear_after(work, reaches, tolerance, steps[..at], tool)
     }
@@ -38,6 +156,7 @@ proof fn one_more_step(
   chosen: [Size],
   tolerance: Int,
   steps: [Step],
+  first: Int,
   surface: [Int],
   step: Step,
 ) {
@@ -49,14 +168,16 @@ proof fn one_more_step(
   require chosen.has(step.tool), not is_nowhere_above(surface, reaches[step.tool].surface)
   require is_clear_if_any_is(work, reaches, chosen, tolerance, surface, step)
   require warns_only_if_stuck(work, reaches, tolerance, steps)
-  require were_stuck(work, reaches, chosen, tolerance, steps, surface)
+  require were_stuck(work, reaches, chosen, tolerance, steps, first, surface)
+  require 0 <= first <= steps.size
+  require every at in 0..first { rank(reaches, steps[at].tool) < rank(reaches, step.tool) }
   claim warns_only_if_stuck(work, reaches, tolerance, steps + [step])
-  claim were_stuck(work, reaches, chosen, tolerance, steps + [step], surface)
+  claim were_stuck(work, reaches, chosen, tolerance, steps + [step], first, surface)
 
   prove surface == surface_after(work, reaches, steps)
 }
 
-proof fn radius_is_lowest(work: Workpiece, reaches: [Reach], steps: [Step], column: Int) {
+pub proof fn radius_is_lowest(work: Workpiece, reaches: [Reach], steps: [Step], column: Int) {
   spec left = radius_after(work, reaches, steps, column)
   claim left <= work.stock.radius
   claim every step in steps { left <= radius_by(work, reaches, step.tool, column) }
@@ -68,8 +189,9 @@ proof fn radius_is_lowest(work: Workpiece, reaches: [Reach], steps: [Step], colu
   }
 }
 
-// If a step has a warning, the tools before it include the first `count` of any order that has
-// none. Otherwise the first that's missing would have been clear at that step.
+// If a step has a warning, take any order that keeps the stages and has none. The tools before that
+// step include the order's first `count`, so long as those belong to no later stage. Otherwise the
+// first that's missing would have been clear at that step.
 pub proof fn clear_tools_come_first(
   work: Workpiece,
   reaches: [Reach],
@@ -83,10 +205,16 @@ pub proof fn clear_tools_come_first(
   require every step in steps { step.tool < reaches.size }
   require 0 <= warned < steps.size, 0 <= count <= order.size
   require every later in warned..steps.size {
-    not is_clear_after(work, reaches, tolerance, steps[..warned], steps[later].tool)
+    rank(reaches, steps[later].tool) != rank(reaches, steps[warned].tool)
+      or not is_clear_after(work, reaches, tolerance, steps[..warned], steps[later].tool)
   }
 
   require every other in order { steps.any(step => step.tool == other.tool) }
+  require keeps_stages(reaches, steps)
+  require every at in 0..count {
+    rank(reaches, order[at].tool) <= rank(reaches, steps[warned].tool)
+  }
+
   require every at, other in order {
     is_clear_after(work, reaches, tolerance, order[..at], other.tool)
   }

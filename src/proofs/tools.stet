@@ -5,7 +5,9 @@ proof fn safe_clears(work: Workpiece, tool: Tool, ground: Ground, z: Int, r: Int
   require -4 * max_microns <= ground.start <= 4 * max_microns, ground.levels.size <= 8 * max_microns
   require ground.slopes == work.pieces()
   require every at, level in ground.levels {
-    level == if ground.start + at < 0 { Int(work.radius_at(ground.start + at)) } else { air }
+    column = ground.start + at
+    stair = if tool.use == :roughing { roughed_radius(work, column) } else { 0 }
+    level == if column < 0 { Int(work.radius_at(column)) } else if stair > 0 { stair } else { air }
   }
 
   claim slide.clears(tool.cutter.sides + tool.holder.sides, ground, z, r)
@@ -23,6 +25,23 @@ pub proof fn safe_higher(work: Workpiece, tool: Tool, z: Int, r: Int, higher: In
     } by {
       geometry.over_higher(side, z, r, higher, piece, column)
     }
+  }
+}
+
+// The cutter is never below the roughed shape, so nor is what it leaves.
+proof fn safe_leaves_allowance(work: Workpiece, tool: Tool, path: [Int], column: Int, left: Int) {
+  require tool.use == :roughing, 0 <= column < work.stock.length, left >= 0
+  require every at in 0..path.size {
+    is_safe(work, tool, tool.positions(work).start + at, path[at])
+  }
+
+  require left == work.stock.radius or not spares(work, tool, path, column, left + 1)
+  claim left >= roughed_radius(work, column)
+
+  spec level = roughed_radius(work, column)
+  if level > 0 {
+    prove spares(work, tool, path, column, level)
+    spares_lower(work, tool, path, column, level, left + 1)
   }
 }
 
