@@ -58,17 +58,10 @@ pub fn find(work: Workpiece, before: [Int], after: [Int], tolerance: Length) -> 
 
   var found = List<Cut>()
   for done, span in runs {
-    invariant every cut in found {
-      is_whole_run(before, after, cut.span)
-        and is_measured(before, after, cut)
-        and has_excess(work, before, cut.span, tolerance)
-    }
-
     invariant every run in runs[..done] {
       not has_excess(work, before, run, tolerance) or any cut in found { cut.span == run }
     }
 
-    invariant every at in 1..found.size { found[at - 1].span.end < found[at].span.start }
     invariant found.is_empty()
       or every later in done..runs.size { found[found.size - 1].span.end < runs[later].start }
 

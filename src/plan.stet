@@ -191,6 +191,7 @@ pub fn choose(work: Workpiece, reaches: [Reach], tolerance: Length) -> Plan {
 
   var plan = Plan { steps: [], surface: List.filled(work.stock.length, Int(work.stock.radius)) }
   for done, stage in Use.all {
+    // Between stages, the plan is a whole one for the tools of the stages so far.
     invariant adds_up(work, reaches, plan.steps, plan.surface)
     invariant has_stages(work, reaches, tolerance, plan.steps, done)
 

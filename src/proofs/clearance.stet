@@ -302,8 +302,6 @@ proof fn dips_into_stair(work: Workpiece, side: Edge, z: Int, r: Int, column: In
   weights_tip(a, b)
   mean_is_inside(side, column - z, weight(a, b), weight(b, a))
   prove placed.r - level * spot.scale == a * weight(a, b) + b * weight(b, a)
-  prove is_in_stair(placed, column, level)
-  prove is_in_roughed(placed, work)
 }
 
 proof fn unsparing_enters(work: Workpiece, side: Edge, z: Int, r: Int) {

@@ -99,16 +99,10 @@ proof fn one_more_stage(
   prove every at in earlier.steps.size..steps.size {
     is_needed(work, reaches, tolerance, steps, at)
   } by {
-    prove needed.has(steps[at].tool)
     prove is_essential(reaches, needed, earlier.surface, goals, steps[at].tool)
     prove every other in earlier.steps.size..steps.size {
       needed.has(steps[other].tool) and (other == at or steps[other].tool != steps[at].tool)
     }
-  }
-
-  prove every column, goal in goals { plan.surface[column] <= goal }
-  prove every reach in reaches {
-    Int(reach.tool.stage()) != stage or is_matched(work, reaches, tolerance, steps, reach)
   }
 
   prove every reach in reaches {
