@@ -117,9 +117,10 @@ tool reaches the bottom of the groove that it was ground for.
 To measure metal, the bar is divided into columns 1 µm wide. The part is rounded outward to a whole
 micron in each, and a column counts as cut to the lowest that a cutter gets in it, rounded down, but
 no lower than the rounded part. So cylinders and shoulders are exact, and a taper is a staircase of
-1 µm columns. Areas are of the half section, from the axis outward. The example takes under 0.1 s,
-and a 10 m bar with its five tools about 8 s and 1.5 GB. Warnings make it slower, since each step
-then tries other tools: 24 steps on a 1 m bar take about 30 s if every one has a warning.
+1 µm columns. Areas are of the half section, from the axis outward. The example takes about 0.1 s,
+and a 10 m bar with its five tools about 9 s and 1.5 GB, however large the allowance. Warnings make
+it slower, since each step then tries other tools: 24 steps on a 1 m bar take about 30 s if every
+one has a warning.
 
 ## What's proved
 
@@ -127,18 +128,24 @@ For every part and every set of tools, once they've been read, if the run doesn'
 - No point on a side of a cutter or a holder is inside the profile that you gave or the chuck, at
   the deepest position or on the way in. That includes upright sides, points between whole microns,
   and the seams where two pieces of the profile or the chuck meet.
-- One micron deeper, such a point would be inside that profile or that chuck, unless the whole
-  cutter has already passed the axis.
+- The same goes for a roughing tool and the roughed shape, so the whole allowance is there when
+  roughing ends.
+- One micron deeper, such a point would be inside that profile or that chuck, or for a roughing tool
+  the roughed shape, unless the whole cutter has already passed the axis.
 - What a tool leaves is the rounded part, and just what its cutter misses from those positions,
   column by column.
 - The areas removed and the area remaining add up exactly to the stock's, and each step is credited
   with just what it takes from the steps before it.
 - Each tool in the sequence removes metal that no earlier one did.
 - The sequence comes within the tolerance of what any tool could do, everywhere, and finishes to
-  within the tolerance whatever a tool could. With any one step left out, it wouldn't.
+  within the tolerance whatever a tool could.
+- The stages never mix. By its end, each has done that much for its own tools, and with any one of
+  its steps left out, it wouldn't have.
 - A step has a warning just when it can't make its cut, to within the tolerance, without its holder
-  entering uncut stock that's still there when the step ends. If some order of the chosen tools has
-  no warning, the sequence has none.
+  entering uncut stock that's still there when the step ends. If some order of the chosen tools that
+  keeps the stages has no warning, the sequence has none.
+- A step's listed cuts are just the whole runs of columns that it cuts in which some metal was
+  beyond the tolerance. They're in order, with their true area and lowest radius.
 - All that's left beyond the tolerance is in a listed place, and no tool could have finished it.
   Places are listed once each, in order, with their true thickness and area.
 - A profile, a stock and a chuck whose numbers are in range are accepted just when they fit
@@ -146,8 +153,9 @@ For every part and every set of tools, once they've been read, if the run doesn'
 - An outline whose corners aren't all in a line is accepted just when no two of its sides share more
   than a point.
 
-The rules on areas, steps, warnings and places are claims about the `Survey` type, which the report
-and the pictures are made from. The proofs stop there, and say nothing of the text that's written.
+The rules on areas, steps, warnings, cuts and places are claims about the `Survey` type, which the
+report and the pictures are made from. The proofs stop there, and say nothing of the text that's
+written.
 
 ## What's only tested
 
@@ -159,6 +167,7 @@ and the pictures are made from. The proofs stop there, and say nothing of the te
   different. No test opens the SVG in a viewer.
 - Which of two tools is kept, and that each step takes the one that removes most of those it may
   take. The sequence isn't always the shortest possible.
+- That a tool with no `use` is a finishing tool, and that finishing comes before grooving.
 - Whether a leftover is called a groove, a corner or by the chuck.
 - The range of z that a warning names, against a slow model.
 - That `--svg` doesn't overwrite an input. The runtime also refuses a write to any other file.

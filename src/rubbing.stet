@@ -1,4 +1,4 @@
-// Only the part and the chuck stop a tool, but a holder can't cut, so stock that's in its way
+// Stock that's to be removed doesn't stop a tool, but a holder can't cut, so any that's in its way
 // matters too. This finds the cuts that a step can't make without running its holder into some.
 import ./geometry { Length, Span, all_stay_above, max_microns, span_of }
 import ./leftovers
