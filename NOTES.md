@@ -1,10 +1,15 @@
 # Notes
 
 ## Open questions about the spec
-None.
+- Which r does `--every` give at a station? A row's r holds until the next row, so the station's own
+  deepest r would drive the tool into whatever rises before the next station: for the example's
+  2 mm groover at `--every 100`, it's 3.5 mm too deep. Rules 1 and 2 come first, so a station has
+  the deepest r that's safe all the way to the next one. That's its own deepest r unless the path
+  rises there, as it doesn't in any of the ticket's cases with N above 1. Is that what's wanted?
 
 ## Rules that must always hold
 1. Neither a tool nor its holder ever enters the finished part or the chuck, upright sides included.
+   That goes for every position that a row of `--path` holds for, with or without `--every`.
 2. No point of a roughing tool or its holder ever enters the roughed shape, so the whole allowance
    is there when roughing ends.
 3. A tool goes as deep as it safely can, so a groove is only called out of reach if it is.
@@ -13,11 +18,15 @@ None.
 6. The whole sequence leaves no metal, beyond the tolerance, that some tool could remove.
 7. The stages are roughing, finishing and grooving, in that order, and they never mix.
 8. If some order of the chosen tools that keeps the stages has no warning, the report has none.
+9. The rows of `--path` are in order of z, and each is at a station. `--every 1` changes nothing.
 
 ## Other rules
 - Only the finished part, the chuck and, for a roughing tool, the roughed shape stop a tool. A step
   gets a warning where its cut can't be made without the holder entering stock that's still there
   when the step ends. That cut still counts, and `--path` still lists it.
+- A station's r is the highest of the tool's deepest positions from that station up to, but not
+  including, the next. The last station has its own. Two stations with the same such r share a row.
+- The report's areas and warnings are for the full path. One from `--every` may leave more metal.
 - The roughed shape ends where the stock does, and the chuck doesn't count as part beside it.
 - A `use` or an `allowance` of `null` is refused. With no roughing tool, an allowance does nothing.
 - The sequence needn't be the shortest, so long as no step can be left out of its stage.
