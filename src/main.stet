@@ -1,4 +1,4 @@
-// lathe PART TOOLS [--svg FILE | --path TOOL]
+// lathe PART TOOLS [--svg FILE | --path TOOL [--every N]]
 //
 // This is the only module that touches files.
 import cli
@@ -8,17 +8,23 @@ import ./drawing
 import ./input
 import ./path_csv
 import ./report
+import ./stations { Spacing }
 import ./survey { Survey }
 
 // Finds what each lathe tool can remove from a turned part, and which grooves none can reach.
 data Options {
-  part: cli.File,   // the profile, the stock and the chuck, as JSON in whole microns
-  tools: cli.File,  // the outlines of the cutters and their holders, likewise
-  svg: cli.File?,   // also draw the result in this file
-  path: Text?,      // print one tool's deepest safe positions as CSV, in place of the report
-} where svg is none or path is none, "--svg and --path can't be used together"
+  part: cli.File,     // the profile, the stock and the chuck, as JSON in whole microns
+  tools: cli.File,    // the outlines of the cutters and their holders, likewise
+  svg: cli.File?,     // also draw the result in this file
+  path: Text?,        // print one tool's deepest safe positions as CSV, in place of the report
+  spacing: Spacing?,  // with --path, move in or out only every N microns along the bar
+}
+  where svg is none or path is none, "--svg and --path can't be used together",
+    spacing is none or path is not none, "--every needs --path"
 
-Options is cli.Cli { part as "PART", tools as "TOOLS", path as "--path TOOL" }
+Options is cli.Cli {
+  part as "PART", tools as "TOOLS", path as "--path TOOL", spacing as "--every N"
+}
 
 // Each holds the message for the user.
 type Failure = bad_input(Text) | write_failed(Text)
@@ -58,7 +64,8 @@ fn run(options: Options) {
   if options.path is some(name) {
     tool = rack.first_where(each => each.name == name)
       else fail Failure.bad_input("{options.tools.text()}: has no tool named {name}")
-    return print(path_csv.text(tool.positions(job.work).start, tool.deepest_path(job.work)))
+    path = stations.held_path(job.work, tool, options.spacing else 1)
+    return print(path_csv.text(tool.positions(job.work).start, path))
   }
 
   if options.svg is some(file) { refuse_input(file, options) }

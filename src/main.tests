@@ -595,3 +595,103 @@ test "if no tool has a use, an allowance changes nothing" with scenarios {
     expect run_command("spare blades") == run_command("pin blades")
   })
 }
+
+// The owner's jobs for --every.
+
+const plain_blade = """
+  \{"name": "blade", "cutter": [[0, 0], [2000, 0], [2000, 14000], [0, 14000]],
+   "holder": [[0, 14000], [9000, 14000], [9000, 40000], [0, 40000]]}
+  """
+
+const taper = "[0, 12000], [6000, 12000], [16000, 7000], [30000, 7000]"
+
+const shouldered = turned(12_000, 30_000, none, """
+  [0, 12000], [6250, 12000], [6250, 9437], [15000, 9437], [15000, 6000], [27600, 6000]
+  """)
+
+// `rows` has a space between each row and the next.
+fn expect_path(options: Str, rows: Str) {
+  expect run_command("part rack --path {options}")
+    == CommandResult { stdout: "z,r\n{rows.replace(" ", "\n")}\n" }
+}
+
+test "--every follows a taper a station at a time" with scenarios {
+  with_files(() => {
+    write_job(turned(12_000, 32_000, none, taper), [plain_blade])
+    expect_path(
+      "blade --every 2000",
+      "-2000,20000 0,12000 8000,11000 10000,10000 12000,9000 14000,8000 16000,7000 "
+        + "30000,-14000 31999,-14000",
+    )
+  })
+}
+
+test "--every doesn't round r, and its stations count from the jaws" with scenarios {
+  offset = """
+    \{"name": "offset", "cutter": [[1500, 500], [3500, 500], [3500, 14500], [1500, 14500]],
+     "holder": [[1500, 14500], [10500, 14500], [10500, 40500], [1500, 40500]]}
+    """
+
+  with_files(() => {
+    write_job(shouldered, [plain_blade, offset])
+    expect_path(
+      "blade --every 1000",
+      "-2000,20000 0,12000 7000,9437 15000,6000 28000,-14000 29999,-14000",
+    )
+    expect_path(
+      "offset --every 1000",
+      "-3500,19500 -1000,11500 5000,8937 14000,5500 27000,-14500 28499,-14500",
+    )
+    expect_path("blade --every 10000000", "-2000,20000 0,12000 29999,-14000")
+  })
+}
+
+test "--every keeps a rougher on the roughed shape" with scenarios {
+  with_files(() => {
+    write_job(turned(12_000, 32_000, (300, 100), taper), [plain_blade, rougher])
+    expect_path(
+      "rougher --every 2500",
+      "-6000,20000 0,12000 7500,11600 10000,10350 12500,9100 15000,7850 17500,7300 31999,-13000",
+    )
+  })
+}
+
+test "--every 1 gives the whole path" with scenarios {
+  profile = """
+    [0, 12000], [6000, 12000], [6000, 9000], [10000, 9000], [10000, 10000], [18000, 10000],
+    [18003, 9997]
+    """
+
+  with_files(() => {
+    write_job(turned(12_000, 20_000, none, profile), [plain_blade])
+    expect_path(
+      each("blade --every 1", "blade"),
+      "-2000,20000 0,12000 6000,9000 8001,10000 18001,9999 18002,9998 18003,-14000 19999,-14000",
+    )
+  })
+}
+
+test "--every takes a blade out of a groove before the far wall" with scenarios {
+  with_files(() => {
+    // The blade fits the groove from 2000 to 3000. If it went in at 3000, it would stay too long.
+    write_job(pin, [plain_blade.replace("2000", "1000")])
+    expect_path("blade --every 500", "-1000,5000 0,4000 2000,2000 3000,4000 9999,4000")
+    expect_path("blade --every 2000", "-1000,5000 0,4000 9999,4000")
+  })
+}
+
+test "--every needs a whole number from 1 to 10,000,000" with scenarios {
+  spacing = each("", "0", "-100", "10000001", "99999999999999999999", "2.5", "ten")
+  with_files(() => {
+    result = run_command("pin blades --path narrow --every {spacing}")
+    expect result.exit_code == 2 and result.stdout == "" and result.stderr.contains("--every")
+  })
+}
+
+test "--every needs --path" with scenarios {
+  with_files(() => {
+    expect run_command("pin blades --every {each("100", "1", "100 --svg out.svg")}")
+      == CommandResult { exit_code: 2, stderr: "lathe: --every needs --path (see --help)\n" }
+    expect read_file("out.svg") is none
+  })
+}

@@ -1,3 +1,6 @@
+import ./path_csv
+import ./samples { AnyTool, AnyWork, Small }
+
 fn leveled(path: [Int], first_z: Int, spacing: Spacing) -> List<Int> {
   var held = copy path
   level(edit held, first_z, spacing)
@@ -33,5 +36,26 @@ test "each r agrees with a search between the stations" (path: List<Int>, first_
     start = listed.last_where(station => station <= at) else panic("the first is a station")
     end = listed.first_where(station => station > at) else path.size
     expect path[start..end].max() == r
+  }
+}
+
+test "rows are in order, at stations, and never too deep while they hold" (
+  any_work: AnyWork,
+  any_tool: AnyTool,
+  extra: Small,
+) {
+  (work, tool, spacing) = (any_work.build(), any_tool.build("any"), 1 + extra)
+  (first, last) = (tool.positions(work).start, tool.positions(work).end - 1)
+  deepest = tool.deepest_path(work)
+  rows = path_csv.text(first, held_path(work, tool, spacing)).lines()[1..].map(row => {
+    [z, r] = row.split(',').filter_map(cell => cell.to_int()) else panic("a row has two numbers")
+    (z, r)
+  })
+
+  expect rows[0].0 == first and rows.last() == (last, deepest[last - first])
+  for at, (z, r) in rows[..rows.size - 1] {
+    next_z = rows[at + 1].0
+    expect z < next_z and deepest[z - first..next_z - first].max() == r
+    if at > 0 { expect z % spacing == 0 and r != rows[at - 1].1 }
   }
 }

@@ -42,3 +42,4 @@ if [ -w /dev/full ]; then
 fi
 
 "$PROGRAM" --help | grep usage
+"$PROGRAM" --help | grep -e '--every N'
