@@ -17,9 +17,10 @@ pub fn held_path(work: Workpiece, tool: Tool, spacing: Spacing) -> List<Int> {
 // next, so all of that stretch is raised to its highest. The station's own r might cut into a
 // shoulder further on.
 fn level(edit path: [Int], first_z: Int, spacing: Spacing) {
-  var start = 0
+  if spacing == 1 { return }
 
   // The last position is a stretch by itself.
+  var start = 0
   while start < path.size - 1 {
     end = min(start + spacing - (first_z + start).floor_mod(spacing), path.size - 1)
     highest = path[start..end].max() else panic("a stretch holds its station")

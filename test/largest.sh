@@ -72,6 +72,15 @@ END
 
 "$PROGRAM" cone.json form.json | grep 'The whole part is reached, to within 0.000 mm'
 
+# The blade follows the cone with a row for each centimeter.
+"$PROGRAM" cone.json blade.json --path blade --every 10000 > path
+test "$(grep -c '^-*[0-9]' path)" = 1001
+grep -x '9990000,10001' path
+
+# The longest path has 30 million positions. The wedge's tip is on the chuck, and then on the part.
+"$PROGRAM" long.json wedge.json --path wedge --every 10000000 > path
+printf 'z,r\n-10000000,20000000\n10000000,19000000\n19999999,-999998\n' | diff - path
+
 # An outline of 200,000 corners, whose sides all span the same 20 m, is checked for doubling back.
 zigzag() {
   awk -v last="$1" 'BEGIN {
