@@ -9,6 +9,7 @@ that would remain.
     tmp/lathe examples/shaft.json examples/tools.json
     tmp/lathe examples/shaft.json examples/tools.json --svg tmp/shaft.svg
     tmp/lathe examples/shaft.json examples/tools.json --path "2 mm groover"
+    tmp/lathe examples/shaft.json examples/tools.json --path "35° finisher" --every 100
 
 The report ends with a sketch. `--svg` also saves a picture with close-ups and a panel for each
 tool. `--path` prints one tool's deepest safe positions as CSV, where a row's r holds until the next
@@ -33,6 +34,19 @@ holder would meet uncut stock, the report warns, and still counts the cut. So af
 rest of that step, the later steps and the totals all assume that the metal it names was removed
 somehow. No warning doesn't mean that any order of cuts within a step is safe: you still have to
 rough in layers.
+
+## A shorter path
+
+`--path` has a row for each micron that the tool moves in or out. With `--every N`, where N is from
+1 to 10,000,000 microns, it has rows only at *stations*: the path's first position, its last, and
+each multiple of N between them. The first and last always have a row, and any other only if its r
+differs from the row before. N doesn't round r. `--every 100` takes the example's finisher from
+12,332 rows to 200.
+
+A row's r still holds until the next row, so each station has the deepest r that's safe all the way
+to the next station. The tool goes in at the station after a drop, and comes out at the one before a
+rise. So a coarser path may leave more metal than the report says, and may skip a groove altogether.
+The report's warnings are for the full path too.
 
 ## Uses and the allowance
 
@@ -132,6 +146,9 @@ For every part and every set of tools, once they've been read, if the run doesn'
   roughing ends.
 - One micron deeper, such a point would be inside that profile or that chuck, or for a roughing tool
   the roughed shape, unless the whole cutter has already passed the axis.
+- With `--every`, the tool is never below its deepest position, so it enters none of those, at a
+  station or at any position between two. Its r changes only at stations, and is no higher than some
+  position before the next station needs. With an N of 1, it's the deepest path itself.
 - What a tool leaves is the rounded part, and just what its cutter misses from those positions,
   column by column.
 - The areas removed and the area remaining add up exactly to the stock's, and each step is credited
@@ -165,6 +182,7 @@ written.
   figure in the report, the sketch's heights and shading, the SVG's color at each spot and where it
   draws each tool, and every position in the CSV. The colors of up to 24 steps are tested to look
   different. No test opens the SVG in a viewer.
+- Reading `--every`, and that the CSV's rows are in order and at stations.
 - Which of two tools is kept, and that each step takes the one that removes most of those it may
   take. The sequence isn't always the shortest possible.
 - That a tool with no `use` is a finishing tool, and that finishing comes before grooving.
