@@ -33,7 +33,7 @@ Only the finished part and the chuck stop a tool, and for a roughing tool the al
 holder would meet uncut stock, the report warns, and still counts the cut. So after a warning, the
 rest of that step, the later steps and the totals all assume that the metal it names was removed
 somehow. No warning doesn't mean that any order of cuts within a step is safe: you still have to
-rough in layers.
+rough in layers. Before you run the rows of `--path`, read the limits under "What's proved".
 
 ## A shorter path
 
@@ -138,41 +138,48 @@ one has a warning.
 
 ## What's proved
 
-For every part and every set of tools, once they've been read, if the run doesn't crash:
-- No point on a side of a cutter or a holder is inside the profile that you gave or the chuck, at
-  the deepest position or on the way in. That includes upright sides, points between whole microns,
-  and the seams where two pieces of the profile or the chuck meet.
-- The same goes for a roughing tool and the roughed shape, so the whole allowance is there when
+These hold for every part and every set of tools, once they've been read, if the run doesn't crash.
+They're about the figures that are worked out. Printing and drawing them is only tested.
+
+**Where a tool goes.** This covers coming in along the radius, at each whole micron along the bar.
+It doesn't cover moving along the bar. So a tool has to be out at a row's r before it reaches that
+row's z, and a straight move from one row of `--path` to the next can cut into the part.
+- No point on the outline of a cutter or a holder is inside the profile that you gave or the chuck,
+  at the deepest position or on the way in.
+- Nor is any point of a roughing tool inside the roughed shape, so the whole allowance is there when
   roughing ends.
-- One micron deeper, such a point would be inside that profile or that chuck, or for a roughing tool
-  the roughed shape, unless the whole cutter has already passed the axis.
-- With `--every`, the tool is never below its deepest position, so it enters none of those, at a
-  station or at any position between two. Its r changes only at stations, and is no higher than some
-  position before the next station needs. With an N of 1, it's the deepest path itself.
-- What a tool leaves is the rounded part, and just what its cutter misses from those positions,
-  column by column.
-- The areas removed and the area remaining add up exactly to the stock's, and each step is credited
-  with just what it takes from the steps before it.
-- Each tool in the sequence removes metal that no earlier one did.
-- The sequence comes within the tolerance of what any tool could do, everywhere, and finishes to
-  within the tolerance whatever a tool could.
-- The stages never mix. By its end, each has done that much for its own tools, and with any one of
-  its steps left out, it wouldn't have.
-- A step has a warning just when it can't make its cut, to within the tolerance, without its holder
-  entering uncut stock that's still there when the step ends. If some order of the chosen tools that
-  keeps the stages has no warning, the sequence has none.
-- A step's listed cuts are just the whole runs of columns that it cuts in which some metal was
-  beyond the tolerance. They're in order, with their true area and lowest radius.
-- All that's left beyond the tolerance is in a listed place, and no tool could have finished it.
-  Places are listed once each, in order, with their true thickness and area.
-- A profile, a stock and a chuck whose numbers are in range are accepted just when they fit
-  together.
+- A tool goes as deep as it can. One micron deeper would break one of those two rules, unless the
+  whole cutter has already passed the axis.
+- With `--every`, a tool is never deeper than on its full path. Its r changes only at stations, and
+  is the deepest that's safe until the next one. An N of 1 gives the full path.
+
+**What's cut.** Metal is measured in 1 µm columns, as above. These rules are for each tool's full
+path, without `--every`, and they count a cut even if it has a warning.
+- A tool leaves the part and whatever its cutter misses, and nothing else.
+- The areas removed and the area remaining add up exactly to the stock's.
+- Each step removes metal that no earlier one did, and is credited with just that metal.
+- The sequence cuts everywhere to within the tolerance of what any tool could. Wherever some tool
+  could come within the tolerance of the part, the sequence does.
+- The stages never mix. By the end of each, the rule above holds for that stage's tools, and it
+  wouldn't with any of the stage's steps left out.
+- A step's cuts are listed in order, with their true area and lowest radius. One is left out just
+  when all its metal was already within the tolerance of the part.
+- All metal that's left beyond the tolerance is in a listed place, and no tool could have finished
+  it. Places are listed once each, in order, with their true thickness and area.
+
+**Warnings.** These are about whether a cut can be made, and not about the rows of `--path`. Even
+with no warning, a row can go deeper than the cut needs and put the holder into uncut stock, as can
+the extra metal that `--every` leaves. REVIEWS.md has an example of each.
+- A step has a warning just when there's no way to make its cut, to within the tolerance, with its
+  holder clear of the uncut stock that's still there when the step ends.
+- If the chosen tools have an order that keeps the stages and has no warning, the sequence has none.
+
+**What's accepted.**
+- A part whose numbers are in range is accepted just when its profile starts at z = 0, has some
+  length, never runs backward and stays inside the stock, and the jaws are as wide as the stock or
+  wider.
 - An outline whose corners aren't all in a line is accepted just when no two of its sides share more
   than a point.
-
-The rules on areas, steps, warnings, cuts and places are claims about the `Survey` type, which the
-report and the pictures are made from. The proofs stop there, and say nothing of the text that's
-written.
 
 ## What's only tested
 
