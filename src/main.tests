@@ -695,3 +695,63 @@ test "--every needs --path" with scenarios {
     expect read_file("out.svg") is none
   })
 }
+
+// The owner's jobs for crashes, on a bar with a radius of 10 mm.
+
+fn short_bar(length: Int, profile: Str) -> Text {
+  """
+    \{"stock": \{"radius": 10000, "length": {length}}, "profile": [{profile}],
+     "chuck": \{"jaw_radius": 22000, "jaw_length": 15000, "body_radius": 60000}}
+    """
+}
+
+fn square_without_use(name: Str, width: Int, stickout: Int, holder: (Int, Int)) -> Text {
+  square(name, "finishing", width, stickout, holder).replace(`"use": "finishing",`, "")
+}
+
+fn path_warning(first_z: Int, last_z: Int, depth: Int) -> Text {
+  place = "from z {first_z} to {last_z}"
+  "lathe: warning: {place}, the holder is up to {depth} microns into uncut stock\n"
+}
+
+test "--path warns of a row that goes deeper than the cut needs" with scenarios {
+  overhung = square_without_use("blade", 2000, 12_000, (-6000, 2000))
+  with_files(() => {
+    write_job(short_bar(20_000, "[0, 3000], [10000, 3000]"), [overhung])
+    expect printed_steps() == ["1 blade 128.000000"]
+    expect run_command("part rack --path blade") == CommandResult {
+      stdout: "z,r\n-2000,22000\n0,10000\n6000,3000\n10000,-9000\n16000,-12000\n19999,-12000\n",
+      stderr: path_warning(10_000, 11_999, 7000),
+    }
+  })
+}
+
+test "--path warns of metal that --every leaves in the holder's way" with scenarios {
+  profile = """
+    [0, 10000], [6050, 10000], [6050, 5000], [10000, 5000], [10000, 3000], [13000, 3000],
+    [13000, 5000], [20000, 5000]
+    """
+
+  with_files(() => {
+    write_job(short_bar(20_000, profile), [
+      square_without_use("turner", 4000, 14_000, (0, 9000)),
+      square("groover", "grooving", 2000, 3500, (-3500, 2000)),
+    ])
+    expect run_command("part rack --path groover").stderr == ""
+    expect run_command("part rack --path groover --every 1000") == CommandResult {
+      stdout: "z,r\n-2000,22000\n0,18500\n4000,10000\n7000,6500\n10000,3000\n11000,5000\n19999,5000\n",
+      stderr: path_warning(10_000, 10_499, 3500),
+    }
+  })
+}
+
+test "--path starts a tool that has no step from fresh stock" with scenarios {
+  rows = "z,r\n-2000,20000\n0,16000\n7000,12000\n12000,8000\n19000,7000\n24000,3500\n25001,7000\n"
+    + "37999,7000\n"
+  with_files(() => {
+    write_job(shaft(24_000, 38_000), [groover, turner, groover.replace("groover", "spare")])
+    expect run_command("part rack --path groover") == CommandResult { stdout: rows }
+    expect run_command("part rack --path spare")
+      == CommandResult { stdout: rows, stderr: path_warning(24_000, 25_000, 500) }
+  })
+}
