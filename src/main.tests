@@ -1,6 +1,10 @@
 // These tests run the real main on a simulated machine.
+import json
 import server/scenarios { CommandResult, read_file, run_command, start_command, write_file }
+import ./geometry { Point }
+import ./samples { AnyComb, AnyJob, Small, holder_depth, plunge }
 import ./sketch
+import ./tools { Use }
 
 // A 10 mm pin from a bar of radius 5 mm, with a groove that's 2 mm wide and one that's 0.5 mm wide.
 const pin = """
@@ -754,4 +758,87 @@ test "--path starts a tool that has no step from fresh stock" with scenarios {
     expect run_command("part rack --path spare")
       == CommandResult { stdout: rows, stderr: path_warning(24_000, 25_000, 500) }
   })
+}
+
+fn listed(corners: [Point]) -> Text {
+  "[{corners.map(corner => "[{corner.z}, {corner.r}]").join(", ")}]"
+}
+
+// Writes the two files that the survey would be made from.
+fn write_job_of(survey: Survey) {
+  work = survey.work
+  part = """
+    \{"stock": {json.encode(work.stock)}, "chuck": {json.encode(work.chuck)},
+     "allowance": {json.encode(work.allowance)}, "tolerance": {survey.tolerance},
+     "profile": {listed(work.profile)}}
+    """
+
+  entries: List<Text> = survey.reaches.map(reach => {
+    tool = reach.tool
+    use = tool.use.map(use => "\"use\": \"{use.name}\",") else ""
+    """
+      \{"name": "{tool.name}", {use} "cutter": {listed(tool.cutter.corners)},
+       "holder": {listed(tool.holder.corners)}}
+      """
+  })
+
+  write_job(part, [entries.join(",")])
+}
+
+// Each (z, r) that a control would take the tool to, if it was given these rows.
+fn followed(csv: Str) -> List<(Int, Int)> {
+  var visited = List<(Int, Int)>()
+  for row in csv.lines()[1..] {
+    [z, r] = row.split(',').filter_map(cell => cell.to_int()) else panic("a row has two numbers")
+    while visited.last() is some((last_z, held)) and last_z + 1 < z {
+      visited.push((last_z + 1, held))
+    }
+
+    visited.push((z, r))
+  }
+
+  visited
+}
+
+// Runs a tool's printed rows on the metal, and expects a warning just where its holder is too deep.
+fn run_rows(survey: Survey, index: Size, spacing: Int, edit metal: [Int]) {
+  (work, tool) = (survey.work, survey.reaches[index].tool)
+  result = run_command("part rack --path {tool.name} --every {spacing}")
+  visited = followed(result.stdout)
+  for (z, r) in visited { plunge(work, edit metal, tool, z, r) }
+
+  depths = visited.map(((z, r)) => (z, holder_depth(work, metal, tool, z, r)))
+  var expected = ""
+  for run in depths.split_where(((_, depth)) => depth <= survey.tolerance) {
+    deepest = run.map(((_, depth)) => depth).max() else continue
+    expected.add(path_warning(run[0].0, run[run.size - 1].0, deepest))
+  }
+
+  expect result.exit_code == 0 and result.stderr == expected
+}
+
+fn run_every_tool(survey: Survey, spacing: Int) {
+  write_job_of(survey)
+  fresh = survey.work.radii.map(_ => Int(survey.work.stock.radius))
+  var metal = copy fresh
+  for step in survey.plan.steps { run_rows(survey, step.tool, spacing, edit metal) }
+  for index in 0..survey.reaches.size {
+    metal = copy fresh
+    if survey.plan.steps.all(step => step.tool != index) {
+      run_rows(survey, index, spacing, edit metal)
+    }
+  }
+}
+
+test "--path warns just where its rows would put a holder into stock" (job: AnyJob, extra: Small)
+    with scenarios {
+  with_files(() => run_every_tool(job.survey(), 1 + extra / 2))
+}
+
+test "it does so where earlier steps clear the way" (
+  job: AnyComb,
+  rack_uses: [Use?; 4],
+  extra: Small,
+) with scenarios {
+  with_files(() => run_every_tool(job.survey(rack_uses), 1 + extra / 2))
 }

@@ -1,5 +1,5 @@
 import ./plan { Step }
-import ./samples { AnyComb, AnyJob, bar, blade, box, heights_in, tool }
+import ./samples { AnyComb, AnyJob, bar, blade, box, holder_depth, plunge, tool }
 import ./survey { Survey }
 import ./tools { Tool, Use }
 
@@ -35,32 +35,13 @@ test "a holder that only touches a steep, finished wall isn't reported" {
 
 // The rest is a slow model, which backs the tool out a micron at a time until its holder is free.
 
-fn holder_meets(work: Workpiece, metal: [Int], tool: Tool, z: Int, r: Int) -> Bool {
-  for column, radius in metal {
-    for edge in tool.holder.sides {
-      for (over, under) in heights_in(edge.left, edge.right, column - z) {
-        if radius > work.radii[column] and over + r * under < radius * under { return true }
-      }
-    }
-  }
-
-  false
-}
-
 // What a step would leave of `before` if its holder had to stay out of `after`.
 fn cut_freely(work: Workpiece, reach: Reach, before: [Int], after: [Int]) -> List<Int> {
   var left = copy before
   for at, deepest in reach.path {
     z = reach.tool.positions(work).start + at
-    var r = deepest
-    while holder_meets(work, after, reach.tool, z, r) { r += 1 }
-    for edge in reach.tool.cutter.sides {
-      for column in 0..left.size {
-        for (over, under) in heights_in(edge.left, edge.right, column - z) {
-          left[column] = max(min(left[column], r + over.floor_div(under)), work.radii[column])
-        }
-      }
-    }
+    r = deepest + holder_depth(work, after, reach.tool, z, deepest)
+    plunge(work, edit left, reach.tool, z, r)
   }
 
   left

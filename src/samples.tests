@@ -47,6 +47,36 @@ pub fn heights_in(a: Point, b: Point, column: Int) -> List<(Int, Int)> {
   [column, column + 1].map(z => (a.r * (b.z - z) + b.r * (z - a.z), b.z - a.z))
 }
 
+fn holder_meets(work: Workpiece, metal: [Int], tool: Tool, z: Int, r: Int) -> Bool {
+  for column, radius in metal {
+    for edge in tool.holder.sides {
+      for (over, under) in heights_in(edge.left, edge.right, column - z) {
+        if radius > work.radii[column] and over + r * under < radius * under { return true }
+      }
+    }
+  }
+
+  false
+}
+
+// A slow model of how far a tool has to come out from (z, r) for its holder to clear uncut metal.
+pub fn holder_depth(work: Workpiece, metal: [Int], tool: Tool, z: Int, r: Int) -> Int {
+  var depth = 0
+  while holder_meets(work, metal, tool, z, r + depth) { depth += 1 }
+  depth
+}
+
+// A slow model of what a cutter takes from the metal by going in to (z, r).
+pub fn plunge(work: Workpiece, edit metal: [Int], tool: Tool, z: Int, r: Int) {
+  for edge in tool.cutter.sides {
+    for column in 0..metal.size {
+      for (over, under) in heights_in(edge.left, edge.right, column - z) {
+        metal[column] = max(min(metal[column], r + over.floor_div(under)), work.radii[column])
+      }
+    }
+  }
+}
+
 fn whole_points(a: (Int, Int), b: (Int, Int)) -> List<(Int, Int)> {
   var found = List<(Int, Int)>()
   for z in min(a.0, b.0)..=max(a.0, b.0) {
