@@ -19,6 +19,7 @@
 7. The stages are roughing, finishing and grooving, in that order, and they never mix.
 8. If some order of the chosen tools that keeps the stages has no warning, the report has none.
 9. The rows of `--path` are in order of z, and each is at a station. `--every 1` changes nothing.
+10. `--path` warns of just those positions whose depth is above the tolerance.
 
 ## Other rules
 - Only the finished part, the chuck and, for a roughing tool, the roughed shape stop a tool. A step
@@ -27,6 +28,7 @@
 - A station's r is the highest of the tool's deepest positions from that station up to, but not
   including, the next. The last station has its own. Two stations with the same such r share a row.
 - The report's areas and warnings are for the full path. One from `--every` may leave more metal.
+- `--path` gives its warnings before its rows, so that a reader that stops early doesn't lose them.
 - The roughed shape ends where the stock does, and the chuck doesn't count as part beside it.
 - A `use` or an `allowance` of `null` is refused. With no roughing tool, an allowance does nothing.
 - The sequence needn't be the shortest, so long as no step can be left out of its stage.

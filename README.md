@@ -48,6 +48,21 @@ to the next station. The tool goes in at the station after a drop, and comes out
 rise. So a coarser path may leave more metal than the report says, and may skip a groove altogether.
 The report's warnings are for the full path too.
 
+## Warnings on a path
+
+The report only asks whether a cut can be made. A row can go deeper than its cut needs, so `--path`
+checks its own rows. It takes the metal that's left once the sequence's earlier steps, and then this
+tool, have each run their rows at the same `--every`. A tool with no step starts from fresh stock.
+Only columns where that metal is above the rounded part count.
+
+At each micron along the path, the *depth* is how many whole microns the tool must come out for its
+holder to clear that metal. Each unbroken run of positions with depths above the tolerance gets a
+line on standard error, with its first z, its last z and its greatest depth:
+
+    lathe: warning: from z 10000 to 11999, the holder is up to 7000 microns into uncut stock
+
+The rows and the exit code are the same either way. The check can take about as long as the report.
+
 ## Uses and the allowance
 
 A tool's `use` is `"roughing"`, `"finishing"` or `"grooving"`, and one without is a finishing tool.
@@ -167,9 +182,7 @@ path, without `--every`, and they count a cut even if it has a warning.
 - All metal that's left beyond the tolerance is in a listed place, and no tool could have finished
   it. Places are listed once each, in order, with their true thickness and area.
 
-**Warnings.** These are about whether a cut can be made, and not about the rows of `--path`. Even
-with no warning, a row can go deeper than the cut needs and put the holder into uncut stock, as can
-the extra metal that `--every` leaves. REVIEWS.md has an example of each.
+**Warnings.** The report's are about whether a cut can be made, and not about the rows of `--path`.
 - A step has a warning just when there's no way to make its cut, to within the tolerance, with its
   holder clear of the uncut stock that's still there when the step ends.
 - If the chosen tools have an order that keeps the stages and has no warning, the sequence has none.

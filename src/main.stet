@@ -4,6 +4,7 @@
 import cli
 import io
 import system
+import ./collisions
 import ./drawing
 import ./input
 import ./path_csv
@@ -62,10 +63,17 @@ fn run(options: Options) {
   job = load(options.part, source => input.read_job(source))
   rack = load(options.tools, source => input.read_tools(source))
   if options.path is some(name) {
-    tool = rack.first_where(each => each.name == name)
+    index = rack.find_where(each => each.name == name)
       else fail Failure.bad_input("{options.tools.text()}: has no tool named {name}")
-    path = stations.held_path(job.work, tool, options.spacing else 1)
-    return print(path_csv.text(tool.positions(job.work).start, path))
+    spacing = options.spacing else 1
+    path = stations.held_path(job.work, rack[index], spacing)
+
+    // The warnings go first, since a reader that stops early ends the program.
+    for collision in collisions.find(job.work, rack, job.tolerance, index, spacing, path) {
+      io.print_error("lathe: warning: {collision.warning()}")
+    }
+
+    return print(path_csv.text(rack[index].positions(job.work).start, path))
   }
 
   if options.svg is some(file) { refuse_input(file, options) }

@@ -85,7 +85,7 @@ pub fn find(work: Workpiece, reach: Reach, before: [Int], tolerance: Length) -> 
 
 // The tool's path, raised wherever its holder would be inside `metal`. Finished columns are left
 // out, since the path clears the part already, and may touch it below their rounded radii.
-fn path_over(work: Workpiece, reach: Reach, metal: [Int]) -> List<Int> {
+pub fn path_over(work: Workpiece, reach: Reach, metal: [Int]) -> List<Int> {
   proved require holds_part(work, metal), tools.fits_path(work, reach)
   claim is_lowest_over(work, reach, metal, result)
 

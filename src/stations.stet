@@ -1,7 +1,7 @@
 // Coarsens a tool's path, so that it moves in or out only at stations: the first position, the
 // last, and each z between them that's a multiple of the spacing.
 import ./geometry { max_microns }
-import ./tools { Tool, is_safe }
+import ./tools { Reach, Tool, is_safe }
 import ./workpiece { Workpiece }
 
 pub type Spacing = Int where 1 <= it <= max_microns
@@ -44,6 +44,15 @@ pub fn held_path(work: Workpiece, tool: Tool, spacing: Spacing) -> List<Int> {
   }
 
   path
+}
+
+// What a tool's held path leaves of fresh stock, given what its deepest one does.
+pub fn held_surface(work: Workpiece, reach: Reach, spacing: Spacing) -> List<Int> {
+  if spacing == 1 { return reach.surface }
+
+  var path = copy reach.path
+  level(edit path, reach.tool.positions(work).start, spacing)
+  reach.tool.surface_after(work, path)
 }
 
 // `path` has an r for each z from `first_z` on. The tool holds one r from each station until the
