@@ -842,3 +842,27 @@ test "it does so where earlier steps clear the way" (
 ) with scenarios {
   with_files(() => run_every_tool(job.survey(rack_uses), 1 + extra / 2))
 }
+
+const stubby = square_without_use("stubby", 2000, 3000, (-3000, 2000))
+const long = square_without_use("long", 2000, 8000, (-3000, 2000))
+
+test "a tool that gets no warning is chosen over one that does the same job" with scenarios {
+  rack = each([stubby, long], [long, stubby])
+  with_files(() => {
+    write_job(short_bar(20_000, "[0, 3000], [20000, 3000]"), [rack.join(",")])
+    expect printed_steps() == ["1 long 119.000000"]
+  })
+}
+
+test "the second choice is used if it has fewer warnings, though it has some" with scenarios {
+  profile = "[0, 3000], [4000, 3000], [4000, 2000], [5000, 2000], [5000, 3000], [20000, 3000]"
+  slim = square_without_use("narrow", 1000, 2000, (-4000, 1000))
+  with_files(() => {
+    write_job(short_bar(20_000, profile), [stubby, long, slim])
+    expect printed_steps() == [
+      "1 long 119.000000",
+      "2 narrow 1.000000",
+      "Warning: in step 2, the holder meets uncut stock while cutting from z 4.000 to 5.000 mm.",
+    ]
+  })
+}
