@@ -2,7 +2,8 @@
 import json
 import server/scenarios { CommandResult, read_file, run_command, start_command, write_file }
 import ./geometry { Point }
-import ./samples { AnyComb, AnyJob, Small, holder_depth, plunge }
+import ./model { holder_depth, plunge }
+import ./samples { AnyComb, AnyJob, Small }
 import ./sketch
 import ./tools { Use }
 

@@ -1,4 +1,8 @@
-import ./samples { AnyJob, AnyTool, AnyWork, Small, bar, blade, used_for, with_allowance }
+import ./model { model_next, model_step }
+import ./samples {
+  AnyJob, AnyRivals, AnyTool, AnyWork, Small, bar, blade, used_for, with_allowance,
+}
+import ./survey { Survey }
 import ./tools { Tool }
 
 fn plan_for(work: Workpiece, rack: [Tool], tolerance: Length) -> Plan {
@@ -127,36 +131,79 @@ test "a plan does the job, needs each tool in its stage, and adds up" (
   }
 }
 
-// A slow model of which tools are kept. Each stage tries to drop its tools, weakest first.
-fn model_choice(work: Workpiece, reaches: [Reach], tolerance: Int) -> List<Int> {
-  var kept = List<Int>(), in_rack = List<List<Int>>()
-  for stage in [Use.roughing, Use.finishing, Use.grooving] {
-    earlier = kept.map(tool => reaches[tool].surface)
-    var own = List<(Int, Int)>()
-    for tool, reach in reaches {
-      if (reach.tool.use else :finishing) != stage { continue }
+// The rest is a slow model of a stage, which starts from the surface `before`.
 
-      removed = List.filled_by(work.radii.size, column => {
-        max(left_by(earlier, column) - reach.surface[column], 0)
-      })
+fn tools_of(survey: Survey, stage: Use) -> List<Size> {
+  List
+    .filled_by(survey.reaches.size, tool => Size(tool))
+    .filter(tool => (survey.reaches[tool].tool.use else :finishing) == stage)
+}
 
-      own.push((tool, removed.sum()))
-      kept.push(tool)
-      in_rack.push(reach.surface)
-    }
+fn can_do_stage(survey: Survey, stage: Use, before: [Int], used: [Size]) -> Bool {
+  all = tools_of(survey, stage).map(tool => survey.reaches[tool].surface) + [copy before]
+  surfaces = used.map(tool => survey.reaches[tool].surface) + [copy before]
+  does_the_job(survey.work, all, surfaces, survey.tolerance)
+}
 
-    for (tool, _) in own.reversed().sorted_by(((_, removed)) => removed) {
-      rest = kept.filter(other => other != tool)
-      surfaces = rest.map(other => reaches[other].surface)
-      if does_the_job(work, in_rack, surfaces, tolerance) { kept = rest }
-    }
+// Tries to drop each tool in this order, and then takes the rest a step at a time.
+fn model_choice(survey: Survey, stage: Use, before: [Int], order: [Step]) -> List<Step> {
+  var kept = tools_of(survey, stage)
+  for option in order {
+    rest = kept.filter(other => other != option.tool)
+    if can_do_stage(survey, stage, before, rest) { kept = rest }
   }
 
-  kept
+  var steps = List<Step>(), surface = copy before
+  while model_next(survey, kept, surface) is some(step) {
+    surface = model_step(survey, step.tool, surface).1
+    kept.retain(tool => tool != step.tool)
+    steps.push(step)
+  }
+
+  steps
+}
+
+fn model_stage(survey: Survey, stage: Use, before: [Int]) -> List<Step> {
+  options = tools_of(survey, stage).map(tool => model_step(survey, tool, before).0)
+  weakest_first = options.reversed().sorted_by(option => option.removed)
+  warned = weakest_first.filter(option => not option.rubs.is_empty())
+  clear = weakest_first.filter(option => option.rubs.is_empty())
+  first = model_choice(survey, stage, before, weakest_first)
+  second = model_choice(survey, stage, before, warned + clear)
+  is_better =
+    second.count(step => not step.rubs.is_empty()) < first.count(step => not step.rubs.is_empty())
+  if is_better { second } else { first }
+}
+
+// Gives `check` each stage, the surface that it starts from, and its steps.
+fn for_each_stage(survey: Survey, check: fn(Use, [Int], [Step])) {
+  var before = survey.work.radii.map(_ => Int(survey.work.stock.radius))
+  for stage in [Use.roughing, Use.finishing, Use.grooving] {
+    steps = survey.plan.steps.filter(step => tools_of(survey, stage).has(step.tool))
+    check(stage, before, steps)
+    for step in steps { before = model_step(survey, step.tool, before).1 }
+  }
+}
+
+fn expect_model_stages(survey: Survey) {
+  for_each_stage(survey, (stage, before, steps) => {
+    expect steps == model_stage(survey, stage, before)
+  })
 }
 
 test "the tools that are kept agree with a slow model" (job: AnyJob) {
+  expect_model_stages(job.survey())
+}
+
+test "they agree where several tools can do one job" (job: AnyRivals) {
+  expect_model_stages(job.survey())
+}
+
+test "a stage has no warning if its tools that are safe from the start can do it" (job: AnyRivals) {
   survey = job.survey()
-  expect survey.plan.steps.map(step => Int(step.tool)).sorted()
-    == model_choice(survey.work, survey.reaches, survey.tolerance).sorted()
+  for_each_stage(survey, (stage, before, steps) => {
+    safe =
+      tools_of(survey, stage).filter(tool => model_step(survey, tool, before).0.rubs.is_empty())
+    if can_do_stage(survey, stage, before, safe) { expect steps.all(step => step.rubs.is_empty()) }
+  })
 }

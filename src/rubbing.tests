@@ -1,5 +1,5 @@
-import ./plan { Step }
-import ./samples { AnyComb, AnyJob, bar, blade, box, holder_depth, plunge, tool }
+import ./model { model_next, model_step }
+import ./samples { AnyComb, AnyJob, bar, blade, box, tool }
 import ./survey { Survey }
 import ./tools { Tool, Use }
 
@@ -33,31 +33,6 @@ test "a holder that only touches a steep, finished wall isn't reported" {
   expect path_over(work, reaches[1], reaches[0].surface) == reaches[1].path
 }
 
-// The rest is a slow model, which backs the tool out a micron at a time until its holder is free.
-
-// What a step would leave of `before` if its holder had to stay out of `after`.
-fn cut_freely(work: Workpiece, reach: Reach, before: [Int], after: [Int]) -> List<Int> {
-  var left = copy before
-  for at, deepest in reach.path {
-    z = reach.tool.positions(work).start + at
-    r = deepest + holder_depth(work, after, reach.tool, z, deepest)
-    plunge(work, edit left, reach.tool, z, r)
-  }
-
-  left
-}
-
-// The tool's step, if it starts from `before`, and the surface that it leaves.
-fn model_step(survey: Survey, tool: Size, before: [Int]) -> (Step, List<Int>) {
-  reach = survey.reaches[tool]
-  after = List.filled_by(before.size, column => min(before[column], reach.surface[column]))
-  left = cut_freely(survey.work, reach, before, after)
-
-  // Finding the stretches is proved.
-  spans = leftovers.stretches(left, after, survey.tolerance)
-  (Step { tool, removed: before.sum() - after.sum(), rubs: spans }, after)
-}
-
 fn fresh(survey: Survey) -> List<Int> { survey.work.radii.map(_ => Int(survey.work.stock.radius)) }
 fn chosen(survey: Survey) -> List<Size> { survey.plan.steps.map(step => step.tool).sorted() }
 
@@ -74,11 +49,7 @@ fn due(survey: Survey, unused: [Size]) -> List<Size> {
 fn expect_model_steps(survey: Survey) {
   var before = fresh(survey), unused = chosen(survey)
   for step in survey.plan.steps {
-    options = due(survey, unused).map(tool => model_step(survey, tool, before).0)
-    clear = options.filter(option => option.rubs.is_empty())
-    allowed = if clear.is_empty() { options } else { clear }
-    most = allowed.map(option => option.removed).max()
-    expect allowed.first_where(option => option.removed == most) == step
+    expect model_next(survey, due(survey, unused), before) == step
 
     before = model_step(survey, step.tool, before).1
     unused.retain(tool => tool != step.tool)

@@ -47,36 +47,6 @@ pub fn heights_in(a: Point, b: Point, column: Int) -> List<(Int, Int)> {
   [column, column + 1].map(z => (a.r * (b.z - z) + b.r * (z - a.z), b.z - a.z))
 }
 
-fn holder_meets(work: Workpiece, metal: [Int], tool: Tool, z: Int, r: Int) -> Bool {
-  for column, radius in metal {
-    for edge in tool.holder.sides {
-      for (over, under) in heights_in(edge.left, edge.right, column - z) {
-        if radius > work.radii[column] and over + r * under < radius * under { return true }
-      }
-    }
-  }
-
-  false
-}
-
-// A slow model of how far a tool has to come out from (z, r) for its holder to clear uncut metal.
-pub fn holder_depth(work: Workpiece, metal: [Int], tool: Tool, z: Int, r: Int) -> Int {
-  var depth = 0
-  while holder_meets(work, metal, tool, z, r + depth) { depth += 1 }
-  depth
-}
-
-// A slow model of what a cutter takes from the metal by going in to (z, r).
-pub fn plunge(work: Workpiece, edit metal: [Int], tool: Tool, z: Int, r: Int) {
-  for edge in tool.cutter.sides {
-    for column in 0..metal.size {
-      for (over, under) in heights_in(edge.left, edge.right, column - z) {
-        metal[column] = max(min(metal[column], r + over.floor_div(under)), work.radii[column])
-      }
-    }
-  }
-}
-
 fn whole_points(a: (Int, Int), b: (Int, Int)) -> List<(Int, Int)> {
   var found = List<(Int, Int)>()
   for z in min(a.0, b.0)..=max(a.0, b.0) {
@@ -182,6 +152,35 @@ pub fn AnyComb.survey(self, rack_uses: [Use?; 4] = [none; 4]) -> Survey {
 
   for at, use in rack_uses { rack[at].use = use }
   Survey(bar(20, z + 2, profile + [(z + 2, 10)]), rack, @slack / 6)
+}
+
+// A pin with three grooves, which may reach the axis. The blades differ in width, length and how far
+// their holders reach back toward the jaws. So several can often do one job, but not all safely.
+pub data AnyRivals {
+  grooves: [(Small, Small); 3],
+  blades: [(Small, Small, Small, Use?); 6],
+  has_uses: Bool,
+  slack: Small,
+}
+
+pub fn AnyRivals.survey(self) -> Survey {
+  var profile: List<(Int, Int)> = [(0, 4)], z = 3, rack = List<Tool>()
+  for (extra, depth) in @grooves {
+    (end, floor) = (z + 1 + extra / 3, 4 - depth / 2)
+    profile.extend([(z, 4), (z, floor), (end, floor), (end, 4)])
+    z = end + 2
+  }
+
+  for (extra, length, overhang, use) in @blades {
+    (width, stickout) = (1 + extra / 3, 1 + length)
+    holder = box(-1 - overhang / 6, stickout, width, stickout + 9)
+    plain = tool("tool{rack.size}", box(0, 0, width, stickout), holder)
+    rack.push(if @has_uses { used_for(use, plain) } else { plain })
+  }
+
+  chuck = Chuck { jaw_radius: 30, jaw_length: 0, body_radius: 30 }
+  work = Workpiece(points(profile + [(z, 4)]), Stock { radius: 9, length: z + 1 }, chuck)
+  Survey(work, rack, @slack / 6)
 }
 
 // An 8 mm pin with a groove 1 mm wide and 2 mm deep. Both holders overhang by 2 mm, so the chuck
