@@ -50,7 +50,8 @@
   `--path` names. The message gives one corner on one such stretch, in the first outline with any.
 - Tools' names have to differ, and an unknown field in either file is refused.
 - A stage's tools are dropped while the rest of them can do without them, beginning with those that
-  remove least of what the earlier stages left, and of two that are alike the later one.
+  remove least of what the earlier stages left, and of two that are alike the later one. A second
+  choice keeps that order among the tools that would get a holder warning, and among the rest.
 - Each step takes its stage's unused chosen tool that removes most, of those that would get no
   warning there, or of them all if each would get one. A tie goes to the tool that's listed first.
 - Thickness and tolerance are measured along the radius.

@@ -74,6 +74,10 @@ Each step takes the tool of its stage that removes most, of those that would get
 If every one would get a warning, it takes the one that removes most anyway. Stages never mix, even
 to avoid a warning.
 
+If a stage has a holder warning, its tools are chosen and ordered a second time. The tools that
+would get one as the stage's first step are then the first to be dropped. That choice is used only
+if fewer of its steps have a holder warning.
+
 The part's `allowance` is the metal that roughing leaves for finishing. A roughing tool and its
 holder rest on the *roughed shape*. In each 1 µm column of the stock, that's the highest of the part
 within `axial` columns, plus `radial`, but no more than the stock's radius. It has nothing where no

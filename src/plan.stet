@@ -1,4 +1,5 @@
 // Chooses a short sequence of tools, one stage after another, and adds up what each removes.
+import parallel
 import ./geometry { Length, Span }
 import ./rubbing
 import ./tools { Reach, Use, fits_path, holds_part }
@@ -225,11 +226,47 @@ fn add_stage(
 
   best = best_surface(work, reaches, rack)
   goals = List.filled_by(best.size, at => allowed_radius(work.radii[at], best[at], tolerance))
-  needed = needed_tools(reaches, rack, earlier.surface, goals)
+
+  // Those that remove the least are dropped first, and of two that remove the same, the later one.
+  removed_by = reaches.map(reach => area_above(earlier.surface, reach.surface))
+  order = rack.sorted_by(tool => (removed_by[tool], -tool))
+  needed = needed_tools(reaches, rack, order, earlier.surface, goals)
   spec before = earlier
   plan = sequence(work, reaches, needed, tolerance, earlier)
   proof one_more_stage(work, reaches, tolerance, before, Int(stage), best, goals, needed, plan)
-  plan
+  if plan.warned_steps() == earlier.warned_steps() or needed == rack { return plan }
+
+  // Other tools may do the same job with fewer warnings.
+  second_order = warned_first(work, reaches, order, earlier.surface, tolerance)
+  others = needed_tools(reaches, rack, second_order, earlier.surface, goals)
+  if others == needed { return plan }
+
+  second = sequence(work, reaches, others, tolerance, earlier)
+  proof one_more_stage(work, reaches, tolerance, before, Int(stage), best, goals, others, second)
+  if second.warned_steps() < plan.warned_steps() { second } else { plan }
+}
+
+fn Plan.warned_steps(self) -> Int { @steps.count(step => not step.rubs.is_empty()) }
+
+// Moves the tools that would get a warning on the surface `before` ahead of the rest.
+fn warned_first(
+  work: Workpiece,
+  reaches: [Reach],
+  order: [Size],
+  before: [Int],
+  tolerance: Length,
+) -> List<Size> {
+  proved require every reach in reaches {
+    holds_part(work, reach.surface) and fits_path(work, reach)
+  }
+
+  proved require holds_part(work, before), every tool in order { tool < reaches.size }
+  claim every tool in order { result.has(tool) }
+
+  parallel
+    .map(order, tool => (tool, rubbing.find(work, reaches[tool], before, tolerance).is_empty()))
+    .sorted_by(((_, is_clear)) => is_clear)
+    .map(((tool, _)) => tool)
 }
 
 // What would be left of fresh stock if all of these tools were used.
@@ -257,20 +294,23 @@ fn allowed_radius(finished: Int, reached: Int, tolerance: Length) -> Int {
   if reached <= finished + tolerance { finished + tolerance } else { reached + tolerance }
 }
 
-// Starts with the whole rack, and drops each tool that the rest can do without. Those that remove
-// the least from the surface `before` go first, and of two that remove the same, the later one.
-fn needed_tools(reaches: [Reach], rack: [Size], before: [Int], goals: [Int]) -> List<Size> {
+// Starts with the whole rack, and drops each tool that the rest can do without, in the given order.
+fn needed_tools(
+  reaches: [Reach],
+  rack: [Size],
+  order: [Size],
+  before: [Int],
+  goals: [Int],
+) -> List<Size> {
   proved require before.size == goals.size,
     every reach in reaches { reach.surface.size == goals.size }
-  proved require every tool in rack { tool < reaches.size }
+  proved require every tool in rack { tool < reaches.size and order.has(tool) }
   proved require are_enough(reaches, rack, before, goals)
   claim every tool in result { rack.has(tool) }
   claim are_enough(reaches, result, before, goals)
   claim every tool in result { is_essential(reaches, result, before, goals, tool) }
 
   var kept = copy rack
-  removed_by = reaches.map(reach => area_above(before, reach.surface))
-  order = kept.sorted_by(each => (removed_by[each], -each))
   for done, tool in order {
     invariant every each in kept { rack.has(each) }
     invariant are_enough(reaches, kept, before, goals)

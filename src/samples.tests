@@ -154,8 +154,9 @@ pub fn AnyComb.survey(self, rack_uses: [Use?; 4] = [none; 4]) -> Survey {
   Survey(bar(20, z + 2, profile + [(z + 2, 10)]), rack, @slack / 6)
 }
 
-// A pin with three grooves, which may reach the axis. The blades differ in width, length and how far
-// their holders reach back toward the jaws. So several can often do one job, but not all safely.
+// A pin with three grooves, which may reach the axis. The blades differ in width, length and how
+// far their holders reach back toward the jaws. So several can often do one job, but not all
+// safely.
 pub data AnyRivals {
   grooves: [(Small, Small); 3],
   blades: [(Small, Small, Small, Use?); 6],

@@ -1,0 +1,69 @@
+// A slow model of a step, which backs the tool out a micron at a time until its holder is free.
+import ./leftovers
+import ./plan { Step }
+import ./samples { heights_in }
+import ./survey { Survey }
+import ./tools { Reach, Tool }
+import ./workpiece { Workpiece }
+
+fn holder_meets(work: Workpiece, metal: [Int], tool: Tool, z: Int, r: Int) -> Bool {
+  for column, radius in metal {
+    for edge in tool.holder.sides {
+      for (over, under) in heights_in(edge.left, edge.right, column - z) {
+        if radius > work.radii[column] and over + r * under < radius * under { return true }
+      }
+    }
+  }
+
+  false
+}
+
+// How far a tool has to come out from (z, r) for its holder to clear uncut metal.
+pub fn holder_depth(work: Workpiece, metal: [Int], tool: Tool, z: Int, r: Int) -> Int {
+  var depth = 0
+  while holder_meets(work, metal, tool, z, r + depth) { depth += 1 }
+  depth
+}
+
+// Takes away what the cutter removes by going in to (z, r).
+pub fn plunge(work: Workpiece, edit metal: [Int], tool: Tool, z: Int, r: Int) {
+  for edge in tool.cutter.sides {
+    for column in 0..metal.size {
+      for (over, under) in heights_in(edge.left, edge.right, column - z) {
+        metal[column] = max(min(metal[column], r + over.floor_div(under)), work.radii[column])
+      }
+    }
+  }
+}
+
+// What a step would leave of `before` if its holder had to stay out of `after`.
+fn cut_freely(work: Workpiece, reach: Reach, before: [Int], after: [Int]) -> List<Int> {
+  var left = copy before
+  for at, deepest in reach.path {
+    z = reach.tool.positions(work).start + at
+    r = deepest + holder_depth(work, after, reach.tool, z, deepest)
+    plunge(work, edit left, reach.tool, z, r)
+  }
+
+  left
+}
+
+// The tool's step, if it starts from `before`, and the surface that it leaves.
+pub fn model_step(survey: Survey, tool: Size, before: [Int]) -> (Step, List<Int>) {
+  reach = survey.reaches[tool]
+  after = List.filled_by(before.size, column => min(before[column], reach.surface[column]))
+  left = cut_freely(survey.work, reach, before, after)
+
+  // Finding the stretches is proved.
+  spans = leftovers.stretches(left, after, survey.tolerance)
+  (Step { tool, removed: before.sum() - after.sum(), rubs: spans }, after)
+}
+
+// The step that goes next, of these tools, which are in the rack's order.
+pub fn model_next(survey: Survey, unused: [Size], before: [Int]) -> Step? {
+  options = unused.map(tool => model_step(survey, tool, before).0)
+  clear = options.filter(option => option.rubs.is_empty())
+  allowed = if clear.is_empty() { options } else { clear }
+  most = allowed.map(option => option.removed).max()
+  allowed.first_where(option => option.removed == most)
+}
