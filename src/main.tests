@@ -867,3 +867,39 @@ test "the second choice is used if it has fewer warnings, though it has some" wi
     ]
   })
 }
+
+const parted_bar = short_bar(30_000, """
+  [0, 10000], [4000, 10000], [4000, 0], [7000, 0], [7000, 8000], [15000, 8000], [15000, 6000],
+  [17000, 6000], [17000, 8000], [28000, 8000]
+  """)
+
+const short_groover = square("groover", "grooving", 2000, 3500, (0, 9000))
+
+test "the tool that parts the bar goes last in its stage" with scenarios {
+  with_files(() => {
+    write_job(parted_bar, [
+      square("turner", "finishing", 4000, 14_000, (0, 9000)),
+      square("parting blade", "grooving", 3000, 12_000, (0, 9000)),
+      short_groover,
+    ])
+    expect printed_steps() == [
+      "1 turner finishing 68.000000",
+      "2 groover grooving 14.500000",
+      "3 parting blade grooving 13.500000",
+    ]
+  })
+}
+
+test "a step that cuts a piece that has been parted off gets a warning" with scenarios {
+  with_files(() => {
+    write_job(parted_bar, [
+      square("parting blade", "finishing", 3000, 12_000, (0, 9000)),
+      short_groover,
+    ])
+    expect printed_steps() == [
+      "1 parting blade finishing 92.000000",
+      "2 groover grooving 4.000000",
+      "Warning: step 2 cuts metal that has been parted off at z 4.000 mm.",
+    ]
+  })
+}
