@@ -59,11 +59,23 @@ pub fn model_step(survey: Survey, tool: Size, before: [Int]) -> (Step, List<Int>
   (Step { tool, removed: before.sum() - after.sum(), rubs: spans }, after)
 }
 
+// Where a bar with this surface is cut through, so that some of the part falls off.
+pub fn break_in(work: Workpiece, surface: [Int]) -> Int? {
+  for column, left in surface {
+    if left == 0 and work.radii[column + 1..].sum() > 0 { return column }
+  }
+
+  none
+}
+
 // The step that goes next, of these tools, which are in the rack's order.
 pub fn model_next(survey: Survey, unused: [Size], before: [Int]) -> Step? {
   options = unused.map(tool => model_step(survey, tool, before).0)
   clear = options.filter(option => option.rubs.is_empty())
-  allowed = if clear.is_empty() { options } else { clear }
+  safest = if clear.is_empty() { options } else { clear }
+  whole =
+    safest.filter(option => break_in(survey.work, survey.reaches[option.tool].surface) is none)
+  allowed = if whole.is_empty() { safest } else { whole }
   most = allowed.map(option => option.removed).max()
   allowed.first_where(option => option.removed == most)
 }

@@ -1,4 +1,5 @@
-import ./samples { AnyJob, pin_by_chuck }
+import ./model { break_in, model_step }
+import ./samples { AnyJob, AnyRivals, pin_by_chuck }
 
 test "a report of two steps that each have a warning, worked out by hand" {
   expect text(pin_by_chuck()).cut_text("What remains").0 == """
@@ -63,8 +64,22 @@ test "each tool's row is its own" (job: AnyJob) {
   }
 }
 
-test "each step names its tool, and each warning its step" (job: AnyJob) {
-  survey = job.survey()
+// Follows the bar through the steps, and warns of each that changes what's no longer joined to it.
+fn fallen_piece_warnings(survey: Survey) -> List<Text> {
+  var lines = List<Text>(), before = survey.work.radii.map(_ => Int(survey.work.stock.radius))
+  for at, step in survey.plan.steps {
+    after = model_step(survey, step.tool, before).1
+    if break_in(survey.work, before) is some(z) and after[z..] != before[z..] {
+      lines.push("Warning: step {at + 1} cuts metal that has been parted off at z {length(z)} mm.")
+    }
+
+    before = after
+  }
+
+  lines
+}
+
+fn expect_sequence(survey: Survey) {
   var rows = List<Text>()
   for at, step in survey.plan.steps {
     use = survey.reaches[step.tool].tool.use else :finishing
@@ -79,11 +94,20 @@ test "each step names its tool, and each warning its step" (job: AnyJob) {
     }
   }
 
+  rows.append(fallen_piece_warnings(survey))
   if rows.is_empty() {
     expect block(survey, 1) == ["No tool removes more than the tolerance."]
   } else {
     expect block(survey, 1)[2..] == rows
   }
+}
+
+test "each step names its tool, and each warning its step" (job: AnyJob) {
+  expect_sequence(job.survey())
+}
+
+test "just the steps that cut a fallen piece are warned of it" (job: AnyRivals) {
+  expect_sequence(job.survey())
 }
 
 test "each cut has a row, if there are steps and some tool has a use" (job: AnyJob) {
