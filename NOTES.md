@@ -17,9 +17,11 @@
 5. Every step removes something new, and none can be left out of its own stage.
 6. The whole sequence leaves no metal, beyond the tolerance, that some tool could remove.
 7. The stages are roughing, finishing and grooving, in that order, and they never mix.
-8. If some order of the chosen tools that keeps the stages has no warning, the report has none.
+8. If some order of the chosen tools that keeps the stages has no holder warning, the report has
+   none.
 9. The rows of `--path` are in order of z, and each is at a station. `--every 1` changes nothing.
 10. `--path` warns of just those positions whose depth is above the tolerance.
+11. No step cuts a piece that an earlier step parted off, without a warning.
 
 ## Other rules
 - Only the finished part, the chuck and, for a roughing tool, the roughed shape stop a tool. A step
@@ -35,6 +37,8 @@
 - In every stage, roughing too, a column is finished when it's within the tolerance of the part.
 - A `use` on any tool in the rack, chosen or not, adds the `use` column and the table of cuts.
 - A profile may touch the axis before its end, as a parting cut does. What lies beyond is still part.
+- Parting takes a whole column at radius 0, whatever the tolerance. A V that only touches the axis
+  at a point is rounded outward like any taper, so it doesn't part the bar.
 - Within its stage a tool is judged by its shape, so a parting blade with no `use` may turn a shaft.
 - Areas are of the half section, so the stock's is its radius times its length.
 - Numbers beyond 10 m are refused. There's no limit on tools or corners.
@@ -52,8 +56,7 @@
 - A stage's tools are dropped while the rest of them can do without them, beginning with those that
   remove least of what the earlier stages left, and of two that are alike the later one. A second
   choice keeps that order among the tools that would get a holder warning, and among the rest.
-- Each step takes its stage's unused chosen tool that removes most, of those that would get no
-  warning there, or of them all if each would get one. A tie goes to the tool that's listed first.
+- Of two tools that are equally fit for a step, the one that's listed first goes first.
 - Thickness and tolerance are measured along the radius.
 - A leftover is "by the chuck" if it starts at z = 0, a "groove" if the part rises on both sides of
   it, and otherwise a "corner". Thinner metal between two thick places joins them into one.

@@ -70,9 +70,16 @@ The sequence has those three stages, in that order. Each stage chooses among its
 metal that the earlier ones left. So the rougher stays even if the finisher could do it all, and a
 groover is only chosen for what turning leaves. A stage with nothing to do has no steps.
 
-Each step takes the tool of its stage that removes most, of those that would get no warning there.
-If every one would get a warning, it takes the one that removes most anyway. Stages never mix, even
-to avoid a warning.
+A step's options are the chosen tools of its stage that would get no holder warning there, or all of
+them if each would get one. Among those, a tool that doesn't part the bar goes before one that does,
+and then the one that removes most goes first. Stages never mix, even to avoid a warning.
+
+A tool *parts the bar* at the first column that it would, by itself, cut to the axis with finished
+part somewhere beyond. A step that removes any metal beyond where an earlier step's tool parts the
+bar gets one warning, with the lowest such z. These follow the holder warnings, and the cut still
+counts.
+
+    Warning: step 2 cuts metal that has been parted off at z 4.000 mm.
 
 If a stage has a holder warning, its tools are chosen and ordered a second time. The tools that
 would get one as the stage's first step are then the first to be dropped. That choice is used only
@@ -187,9 +194,10 @@ path, without `--every`, and they count a cut even if it has a warning.
   it. Places are listed once each, in order, with their true thickness and area.
 
 **Warnings.** The report's are about whether a cut can be made, and not about the rows of `--path`.
-- A step has a warning just when there's no way to make its cut, to within the tolerance, with its
-  holder clear of the uncut stock that's still there when the step ends.
-- If the chosen tools have an order that keeps the stages and has no warning, the sequence has none.
+- A step has a holder warning just when there's no way to make its cut, to within the tolerance, with
+  its holder clear of the uncut stock that's still there when the step ends.
+- If the chosen tools have an order that keeps the stages and has no holder warning, the sequence
+  has none.
 
 **What's accepted.**
 - A part whose numbers are in range is accepted just when its profile starts at z = 0, has some

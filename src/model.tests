@@ -56,11 +56,13 @@ pub fn model_step(survey: Survey, tool: Size, before: [Int]) -> (Step, List<Int>
 
   // Finding the stretches is proved.
   spans = leftovers.stretches(left, after, survey.tolerance)
-  (Step { tool, removed: before.sum() - after.sum(), rubs: spans }, after)
+  var step = Step { tool, removed: before.sum() - after.sum(), rubs: spans }
+  if break_in(survey.work, before) is some(z) and after[z..] != before[z..] { step.parted_at = z }
+  (step, after)
 }
 
 // Where a bar with this surface is cut through, so that some of the part falls off.
-pub fn break_in(work: Workpiece, surface: [Int]) -> Int? {
+fn break_in(work: Workpiece, surface: [Int]) -> Int? {
   for column, left in surface {
     if left == 0 and work.radii[column + 1..].sum() > 0 { return column }
   }

@@ -1,6 +1,7 @@
 // Chooses a short sequence of tools, one stage after another, and adds up what each removes.
 import parallel
 import ./geometry { Length, Span }
+import ./parting
 import ./rubbing
 import ./tools { Reach, Use, fits_path, holds_part }
 import ./workpiece { Workpiece }
@@ -8,8 +9,9 @@ import ./workpiece { Workpiece }
 part proofs/plan
 
 // `tool` is a position in the list of reaches, and `removed` is in square microns. The report warns
-// of each of the `rubs`, where the holder meets uncut stock.
-pub data Step { tool: Size, removed: Int, rubs: List<Span> = [] }
+// of each of the `rubs`, where the holder meets uncut stock. It also warns of a step that cuts a
+// piece that has dropped off, and `parted_at` is then the lowest z where the bar was parted.
+pub data Step { tool: Size, removed: Int, rubs: List<Span> = [], parted_at: Int? = none }
 
 // `surface` is the radius that's left in each column after the last step.
 pub data Plan { steps: List<Step>, surface: List<Int> }
@@ -84,8 +86,8 @@ pub spec fn keeps_stages(reaches: [Reach], steps: [Step]) -> Bool {
   }
 }
 
-// A step has a warning just when its holder would meet uncut stock, and only has one if the tool of
-// each later step in its stage would have had one in its place.
+// A step has rubs just when its holder would meet uncut stock, and only has some if the tool of
+// each later step in its stage would have had some in its place.
 pub spec fn warns_only_if_stuck(
   work: Workpiece,
   reaches: [Reach],
@@ -234,22 +236,22 @@ fn add_stage(
   spec before = earlier
   plan = sequence(work, reaches, needed, tolerance, earlier)
   proof one_more_stage(work, reaches, tolerance, before, Int(stage), best, goals, needed, plan)
-  if plan.warned_steps() == earlier.warned_steps() or needed == rack { return plan }
+  if plan.rubbing_steps() == earlier.rubbing_steps() or needed == rack { return plan }
 
-  // Other tools may do the same job with fewer warnings.
-  second_order = warned_first(work, reaches, order, earlier.surface, tolerance)
+  // Other tools may do the same job with fewer holder warnings.
+  second_order = rubbing_first(work, reaches, order, earlier.surface, tolerance)
   others = needed_tools(reaches, rack, second_order, earlier.surface, goals)
   if others == needed { return plan }
 
   second = sequence(work, reaches, others, tolerance, earlier)
   proof one_more_stage(work, reaches, tolerance, before, Int(stage), best, goals, others, second)
-  if second.warned_steps() < plan.warned_steps() { second } else { plan }
+  if second.rubbing_steps() < plan.rubbing_steps() { second } else { plan }
 }
 
-fn Plan.warned_steps(self) -> Int { @steps.count(step => not step.rubs.is_empty()) }
+fn Plan.rubbing_steps(self) -> Int { @steps.count(step => not step.rubs.is_empty()) }
 
-// Moves the tools that would get a warning on the surface `before` ahead of the rest.
-fn warned_first(
+// Moves the tools that would get a holder warning on the surface `before` ahead of the rest.
+fn rubbing_first(
   work: Workpiece,
   reaches: [Reach],
   order: [Size],
@@ -362,7 +364,7 @@ fn meets_goals(reaches: [Reach], chosen: [Size], before: [Int], goals: [Int]) ->
 }
 
 // Puts one stage's chosen tools in order, after the earlier stages' steps. Cutting never puts metal
-// in a holder's way, so taking a tool that's clear now can't cause a warning later.
+// in a holder's way, so taking a tool that's clear now can't cause a holder warning later.
 fn sequence(
   work: Workpiece,
   reaches: [Reach],
@@ -386,6 +388,7 @@ fn sequence(
   claim extends((old earlier).steps, chosen, result.steps)
   claim every tool in chosen { is_nowhere_above(result.surface, reaches[tool].surface) }
 
+  parters = chosen.filter(tool => parting.first_break(work, reaches[tool].surface) is not none)
   spec first = earlier.steps
   var surface = take earlier.surface, steps = take earlier.steps
   loop {
@@ -394,7 +397,8 @@ fn sequence(
     invariant warns_only_if_stuck(work, reaches, tolerance, steps)
     invariant were_stuck(work, reaches, chosen, tolerance, steps, first.size, surface)
 
-    step = next_step(work, reaches, chosen, surface, tolerance) else break
+    var step = next_step(work, reaches, chosen, parters, surface, tolerance) else break
+    step.parted_at = parting.break_before_cut(work, surface, reaches[step.tool].surface)
     proof one_more_step(work, reaches, chosen, tolerance, steps, first.size, surface, step)
     prove step.removed == new_area(work, reaches, steps, step.tool)
     cut(edit surface, reaches[step.tool].surface)
@@ -404,12 +408,14 @@ fn sequence(
   Plan { steps, surface }
 }
 
-// Of the tools that would get no warning, or else of them all, takes the one that removes the most.
-// A tie goes to the first in the rack. Returns none if no tool would remove anything new.
+// Of the tools that would get no holder warning, or else of them all, takes the one that removes
+// the most, but the `parters`, which part the bar, come after the rest. A tie goes to the first in
+// the rack. Returns none if no tool would remove anything new.
 fn next_step(
   work: Workpiece,
   reaches: [Reach],
   chosen: [Size],
+  parters: [Size],
   surface: [Int],
   tolerance: Length,
 ) -> Step? {
@@ -438,7 +444,7 @@ fn next_step(
   var options = chosen
     .map(tool => Step { tool, removed: area_above(surface, reaches[tool].surface) })
     .filter(step => step.removed > 0)
-    .sorted_by(step => (-step.removed, step.tool))
+    .sorted_by(step => (parters.has(step.tool), -step.removed, step.tool))
 
   // Finding rubs is slow, so it stops at the first tool that has none.
   for edit step in options {

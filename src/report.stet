@@ -48,6 +48,12 @@ fn sequence(survey: Survey) -> Text {
     }
   }
 
+  for at, step in survey.plan.steps {
+    if step.parted_at is some(z) {
+      out.add("  Warning: step {at + 1} cuts metal that has been parted off at z {mm(z)} mm.\n")
+    }
+  }
+
   if has_uses { out.add("\n{where_steps_cut(survey)}") }
   out
 }

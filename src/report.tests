@@ -1,4 +1,4 @@
-import ./model { break_in, model_step }
+import ./model { model_step }
 import ./samples { AnyJob, AnyRivals, pin_by_chuck }
 
 test "a report of two steps that each have a warning, worked out by hand" {
@@ -68,8 +68,8 @@ test "each tool's row is its own" (job: AnyJob) {
 fn fallen_piece_warnings(survey: Survey) -> List<Text> {
   var lines = List<Text>(), before = survey.work.radii.map(_ => Int(survey.work.stock.radius))
   for at, step in survey.plan.steps {
-    after = model_step(survey, step.tool, before).1
-    if break_in(survey.work, before) is some(z) and after[z..] != before[z..] {
+    (expected, after) = model_step(survey, step.tool, before)
+    if expected.parted_at is some(z) {
       lines.push("Warning: step {at + 1} cuts metal that has been parted off at z {length(z)} mm.")
     }
 

@@ -42,7 +42,8 @@ pub type Survey {
   // Roughing comes first, then finishing, then grooving.
   claim plan.keeps_stages(@reaches, @plan.steps)
 
-  // A step's warning is true, and no other tool of its stage could have gone there without one.
+  // A step's holder warning is true, and no other tool of its stage could have gone there without
+  // one.
   claim plan.warns_only_if_stuck(@work, @reaches, @tolerance, @plan.steps)
 
   // No step could be left out of its stage.
@@ -106,7 +107,8 @@ pub proof fn roughing_leaves_allowance(survey: Survey, count: Int) {
   }
 }
 
-// If some order of the chosen tools that keeps the stages has no warning, the survey has none.
+// If some order of the chosen tools that keeps the stages has no holder warning, nor has the
+// survey.
 pub proof fn no_warning_is_avoidable(survey: Survey, order: [Step]) {
   require every step in survey.plan.steps { order.any(other => other.tool == step.tool) }
   require every other in order { survey.plan.steps.any(step => step.tool == other.tool) }
