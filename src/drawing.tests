@@ -1,7 +1,8 @@
 import colors
 import ./picture { Frame, Picture, Scale }
-import ./samples { AnyJob, AnyTool, AnyWork, bar, blade, pin_by_chuck }
+import ./samples { AnyJob, AnyTool, AnyWork, bar, blade, box, pin_by_chuck, points, tool, used_for }
 import ./tools { Tool }
+import ./workpiece { Allowance, Chuck, Stock }
 
 test "a tool's name can't break the picture" {
   picture = svg(Survey(bar(8, 4, [(0, 7), (4, 7)]), [blade("<b> & co", 2, 9, 0)], 0))
@@ -19,7 +20,7 @@ test "each leftover gets a ring and a close-up, and each tool a panel" (
   work: AnyWork,
   rack: [AnyTool; 2],
 ) {
-  survey = Survey(work.build(), rack.map(tool => tool.build("any")), 0)
+  survey = Survey(work.build(), rack.map(each => each.build("any")), 0)
   picture = svg(survey)
   expect picture.count("<circle") == survey.leftovers.size
   expect picture.count("<svg x=") == 1 + survey.leftovers.size + 2
@@ -216,4 +217,52 @@ test "frames stay on the page, and none hides another" (job: AnyJob) {
       expect earlier.corner.x + earlier.size.x <= left or earlier.corner.y + earlier.size.y <= top
     }
   }
+}
+
+// Expects red at the top and the bottom of the metal, at each end of each listed place, in the
+// overview, the place's close-up and each tool's panel.
+fn expect_red(survey: Survey) {
+  (picture, work) = (Picture.parse(svg(survey)), survey.work)
+  red = key_colors(picture)[1]
+  for at, leftover in survey.leftovers {
+    (overview, close_up) = (picture.frames[0], picture.frames[1 + at])
+    var views: List<(Frame, Scale, [Int])> = [
+      (overview, overview.stretched_scale(work), survey.plan.surface[..]),
+      (close_up, close_up.true_scale(work), survey.plan.surface[..]),
+    ]
+
+    for index, reach in survey.reaches {
+      panel = picture.frames[1 + survey.leftovers.size + index]
+      views.push((panel, panel.stretched_scale(work), reach.surface[..]))
+    }
+
+    for (frame, scale, surface) in views {
+      for column in [leftover.span.start, leftover.span.end - 1] {
+        for r in [work.radii[column], surface[column] - 1] {
+          expect frame.has_pixel_near(scale.pixel(F64(column) + 0.5, F64(r) + 0.5), red)
+        }
+      }
+    }
+  }
+}
+
+test "0.1 mm that's left on a face shows red" {
+  work = Workpiece(
+    points([(0, 50_000), (20_000, 50_000), (20_000, 10_000), (400_000, 10_000)]),
+    Stock { radius: 50_000, length: 400_000 },
+    Chuck { jaw_radius: 62_000, jaw_length: 15_000, body_radius: 90_000 },
+    Allowance { radial: 0, axial: 100 },
+  )
+  rougher = tool("rougher", box(0, 0, 4000, 45_000), box(0, 45_000, 20_000, 90_000))
+  survey = Survey(work, [used_for(:roughing, rougher)], 1)
+  expect survey.leftovers.map(leftover => leftover.span) == [Span { start: 20_000, end: 20_100 }]
+  expect_red(survey)
+}
+
+test "a 0.8 mm groove on a 1 m bar shows red" {
+  groove = [(500_000, 20_000), (500_000, 17_000), (500_800, 17_000), (500_800, 20_000)]
+  work = bar(25_000, 1_000_000, [(0, 20_000)] + groove + [(1_000_000, 20_000)])
+  survey = Survey(work, [blade("wide", 3000, 9000, 0)], 1)
+  expect survey.leftovers.map(leftover => leftover.span) == [Span { start: 500_000, end: 500_800 }]
+  expect_red(survey)
 }

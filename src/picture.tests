@@ -113,6 +113,17 @@ pub fn Frame.shows(self, spot: Pixel) -> Bool {
   0.0 <= spot.x <= @size.x and 0.0 <= spot.y <= @size.y
 }
 
+// Some whole pixel of this color is in the frame, at the spot or next to it.
+pub fn Frame.has_pixel_near(self, spot: Pixel, color: Str) -> Bool {
+  [-1.0, 0.0, 1.0].any(across => [-1.0, 0.0, 1.0].any(down => {
+    (left, top) = (spot.x.floor() + across, spot.y.floor() + down)
+    [0.01, 0.5, 0.99].all(x => [0.01, 0.5, 0.99].all(y => {
+      inside = Pixel { x: left + x, y: top + y }
+      @shows(inside) and @color_at(inside) == color
+    }))
+  }))
+}
+
 // Where z = 0 meets the axis, and how many pixels a micron takes each way.
 pub data Scale { origin: Pixel, across: F64, up: F64 }
 
