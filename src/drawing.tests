@@ -1,6 +1,8 @@
 import colors
 import ./picture { Frame, Picture, Scale }
-import ./samples { AnyJob, AnyTool, AnyWork, bar, blade, box, pin_by_chuck, points, tool, used_for }
+import ./samples {
+  AnyJob, AnyTool, AnyWork, Small, bar, blade, box, pin_by_chuck, points, tool, used_for,
+}
 import ./tools { Tool }
 import ./workpiece { Allowance, Chuck, Stock }
 
@@ -220,12 +222,14 @@ test "frames stay on the page, and none hides another" (job: AnyJob) {
 }
 
 // Expects red at the top and the bottom of the metal, at each end of each listed place, in the
-// overview, the place's close-up and each tool's panel.
+// overview, the place's close-up and each tool's panel. Letters mustn't hide all of it.
 fn expect_red(survey: Survey) {
   (picture, work) = (Picture.parse(svg(survey)), survey.work)
   red = key_colors(picture)[1]
   for at, leftover in survey.leftovers {
     (overview, close_up) = (picture.frames[0], picture.frames[1 + at])
+    expect overview.with_letters().has_pixel_near(overview.rings[at].center, red)
+
     var views: List<(Frame, Scale, [Int])> = [
       (overview, overview.stretched_scale(work), survey.plan.surface[..]),
       (close_up, close_up.true_scale(work), survey.plan.surface[..]),
@@ -264,5 +268,42 @@ test "a 0.8 mm groove on a 1 m bar shows red" {
   work = bar(25_000, 1_000_000, [(0, 20_000)] + groove + [(1_000_000, 20_000)])
   survey = Survey(work, [blade("wide", 3000, 9000, 0)], 1)
   expect survey.leftovers.map(leftover => leftover.span) == [Span { start: 500_000, end: 500_800 }]
+  expect_red(survey)
+}
+
+// The part is stretched until a pixel may hold many microns. Its slots, and the allowance that a
+// rougher leaves on its faces and diameters, stay a few microns thick.
+test "every listed place shows red, however thin it is" (
+  any_work: AnyWork,
+  stretch: (Small, Small),
+  slot: (Small, Small),
+  is_roughing: Bool,
+  slack: Small,
+) {
+  (small, along, up) = (any_work.build(), 10 + 40 * stretch.0, 1 + 100 * stretch.1)
+  var profile = List<(Int, Int)>()
+  for at, point in small.profile {
+    (z, r) = (point.z * along, point.r * up)
+    profile.push((z, r))
+    if small.profile.get(at + 1) is some(next) and next.z > point.z {
+      (end, floor) = (z + 1 + slot.0 / 4, max(r - slot.1 * slot.1, 0))
+      profile.extend([(z + 1, r), (z + 1, floor), (end + 1, floor), (end + 1, r)])
+    }
+  }
+
+  // Scales are read from the jaws, which have to be tall to give them precisely.
+  stock = Stock { radius: 9 * up, length: small.stock.length * along }
+  chuck = Chuck { jaw_radius: 20_000, jaw_length: 0, body_radius: 20_000 }
+  work = Workpiece(points(profile), stock, chuck, small.allowance)
+  cutter = used_for(if is_roughing { :roughing } else { none }, blade("blade", 4, 30_000, 0))
+  expect_red(Survey(work, [cutter], slack / 4))
+}
+
+test "one place's letter doesn't hide another place" {
+  slot = [(2000, 150), (2000, 149), (2001, 149), (2001, 150)]
+  shoulder = [(2010, 150), (2010, 30), (2020, 30), (2020, 29), (2021, 29), (2021, 30)]
+  work = bar(500, 4000, [(0, 150)] + slot + shoulder + [(4000, 30)])
+  survey = Survey(work, [blade("blade", 4, 500, 0)], 0)
+  expect survey.leftovers.size == 2
   expect_red(survey)
 }

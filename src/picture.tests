@@ -4,7 +4,7 @@ import ./workpiece { Workpiece }
 
 pub data Pixel { x: F64, y: F64 }
 pub data Shape { fill: Text, corners: List<Pixel> }
-pub data Ring { center: Pixel, letter: Text, letter_at: Pixel }
+pub data Ring { center: Pixel, letter: Text, letter_at: Pixel, paths_under: Size }
 
 // Paths are metal, in the order that they're painted, and polygons are tools.
 pub data Frame {
@@ -47,7 +47,8 @@ fn frame(lines: [Text]) -> Frame {
       found.polygons.push(Shape { fill: attribute(line, "fill"), corners })
     } else if line.starts_with("<circle") {
       (letter, letter_at) = (words_in(lines[at + 1]), pixel(lines[at + 1], "x", "y"))
-      found.rings.push(Ring { center: pixel(line, "cx", "cy"), letter, letter_at })
+      center = pixel(line, "cx", "cy")
+      found.rings.push(Ring { center, letter, letter_at, paths_under: found.paths.size })
     } else if line == "</svg>" {
       found.caption = words_in(lines[at + 1])
       break
@@ -111,6 +112,19 @@ pub fn Frame.color_at(self, spot: Pixel) -> Text {
 
 pub fn Frame.shows(self, spot: Pixel) -> Bool {
   0.0 <= spot.x <= @size.x and 0.0 <= spot.y <= @size.y
+}
+
+// The frame with a box for each ring's letters, which may hide the paths painted before them.
+pub fn Frame.with_letters(self) -> Frame {
+  var paths = copy @paths
+  for _, ring in reverse @rings {
+    (at, half) = (ring.letter_at, 7.0 * F64(ring.letter.size))
+    corners = [(-half, 3.0), (-half, -13.0), (half, -13.0), (half, 3.0)]
+      .map(((x, y)) => Pixel { x: at.x + x, y: at.y + y })
+    paths.insert(ring.paths_under, Shape { fill: "black", corners })
+  }
+
+  Frame { ..self, paths }
 }
 
 // Some whole pixel of this color is in the frame, at the spot or next to it.
