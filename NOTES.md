@@ -22,6 +22,7 @@
 9. The rows of `--path` are in order of z, and each is at a station. `--every 1` changes nothing.
 10. `--path` warns of just those positions whose depth is above the tolerance.
 11. No step cuts a piece that an earlier step parted off, without a warning.
+12. Every listed place shows red in the SVG.
 
 ## Other rules
 - Only the finished part, the chuck and, for a roughing tool, the roughed shape stop a tool. A step
@@ -61,7 +62,10 @@
 - A leftover is "by the chuck" if it starts at z = 0, a "groove" if the part rises on both sides of
   it, and otherwise a "corner". Thinner metal between two thick places joins them into one.
 - The uncut total includes metal within the tolerance, so it can be more than the listed places'.
-- The sketch, and the SVG of a very slender or very flat part, aren't to scale. Close-ups are.
+- The sketch, and the SVG of a very slender or very flat part, aren't to scale. Close-ups are,
+  to the nearest pixel.
+- In the SVG, a pixel is a unit of its 1,000-wide page. One that holds any metal beyond the tolerance
+  is all red, and in a tool's panel that includes what only another tool would remove.
 - In the SVG, up to 24 steps have colors that can be told apart. Later ones may look alike.
 - The SVG shows U+FFFE or U+FFFF in a tool's name as U+FFFD, since XML forbids them.
 - `--svg` never overwrites an input.

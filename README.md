@@ -16,6 +16,9 @@ tool. `--path` prints one tool's deepest safe positions as CSV, where a row's r 
 row. The exit code is 0 even if something is out of reach, 2 for bad input, and 3 if output is lost,
 or 141 if that's because a pipe was closed.
 
+Each listed place shows red in the SVG's overview, its close-up and every tool's panel, at least a
+pixel wide and high, even where that's larger than scale. A panel's tool may cover it.
+
     What remains:  █ part  ▒ out of reach  · removed
       ██████████··································································
       ████████████████████·····██████·············································

@@ -41,6 +41,53 @@ pub fn View.surface(self, radii: [Int], color: Str) -> Html {
   "<path d='{outline}' fill='{color}'/>\n"
 }
 
+// Fills the whole of each pixel that holds any metal between these two surfaces, in the columns
+// where that's thicker than the tolerance. To scale, it might be too thin to see.
+pub fn View.excess(self, upper: [Int], lower: [Int], tolerance: Int, color: Str) -> List<Html> {
+  require upper.size == lower.size
+
+  var patches = List<Patch>()
+  for x in 0..@width {
+    start = max(@columns.start + x * @columns.size() / @width, 0)
+    end = min(@columns.start + ((x + 1) * @columns.size()).ceil_div(@width), upper.size)
+    var low = Int.max_value(), high = 0
+    for column in start..end {
+      if upper[column] - lower[column] > tolerance {
+        (low, high) = (min(low, lower[column]), max(high, upper[column]))
+      }
+    }
+
+    if low >= high { continue }
+
+    (top, bottom) = (@row_under(high), @row_over(low) + 1)
+    if edit patches.last() is some(last)
+        and (last.right, last.top, last.bottom) == (x, top, bottom) {
+      last.right += 1
+    } else {
+      patches.push(Patch { left: x, right: x + 1, top, bottom })
+    }
+  }
+
+  patches.map(patch => patch.filled(color))
+}
+
+// Fills the one pixel that's just above (z, r).
+pub fn View.dot(self, z: Int, r: Int, color: Str) -> Html {
+  (left, top) = (((z - @columns.start) * @width).floor_div(@columns.size()), @row_over(r))
+  Patch { left, right: left + 1, top, bottom: top + 1 }.filled(color)
+}
+
+// The rows of pixels that hold what's just under a radius, and what's just over it.
+fn View.row_under(self, r: Int) -> Int { ((@radii.end - r) * @height).floor_div(@radii.size()) }
+fn View.row_over(self, r: Int) -> Int { ((@radii.end - r) * @height).ceil_div(@radii.size()) - 1 }
+
+// A rectangle of whole pixels.
+type Patch { left: Int, right: Int, top: Int, bottom: Int }
+
+fn Patch.filled(self, color: Str) -> Html {
+  "<path d='M{@left} {@bottom}V{@top}H{@right}V{@bottom}' fill='{color}'/>\n"
+}
+
 // Draws a polygon with its origin at (z, r).
 pub fn View.polygon(self, polygon: Polygon, z: Int, r: Int, color: Str) -> Html {
   corners = polygon.corners.map(corner => "{px(@x(corner.z + z))},{px(@y(corner.r + r))}")
@@ -65,6 +112,15 @@ test "a sliver that's narrower than a pixel still shows" {
   var radii = List.filled(60, 1)
   radii[each(30..33)] = 4
   expect view.surface(radii, "red").text().contains("V8.0H5.0V2.0H5.5V8.0H10.0V10.0")
+}
+
+test "metal beyond the tolerance fills just the pixels that it's in" {
+  view = View { ..doubled, columns: Span { start: 0, end: 60 }, radii: Span { start: 0, end: 60 } }
+  var upper = List.filled(60, 21)
+  for column in [11, 12, 30] { upper[column] = 22 }
+  upper[31] = 37
+  expect view.excess(upper, List.filled(60, 20), 1, "red").map(patch => patch.text())
+    == ["<path d='M1 7V6H3V7' fill='red'/>\n", "<path d='M5 7V3H6V7' fill='red'/>\n"]
 }
 
 test "a polygon is moved to its position" {

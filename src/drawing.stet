@@ -51,8 +51,15 @@ fn Page.add_overview(edit self, survey: Survey) {
     plan.cut(edit surface, survey.reaches[step.tool].surface)
   }
 
-  shapes.append(metal(view, work, survey.plan.surface))
+  shapes.append(metal(view, survey, survey.plan.surface))
   for index, leftover in survey.leftovers { shapes.push(ring(view, survey, leftover, index)) }
+
+  // One place's letter may cover another place.
+  for leftover in survey.leftovers {
+    (z, r) = middle_of(survey, leftover)
+    shapes.push(view.dot(z, r, uncut_color))
+  }
+
   @shapes.push(view.frame(margin, @bottom, shapes))
   @bottom += view.height + 18
   @add_text(
@@ -78,9 +85,14 @@ fn step_color(step: Size) -> Text {
   "{colors.oklab(lightness, 0.11 * hue.cos(), 0.11 * hue.sin())}"
 }
 
+fn middle_of(survey: Survey, leftover: Leftover) -> (Int, Int) {
+  z = (leftover.span.start + leftover.span.end) / 2
+  (z, (survey.work.radii[z] + survey.plan.surface[z]) / 2)
+}
+
 fn ring(view: View, survey: Survey, leftover: Leftover, index: Size) -> Html {
-  middle = (leftover.span.start + leftover.span.end) / 2
-  (x, y) = (view.x(middle), view.y((survey.work.radii[middle] + survey.plan.surface[middle]) / 2))
+  (z, r) = middle_of(survey, leftover)
+  (x, y) = (view.x(z), view.y(r))
   baseline = if y < 32.0 { y + 29.0 } else { y - 19.0 }
   """
     <circle cx="{px(x)}" cy="{px(y)}" r="15" fill="none" stroke="{uncut_color}"/>
@@ -97,7 +109,7 @@ fn Page.add_close_ups(edit self, survey: Survey) {
     leftover = survey.leftovers[index]
     view = close_view(survey, leftover.span, width)
     caption = "{letters(index)}: at z {mm(leftover.span.start)}, {mm(leftover.thickness)} mm thick"
-    shapes = chuck(view, survey.work) + metal(view, survey.work, survey.plan.surface)
+    shapes = chuck(view, survey.work) + metal(view, survey, survey.plan.surface)
     Panel { view, shapes, caption }
   })
 }
@@ -114,7 +126,7 @@ fn Page.add_tools(edit self, survey: Survey) {
     shapes.push(
       view.block(Span { start: 0, end: work.stock.length }, work.stock.radius, step_color(0))
     )
-    shapes.append(metal(view, work, reach.surface))
+    shapes.append(metal(view, survey, reach.surface))
     shapes.append(tool_midway(view, work, reach))
     uncut = square_mm(reach.surface.sum() - work.radii.sum())
     Panel { view, shapes, caption: "{reach.tool.name}: leaves {uncut} mm² uncut" }
@@ -139,8 +151,11 @@ fn chuck(view: View, work: Workpiece) -> List<Html> {
   ]
 }
 
-fn metal(view: View, work: Workpiece, surface: [Int]) -> List<Html> {
-  [view.surface(surface, uncut_color), view.surface(work.radii, part_color)]
+// The part covers any uncut metal that's thinner than a pixel, so what matters is painted again.
+fn metal(view: View, survey: Survey, surface: [Int]) -> List<Html> {
+  part = survey.work.radii
+  [view.surface(surface, uncut_color), view.surface(part, part_color)]
+    + view.excess(surface, part, survey.tolerance, uncut_color)
 }
 
 // The stock, with a little of the chuck. It's to scale, unless it would be a sliver or a tower.

@@ -119,8 +119,11 @@ pub fn Frame.with_letters(self) -> Frame {
   var paths = copy @paths
   for _, ring in reverse @rings {
     (at, half) = (ring.letter_at, 7.0 * F64(ring.letter.size))
-    corners = [(-half, 3.0), (-half, -13.0), (half, -13.0), (half, 3.0)]
-      .map(((x, y)) => Pixel { x: at.x + x, y: at.y + y })
+    corners = [(-half, 3.0), (-half, -13.0), (half, -13.0), (half, 3.0)].map(((x, y)) => Pixel {
+      x: at.x + x,
+      y: at.y + y,
+    })
+
     paths.insert(ring.paths_under, Shape { fill: "black", corners })
   }
 
