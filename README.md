@@ -201,6 +201,8 @@ path, without `--every`, and they count a cut even if it has a warning.
   its holder clear of the uncut stock that's still there when the step ends.
 - If the chosen tools have an order that keeps the stages and has no holder warning, the sequence
   has none.
+- `--path` warns of just those positions whose depth is above the tolerance, for the metal described
+  under "Warnings on a path". Its runs are whole and in order, each with its greatest depth.
 
 **What's accepted.**
 - A part whose numbers are in range is accepted just when its profile starts at z = 0, has some

@@ -4,15 +4,54 @@ import parallel
 import ./geometry { Length, Span }
 import ./leftovers
 import ./plan
-import ./rubbing
+import ./rubbing { is_over }
 import ./stations { Spacing }
 import ./survey { Survey }
-import ./tools { Reach, Tool }
+import ./tools { Reach, Tool, fits_path, holds_part }
+import ./windows
 import ./workpiece { Workpiece }
 
 // At each z in the span, the tool would have to come out by more than the tolerance for its holder
 // to clear uncut stock. `depth` is the most that it would have to.
 pub data Collision { span: Span, depth: Int }
+
+// These are just the unbroken runs of positions on the path where the tool would have to come out
+// by more than the tolerance for its holder to clear `metal`, in order, with their greatest depths.
+spec fn are_listed(
+  work: Workpiece,
+  tool: Tool,
+  path: [Int],
+  metal: [Int],
+  tolerance: Int,
+  found: [Collision],
+) -> Bool {
+  first = tool.positions(work).start
+  metal.size == work.radii.size
+    and (every at, r in path {
+      is_over(work, tool, metal, first + at, r + tolerance)
+        != any each in found { each.span.start <= first + at < each.span.end }
+    })
+    and (every each in found { is_measured(work, tool, path, metal, each) })
+    and every at in 1..found.size { found[at - 1].span.end < found[at].span.start }
+}
+
+spec fn is_measured(
+  work: Workpiece,
+  tool: Tool,
+  path: [Int],
+  metal: [Int],
+  found: Collision,
+) -> Bool {
+  first = tool.positions(work).start
+  (start, end) = (found.span.start - first, found.span.end - first)
+  0 <= start < end <= path.size
+    and (every at in start..end {
+      is_over(work, tool, metal, first + at, path[at] + found.depth)
+    })
+    and any at in start..end {
+      not is_over(work, tool, metal, first + at, path[at] + found.depth - 1)
+    }
+}
 
 // `path` is what the tool at `index` in the rack follows at this spacing.
 pub fn find(
@@ -23,37 +62,109 @@ pub fn find(
   spacing: Spacing,
   path: [Int],
 ) -> List<Collision> {
+  proved require index < rack.size, path == stations.held_path(work, rack[index], spacing)
+
+  spec own = rack[index].surface_after(work, path)
+  claim if Survey(work, rack, tolerance) returns survey {
+    if metal_left(survey, index, spacing, own) returns left {
+      are_listed(work, rack[index], path, left, tolerance, result)
+    }
+  }
+
   reach = Reach { tool: rack[index], path, surface: rack[index].surface_after(work, path) }
 
   // Earlier steps only take metal away, so a path that's clear by itself needs no survey.
-  if with_metal(work, reach, reach.surface, tolerance).is_empty() { return [] }
+  if with_metal(work, reach, reach.surface, tolerance).is_empty() {
+    proof stays_clear(work, reach, tolerance)
+    return []
+  }
 
-  var metal = metal_before(Survey(work, rack, tolerance), index, spacing)
-  plan.cut(edit metal, reach.surface)
+  metal = metal_left(Survey(work, rack, tolerance), index, spacing, reach.surface)
   with_metal(work, reach, metal, tolerance)
 }
 
-// What's left once the steps before this tool's have each run their own rows. A tool with no step
-// starts from fresh stock.
-fn metal_before(survey: Survey, index: Size, spacing: Spacing) -> List<Int> {
+proof fn stays_clear(work: Workpiece, reach: Reach, tolerance: Int) {
+  require are_listed(work, reach.tool, reach.path, reach.surface, tolerance, [])
+  claim every metal: [Int] {
+    if metal.size == reach.surface.size
+        and every column, left in metal { left <= reach.surface[column] } {
+      are_listed(work, reach.tool, reach.path, metal, tolerance, [])
+    }
+  }
+}
+
+// What's left once the steps before this tool's, and then the tool, have each run their own rows.
+// It leaves `own` of fresh stock, which is where it starts from if it has no step.
+fn metal_left(survey: Survey, index: Size, spacing: Spacing, own: [Int]) -> List<Int> {
+  proved require holds_part(survey.work, own)
+
+  spec count = survey.plan.steps.find_where(step => step.tool == index) else 0
+  claim holds_part(survey.work, result)
+  claim every column, left in result {
+    left <= own[column] and every step in survey.plan.steps[..count] {
+      left <= stations.held_surface(survey.work, survey.reaches[step.tool], spacing)[column]
+    }
+  }
+
+  claim every column, left in result {
+    left == own[column] or any step in survey.plan.steps[..count] {
+      left == stations.held_surface(survey.work, survey.reaches[step.tool], spacing)[column]
+    }
+  }
+
   (work, steps) = (survey.work, survey.plan.steps)
   earlier = steps[..steps.find_where(step => step.tool == index) else 0]
   surfaces =
     parallel.map(earlier, step => stations.held_surface(work, survey.reaches[step.tool], spacing))
-  var metal = List.filled(work.stock.length, Int(work.stock.radius))
-  for surface in surfaces { plan.cut(edit metal, surface) }
+  var metal = copy own
+  for done, surface in surfaces {
+    invariant holds_part(work, metal)
+    invariant every column, left in metal {
+      left <= own[column]
+        and (every at in 0..done { left <= surfaces[at][column] })
+        and (left == own[column] or any at in 0..done { left == surfaces[at][column] })
+    }
+
+    plan.cut(edit metal, surface)
+  }
 
   metal
 }
 
 fn with_metal(work: Workpiece, reach: Reach, metal: [Int], tolerance: Length) -> List<Collision> {
+  proved require holds_part(work, metal), fits_path(work, reach)
+  claim are_listed(work, reach.tool, reach.path, metal, tolerance, result)
+
   raised = rubbing.path_over(work, reach, metal)
   depths = List.filled_by(raised.size, at => raised[at] - reach.path[at])
   first = reach.tool.positions(work).start
-  leftovers.stretches(depths, List.filled(depths.size, Int(tolerance)), 0).map(run => Collision {
+  runs = leftovers.stretches(depths, List.filled(depths.size, Int(tolerance)), 0)
+  prove every at in 0..depths.size {
+    every out: Int {
+      if out >= 0 {
+        is_over(work, reach.tool, metal, first + at, reach.path[at] + out) == (depths[at] <= out)
+      }
+    }
+  } by {
+    rubbing.over_higher(work, reach.tool, metal, first + at, raised[at], reach.path[at] + out)
+    rubbing.over_higher(work, reach.tool, metal, first + at, reach.path[at] + out, raised[at] - 1)
+  }
+
+  found = runs.map(run => Collision {
     span: Span { start: first + run.start, end: first + run.end },
     depth: depths[run.start..run.end].max() else panic("a run isn't empty"),
   })
+
+  prove every at, each in found {
+    windows.is_largest(each.depth, depths, runs[at].start, runs[at].end) and each.depth > 0
+  }
+
+  prove every each in found { is_measured(work, reach.tool, reach.path, metal, each) }
+  prove every at in 0..depths.size {
+    (depths[at] > tolerance) == any each in found { each.span.start <= first + at < each.span.end }
+  }
+
+  found
 }
 
 pub fn Collision.warning(self) -> Text {

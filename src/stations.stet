@@ -1,7 +1,7 @@
 // Coarsens a tool's path, so that it moves in or out only at stations: the first position, the
 // last, and each z between them that's a multiple of the spacing.
 import ./geometry { max_microns }
-import ./tools { Reach, Tool, is_safe }
+import ./tools { Reach, Tool, holds_part, is_safe }
 import ./workpiece { Workpiece }
 
 pub type Spacing = Int where 1 <= it <= max_microns
@@ -48,6 +48,14 @@ pub fn held_path(work: Workpiece, tool: Tool, spacing: Spacing) -> List<Int> {
 
 // What a tool's held path leaves of fresh stock, given what its deepest one does.
 pub fn held_surface(work: Workpiece, reach: Reach, spacing: Spacing) -> List<Int> {
+  proved require holds_part(work, reach.surface)
+  claim holds_part(work, result)
+  claim if reach.tool.reach(work) returns full {
+    if held_path(work, reach.tool, spacing) returns held {
+      reach != full or result == reach.tool.surface_after(work, held)
+    }
+  }
+
   if spacing == 1 { return reach.surface }
 
   var path = copy reach.path

@@ -18,13 +18,13 @@ pub proof fn stays_clear(
 }
 
 // With the tool's origin at (z, r), its holder is outside what `metal` has above the part.
-spec fn is_over(work: Workpiece, tool: Tool, metal: [Int], z: Int, r: Int) -> Bool {
+pub spec fn is_over(work: Workpiece, tool: Tool, metal: [Int], z: Int, r: Int) -> Bool {
   every column, finished in work.radii {
     metal[column] <= finished or all_stay_above(tool.holder.sides, column - z, metal[column] - r)
   }
 }
 
-spec fn is_lowest_over(work: Workpiece, reach: Reach, metal: [Int], path: [Int]) -> Bool {
+pub spec fn is_lowest_over(work: Workpiece, reach: Reach, metal: [Int], path: [Int]) -> Bool {
   first = reach.tool.positions(work).start
   path.size == reach.path.size and every at in 0..path.size {
     path[at] >= reach.path[at]
@@ -34,7 +34,7 @@ spec fn is_lowest_over(work: Workpiece, reach: Reach, metal: [Int], path: [Int])
   }
 }
 
-proof fn over_higher(work: Workpiece, tool: Tool, metal: [Int], z: Int, r: Int, higher: Int) {
+pub proof fn over_higher(work: Workpiece, tool: Tool, metal: [Int], z: Int, r: Int, higher: Int) {
   require metal.size == work.radii.size
   claim if is_over(work, tool, metal, z, r) and r <= higher {
     is_over(work, tool, metal, z, higher)
