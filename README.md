@@ -201,6 +201,8 @@ path, without `--every`, and they count a cut even if it has a warning.
   its holder clear of the uncut stock that's still there when the step ends.
 - If the chosen tools have an order that keeps the stages and has no holder warning, the sequence
   has none.
+- A step has a parting warning just when it removes metal beyond where an earlier step's tool parts
+  the bar, and the warning gives the lowest such z.
 - `--path` warns of just those positions whose depth is above the tolerance, for the metal described
   under "Warnings on a path". Its runs are whole and in order, each with its greatest depth.
 

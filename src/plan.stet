@@ -103,6 +103,15 @@ pub spec fn warns_only_if_stuck(
   }
 }
 
+// A step has a `parted_at` just when it cuts beyond where the earlier steps have cut the bar
+// through.
+pub spec fn warns_if_parted(work: Workpiece, reaches: [Reach], steps: [Step]) -> Bool {
+  every at, step in steps {
+    before = surface_after(work, reaches, steps[..at])
+    parting.is_lowest_break(work, before, reaches[step.tool].surface, step.parted_at)
+  }
+}
+
 // Without the step at `skipped`, its stage would leave some column more than the tolerance above
 // what one of the stage's tools could reach, or unfinished though one could finish it.
 pub spec fn is_needed(
@@ -164,6 +173,7 @@ pub fn choose(work: Workpiece, reaches: [Reach], tolerance: Length) -> Plan {
   }
 
   claim warns_only_if_stuck(work, reaches, tolerance, result.steps)
+  claim warns_if_parted(work, reaches, result.steps)
   claim holds_part(work, result.surface)
   claim every step in result.steps { step.tool < reaches.size and step.removed > 0 }
   claim is_what_remains(work, reaches, result.steps, result.surface)
@@ -197,6 +207,7 @@ pub fn choose(work: Workpiece, reaches: [Reach], tolerance: Length) -> Plan {
     // Between stages, the plan is a whole one for the tools of the stages so far.
     invariant adds_up(work, reaches, plan.steps, plan.surface)
     invariant has_stages(work, reaches, tolerance, plan.steps, done)
+    invariant warns_if_parted(work, reaches, plan.steps)
 
     plan = add_stage(work, reaches, tolerance, plan, stage)
   }
@@ -218,7 +229,9 @@ fn add_stage(
 
   proved require adds_up(work, reaches, earlier.steps, earlier.surface)
   proved require has_stages(work, reaches, tolerance, earlier.steps, Int(stage))
+  proved require warns_if_parted(work, reaches, earlier.steps)
   claim adds_up(work, reaches, result.steps, result.surface)
+  claim warns_if_parted(work, reaches, result.steps)
   claim has_stages(work, reaches, tolerance, result.steps, Int(stage) + 1)
 
   rack = List
@@ -379,12 +392,14 @@ fn sequence(
   proved require every tool in chosen { tool < reaches.size }
   proved require adds_up(work, reaches, earlier.steps, earlier.surface)
   proved require warns_only_if_stuck(work, reaches, tolerance, earlier.steps)
+  proved require warns_if_parted(work, reaches, earlier.steps)
   proved require every tool in chosen {
     every done in earlier.steps { rank(reaches, done.tool) < rank(reaches, tool) }
   }
 
   claim adds_up(work, reaches, result.steps, result.surface)
   claim warns_only_if_stuck(work, reaches, tolerance, result.steps)
+  claim warns_if_parted(work, reaches, result.steps)
   claim extends((old earlier).steps, chosen, result.steps)
   claim every tool in chosen { is_nowhere_above(result.surface, reaches[tool].surface) }
 
@@ -395,11 +410,13 @@ fn sequence(
     invariant adds_up(work, reaches, steps, surface)
     invariant extends(first, chosen, steps)
     invariant warns_only_if_stuck(work, reaches, tolerance, steps)
+    invariant warns_if_parted(work, reaches, steps)
     invariant were_stuck(work, reaches, chosen, tolerance, steps, first.size, surface)
 
     var step = next_step(work, reaches, chosen, parters, surface, tolerance) else break
     step.parted_at = parting.break_before_cut(work, surface, reaches[step.tool].surface)
     proof one_more_step(work, reaches, chosen, tolerance, steps, first.size, surface, step)
+    prove surface == surface_after(work, reaches, steps)
     prove step.removed == new_area(work, reaches, steps, step.tool)
     cut(edit surface, reaches[step.tool].surface)
     steps.push(step)

@@ -3,6 +3,7 @@ import parallel
 import ./cuts { Cut }
 import ./geometry { Length }
 import ./leftovers { Leftover }
+import ./parting
 import ./plan { Plan, Step }
 import ./tools { Reach, Tool, holds_allowance, holds_part }
 import ./workpiece { Workpiece, roughed_radius }
@@ -45,6 +46,9 @@ pub type Survey {
   // A step's holder warning is true, and no other tool of its stage could have gone there without
   // one.
   claim plan.warns_only_if_stuck(@work, @reaches, @tolerance, @plan.steps)
+
+  // A step is warned of a fallen piece just when it cuts one.
+  claim plan.warns_if_parted(@work, @reaches, @plan.steps)
 
   // No step could be left out of its stage.
   claim every at in 0..@plan.steps.size {
@@ -134,6 +138,28 @@ pub proof fn no_warning_is_avoidable(survey: Survey, order: [Step]) {
       )
     }
   }
+}
+
+// If one step's tool parts the bar at z, a later step that removes any metal beyond has a warning.
+pub proof fn no_fallen_piece_is_cut_unwarned(
+  survey: Survey,
+  earlier: Int,
+  later: Int,
+  z: Int,
+  column: Int,
+) {
+  spec steps = survey.plan.steps
+
+  require 0 <= earlier < later < steps.size, z < column < survey.work.stock.length
+  require parting.breaks_at(survey.work, survey.reaches[steps[earlier].tool].surface, z)
+  require plan.radius_after(survey.work, survey.reaches, steps[..later + 1], column)
+    < plan.radius_after(survey.work, survey.reaches, steps[..later], column)
+
+  claim steps[later].parted_at is some(named) and named <= z
+
+  plan.radius_is_lowest(survey.work, survey.reaches, steps[..later], z)
+  spec before = plan.surface_after(survey.work, survey.reaches, steps[..later])
+  prove parting.cuts_past_break(survey.work, before, survey.reaches[steps[later].tool].surface, z)
 }
 
 // Where each step cuts.
