@@ -8,8 +8,9 @@ import ./rubbing { is_over }
 import ./stations { Spacing }
 import ./survey { Survey }
 import ./tools { Reach, Tool, fits_path, holds_part }
-import ./windows
 import ./workpiece { Workpiece }
+
+part proofs/collisions
 
 // At each z in the span, the tool would have to come out by more than the tolerance for its holder
 // to clear uncut stock. `depth` is the most that it would have to.
@@ -83,16 +84,6 @@ pub fn find(
   with_metal(work, reach, metal, tolerance)
 }
 
-proof fn stays_clear(work: Workpiece, reach: Reach, tolerance: Int) {
-  require are_listed(work, reach.tool, reach.path, reach.surface, tolerance, [])
-  claim every metal: [Int] {
-    if metal.size == reach.surface.size
-        and every column, left in metal { left <= reach.surface[column] } {
-      are_listed(work, reach.tool, reach.path, metal, tolerance, [])
-    }
-  }
-}
-
 // What's left once the steps before this tool's, and then the tool, have each run their own rows.
 // It leaves `own` of fresh stock, which is where it starts from if it has no step.
 fn metal_left(survey: Survey, index: Size, spacing: Spacing, own: [Int]) -> List<Int> {
@@ -139,27 +130,17 @@ fn with_metal(work: Workpiece, reach: Reach, metal: [Int], tolerance: Length) ->
   depths = List.filled_by(raised.size, at => raised[at] - reach.path[at])
   first = reach.tool.positions(work).start
   runs = leftovers.stretches(depths, List.filled(depths.size, Int(tolerance)), 0)
-  prove every at in 0..depths.size {
-    every out: Int {
-      if out >= 0 {
-        is_over(work, reach.tool, metal, first + at, reach.path[at] + out) == (depths[at] <= out)
-      }
-    }
-  } by {
-    rubbing.over_higher(work, reach.tool, metal, first + at, raised[at], reach.path[at] + out)
-    rubbing.over_higher(work, reach.tool, metal, first + at, reach.path[at] + out, raised[at] - 1)
-  }
-
   found = runs.map(run => Collision {
     span: Span { start: first + run.start, end: first + run.end },
     depth: depths[run.start..run.end].max() else panic("a run isn't empty"),
   })
 
-  prove every at, each in found {
-    windows.is_largest(each.depth, depths, runs[at].start, runs[at].end) and each.depth > 0
+  proof depths_are_exact(work, reach, metal, raised, depths, tolerance)
+  prove every each in found { is_measured(work, reach.tool, reach.path, metal, each) } by {
+    depths_are_exact(work, reach, metal, raised, depths, each.depth)
+    depths_are_exact(work, reach, metal, raised, depths, each.depth - 1)
   }
 
-  prove every each in found { is_measured(work, reach.tool, reach.path, metal, each) }
   prove every at in 0..depths.size {
     (depths[at] > tolerance) == any each in found { each.span.start <= first + at < each.span.end }
   }

@@ -328,6 +328,8 @@ fn needed_tools(
   var kept = copy rack
   for done, tool in order {
     invariant every each in kept { rack.has(each) }
+
+    // In any order, the kept tools still do the job, and those that have been tried are needed.
     invariant are_enough(reaches, kept, before, goals)
     invariant every each in kept {
       order[done..].has(each) or is_essential(reaches, kept, before, goals, each)

@@ -104,10 +104,6 @@ proof fn one_more_stage(
       needed.has(steps[other].tool) and (other == at or steps[other].tool != steps[at].tool)
     }
   }
-
-  prove every reach in reaches {
-    Int(reach.tool.stage()) >= stage or is_matched(work, reaches, tolerance, steps, reach)
-  }
 }
 
 spec fn is_clear_if_any_is(
