@@ -731,6 +731,16 @@ test "--path warns of a row that goes deeper than the cut needs" with scenarios 
   })
 }
 
+test "a reader that goes away doesn't lose the warning" with scenarios {
+  with_files(() => {
+    write_job(shaft(24_000, 38_000), [groover])
+    process = start_command("part rack --path groover")
+    process.close_output()
+    expect process.wait_for_exit(1m) == 141
+    expect process.stderr() == path_warning(24_000, 25_000, 500)
+  })
+}
+
 test "--path warns of metal that --every leaves in the holder's way" with scenarios {
   profile = """
     [0, 10000], [6050, 10000], [6050, 5000], [10000, 5000], [10000, 3000], [13000, 3000],

@@ -44,6 +44,32 @@ grep -E '^ +1 +0\.000 +10000\.000 +9000\.001 +9999990\.000000$' report
 grep -E '^ +2 +0\.000 +10000\.000 +9000\.000 +10\.000000$' report
 test "$(grep -cE '^ +3 .* 8998\.000 +2\.000000$' report)" = 1000
 
+# On a 10 m pin with a parting cut, the stubby blade gives way to the long one, which parts the bar
+# before the groover's step. The groover's holder overhangs the stock that's left by the jaws.
+cat > pin.json <<'END'
+{"stock": {"radius": 10000, "length": 10000000},
+ "chuck": {"jaw_radius": 22000, "jaw_length": 15000, "body_radius": 60000},
+ "profile": [[0, 3000], [4000, 3000], [4000, 2000], [5000, 2000], [5000, 3000],
+             [9000000, 3000], [9000000, 0], [9006000, 0], [9006000, 3000],
+             [9500000, 3000], [9500000, 2000], [9501000, 2000], [9501000, 3000], [10000000, 3000]]}
+END
+
+cat > rivals.json <<'END'
+{"tools": [
+  {"name": "stubby", "cutter": [[0, 0], [2000, 0], [2000, 3000], [0, 3000]],
+   "holder": [[-3000, 3000], [2000, 3000], [2000, 40000], [-3000, 40000]]},
+  {"name": "long", "cutter": [[0, 0], [2000, 0], [2000, 8000], [0, 8000]],
+   "holder": [[-3000, 8000], [2000, 8000], [2000, 40000], [-3000, 40000]]},
+  {"name": "groover", "use": "grooving", "cutter": [[0, 0], [1000, 0], [1000, 2000], [0, 2000]],
+   "holder": [[-4000, 2000], [1000, 2000], [1000, 40000], [-4000, 40000]]}]}
+END
+
+"$PROGRAM" pin.json rivals.json > report
+grep -E '^ +1 +long +finishing ' report
+grep -Fx '  Warning: step 2 cuts metal that has been parted off at z 9000.000 mm.' report
+"$PROGRAM" pin.json rivals.json --path groover --every 500 > path 2> error
+echo 'lathe: warning: from z 4000 to 6999, the holder is up to 5000 microns into uncut stock' | diff - error
+
 cat > speck.json <<'END'
 {"stock": {"radius": 2, "length": 1}, "chuck": {"jaw_radius": 2, "jaw_length": 0, "body_radius": 2},
  "tolerance": 0, "profile": [[0, 1], [1, 1]]}
