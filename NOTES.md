@@ -1,11 +1,9 @@
 # Notes
 
 ## Open questions about the spec
-- Which r does `--every` give at a station? A row's r holds until the next row, so the station's own
-  deepest r would drive the tool into whatever rises before the next station: for the example's
-  2 mm groover at `--every 100`, it's 3.5 mm too deep. Rules 1 and 2 come first, so a station has
-  the deepest r that's safe all the way to the next one. That's its own deepest r unless the path
-  rises there, as it doesn't in any of the ticket's cases with N above 1. Is that what's wanted?
+- Should a V that touches the axis at just one point part the bar? Parting takes a whole 1 µm column
+  at radius 0, whatever the tolerance, and a V is rounded outward like any taper. So it gets no
+  parting warning, and nor does a neck that's too thin to hold. A flat of 1 µm on the axis does.
 
 ## Rules that must always hold
 1. Neither a tool nor its holder ever enters the finished part or the chuck, upright sides included.
@@ -26,8 +24,8 @@
 
 ## Other rules
 - Only the finished part, the chuck and, for a roughing tool, the roughed shape stop a tool. A step
-  gets a warning where its cut can't be made without the holder entering stock that's still there
-  when the step ends. That cut still counts, and `--path` still lists it.
+  gets a holder warning where its cut can't be made without the holder entering stock that's still
+  there when the step ends. That cut still counts, and `--path` still lists it.
 - A station's r is the highest of the tool's deepest positions from that station up to, but not
   including, the next. The last station has its own. Two stations with the same such r share a row.
 - The report's areas and warnings are for the full path. One from `--every` may leave more metal.
@@ -38,8 +36,6 @@
 - In every stage, roughing too, a column is finished when it's within the tolerance of the part.
 - A `use` on any tool in the rack, chosen or not, adds the `use` column and the table of cuts.
 - A profile may touch the axis before its end, as a parting cut does. What lies beyond is still part.
-- Parting takes a whole column at radius 0, whatever the tolerance. A V that only touches the axis
-  at a point is rounded outward like any taper, so it doesn't part the bar.
 - Within its stage a tool is judged by its shape, so a parting blade with no `use` may turn a shaft.
 - Areas are of the half section, so the stock's is its radius times its length.
 - Numbers beyond 10 m are refused. There's no limit on tools or corners.
@@ -63,9 +59,9 @@
   it, and otherwise a "corner". Thinner metal between two thick places joins them into one.
 - The uncut total includes metal within the tolerance, so it can be more than the listed places'.
 - The sketch, and the SVG of a very slender or very flat part, aren't to scale. Close-ups are,
-  to the nearest pixel.
-- In the SVG, a pixel is a unit of its 1,000-wide page. One that holds any metal beyond the tolerance
-  is all red, and in a tool's panel that includes what only another tool would remove.
+  to within a pixel.
+- In the SVG, a pixel is a unit of its 1,000-wide page. One that holds any metal beyond the
+  tolerance is all red. In a tool's panel, that includes metal that another tool would remove.
 - In the SVG, up to 24 steps have colors that can be told apart. Later ones may look alike.
 - The SVG shows U+FFFE or U+FFFF in a tool's name as U+FFFD, since XML forbids them.
 - `--svg` never overwrites an input.

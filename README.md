@@ -36,7 +36,18 @@ Only the finished part and the chuck stop a tool, and for a roughing tool the al
 holder would meet uncut stock, the report warns, and still counts the cut. So after a warning, the
 rest of that step, the later steps and the totals all assume that the metal it names was removed
 somehow. No warning doesn't mean that any order of cuts within a step is safe: you still have to
-rough in layers. Before you run the rows of `--path`, read the limits under "What's proved".
+rough in layers.
+
+## Limits
+
+Read these before you run the rows of `--path`.
+- Rows are steps in order of rising z, with no clearance. A tool has to be out at a row's r before
+  it reaches that row's z, and a straight move from one row to the next can cut into the part. For a
+  margin, draw the chuck and the holders larger.
+- Only stock that outlasts a step is checked, so a holder that reaches its cutter's tip may get no
+  warning.
+- Only two choices of a stage's tools are tried, so another may have fewer warnings.
+- Within a step, making the parting cut last is up to you.
 
 ## A shorter path
 
@@ -161,9 +172,9 @@ To measure metal, the bar is divided into columns 1 µm wide. The part is rounde
 micron in each, and a column counts as cut to the lowest that a cutter gets in it, rounded down, but
 no lower than the rounded part. So cylinders and shoulders are exact, and a taper is a staircase of
 1 µm columns. Areas are of the half section, from the axis outward. The example takes about 0.1 s,
-and a 10 m bar with its five tools about 9 s and 1.5 GB, however large the allowance. Warnings make
-it slower, since each step then tries other tools: 24 steps on a 1 m bar take about 30 s if every
-one has a warning.
+and a 10 m bar with its five tools about 9 s and 1.5 GB, however large the allowance. Holder warnings
+make it slower, since each step then tries other tools: 24 steps on a 1 m bar take about 30 s if
+every one has a warning. A stage that's chosen a second time can take twice as long.
 
 ## What's proved
 
@@ -171,8 +182,7 @@ These hold for every part and every set of tools, once they've been read, if the
 They're about the figures that are worked out. Printing and drawing them is only tested.
 
 **Where a tool goes.** This covers coming in along the radius, at each whole micron along the bar.
-It doesn't cover moving along the bar. So a tool has to be out at a row's r before it reaches that
-row's z, and a straight move from one row of `--path` to the next can cut into the part.
+It doesn't cover moving along the bar: see "Limits".
 - No point on the outline of a cutter or a holder is inside the profile that you gave or the chuck,
   at the deepest position or on the way in.
 - Nor is any point of a roughing tool inside the roughed shape, so the whole allowance is there when
@@ -197,8 +207,8 @@ path, without `--every`, and they count a cut even if it has a warning.
   it. Places are listed once each, in order, with their true thickness and area.
 
 **Warnings.** The report's are about whether a cut can be made, and not about the rows of `--path`.
-- A step has a holder warning just when there's no way to make its cut, to within the tolerance, with
-  its holder clear of the uncut stock that's still there when the step ends.
+- A step has a holder warning just when there's no way to make its cut, to within the tolerance,
+  with its holder clear of the uncut stock that's still there when the step ends.
 - If the chosen tools have an order that keeps the stages and has no holder warning, the sequence
   has none.
 - A step has a parting warning just when it removes metal beyond where an earlier step's tool parts
@@ -220,12 +230,16 @@ path, without `--every`, and they count a cut even if it has a warning.
 - The report, the sketch, the SVG and the CSV. Tests read each back on random input: every name and
   figure in the report, the sketch's heights and shading, the SVG's color at each spot and where it
   draws each tool, and every position in the CSV. The colors of up to 24 steps are tested to look
-  different. No test opens the SVG in a viewer.
+  different, and each listed place to show a whole red pixel in each view. No test opens the SVG in
+  a viewer.
 - Reading `--every`, and that the CSV's rows are in order and at stations.
-- Which of two tools is kept, and that each step takes the one that removes most of those it may
-  take. The sequence isn't always the shortest possible.
+- Which of two tools is kept, and when a stage's second choice is used. A stage is tested to have no
+  holder warning if the tools that would get none as its first step can do all its work.
+- That a tool that parts the bar goes after those that don't, and that otherwise each step takes the
+  one that removes most of those it may take. The sequence isn't always the shortest possible.
 - That a tool with no `use` is a finishing tool, and that finishing comes before grooving.
 - Whether a leftover is called a groove, a corner or by the chuck.
-- The range of z that a warning names, against a slow model.
+- The range of z that the report's holder warning names, against a slow model, and the wording and
+  order of all warnings.
 - That `--svg` doesn't overwrite an input. The runtime also refuses a write to any other file.
 - That the program doesn't crash. Overflow and indexes are checked as it runs.
