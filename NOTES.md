@@ -1,10 +1,5 @@
 # Notes
 
-## Open questions about the spec
-- Should a V that touches the axis at just one point part the bar? Parting takes a whole 1 µm column
-  at radius 0, whatever the tolerance, and a V is rounded outward like any taper. So it gets no
-  parting warning, and nor does a neck that's too thin to hold. A flat on the axis is needed.
-
 ## Rules that must always hold
 1. Neither a tool nor its holder ever enters the finished part or the chuck, upright sides included.
    That goes for every position that a row of `--path` holds for, with or without `--every`.

@@ -48,6 +48,8 @@ Read these before you run the rows of `--path`.
   warning.
 - Only two choices of a stage's tools are tried, so another may have fewer warnings.
 - Within a step, making the parting cut last is up to you.
+- Parting takes a whole column at radius 0. So a V that touches the axis at one point, or a neck
+  that's too thin to hold, gets no parting warning.
 
 ## A shorter path
 
