@@ -1,3 +1,4 @@
+import ./models/step_model { after_cut, fresh_stock }
 import ./samples { AnyJob, bar }
 
 fn cut(start: Int, end: Int, lowest: Int, area: Int) -> Cut {
@@ -35,10 +36,9 @@ test "each step's cuts agree with a slow model, and it has some" (job: AnyJob) {
   listed = survey.cuts()
   expect listed.size == survey.plan.steps.size
 
-  var before = survey.work.radii.map(_ => Int(survey.work.stock.radius))
+  var before = fresh_stock(survey.work)
   for at, step in survey.plan.steps {
-    reached = survey.reaches[step.tool].surface
-    after = List.filled_by(before.size, column => min(before[column], reached[column]))
+    after = after_cut(before, survey.reaches[step.tool].surface)
     expect listed[at] == model_cuts(survey.work, before, after, survey.tolerance)
     expect 0 < listed[at].sum(each => each.area) <= step.removed
     before = after

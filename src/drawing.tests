@@ -1,4 +1,5 @@
 import colors
+import ./models/step_model { after_cut, fresh_stock }
 import ./picture { Frame, Picture, Scale }
 import ./samples {
   AnyJob, AnyTool, AnyWork, Small, bar, blade, box, pin_by_chuck, points, tool, used_for,
@@ -33,12 +34,11 @@ fn key_colors(picture: Picture) -> List<Text> { picture.keys.map(key => key.fill
 
 // The surface that goes with each of those colors.
 fn layers(survey: Survey) -> List<List<Int>> {
-  var before = survey.work.radii.map(_ => Int(survey.work.stock.radius))
+  var before = fresh_stock(survey.work)
   var found: List<List<Int>> = [survey.work.radii, survey.plan.surface]
   for step in survey.plan.steps {
     found.push(before)
-    reached = survey.reaches[step.tool].surface
-    before = List.filled_by(before.size, column => min(before[column], reached[column]))
+    before = after_cut(before, survey.reaches[step.tool].surface)
   }
 
   found
@@ -186,7 +186,6 @@ test "the same holds where a pixel covers many microns" {
 test "a tool's panel shows what it leaves, and the tool at a deepest safe position" (job: AnyJob) {
   survey = job.survey()
   (picture, work) = (Picture.parse(svg(survey)), survey.work)
-  stock = work.radii.map(_ => Int(work.stock.radius))
   colors = key_colors(picture)[..2] + [step_color(0)]
   for at, reach in survey.reaches {
     frame = picture.frames[1 + survey.leftovers.size + at]
@@ -194,7 +193,7 @@ test "a tool's panel shows what it leaves, and the tool at a deepest safe positi
     uncut = reach.surface.sum() - work.radii.sum()
     expect frame.caption == "tool{at}: leaves {square_mm(uncut)} mm² uncut"
     expect shows_stock(frame, scale, work)
-    check_colors(frame, scale, work, [work.radii, reach.surface, stock], colors, 1)
+    check_colors(frame, scale, work, [work.radii, reach.surface, fresh_stock(work)], colors, 1)
 
     // Every corner has to be moved by the same amount, which is where the tool's origin is.
     corners = reach.tool.holder.corners + reach.tool.cutter.corners

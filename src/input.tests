@@ -1,4 +1,4 @@
-import ./samples { doubled_points }
+import ./models/shape_model { doubled_points }
 
 const chuck = `"chuck": {"jaw_radius": 9, "jaw_length": 2, "body_radius": 20}`
 

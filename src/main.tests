@@ -2,7 +2,7 @@
 import json
 import server/scenarios { CommandResult, read_file, run_command, start_command, write_file }
 import ./geometry { Point }
-import ./model { holder_depth, plunge }
+import ./models/step_model { fresh_stock, holder_depth, plunge }
 import ./samples { AnyComb, AnyJob, Small }
 import ./sketch
 import ./tools { Use }
@@ -830,7 +830,7 @@ fn run_rows(survey: Survey, index: Size, spacing: Int, edit metal: [Int]) {
 
 fn run_every_tool(survey: Survey, spacing: Int) {
   write_job_of(survey)
-  fresh = survey.work.radii.map(_ => Int(survey.work.stock.radius))
+  fresh = fresh_stock(survey.work)
   var metal = copy fresh
   for step in survey.plan.steps { run_rows(survey, step.tool, spacing, edit metal) }
   for index in 0..survey.reaches.size {

@@ -1,4 +1,4 @@
-import ./model { model_next, model_step }
+import ./models/step_model { fresh_stock, model_next, model_step }
 import ./samples {
   AnyJob, AnyRivals, AnyTool, AnyWork, Small, bar, blade, used_for, with_allowance,
 }
@@ -177,7 +177,7 @@ fn model_stage(survey: Survey, stage: Use, before: [Int]) -> List<Step> {
 
 // Gives `check` each stage, the surface that it starts from, and its steps.
 fn for_each_stage(survey: Survey, check: fn(Use, [Int], [Step])) {
-  var before = survey.work.radii.map(_ => Int(survey.work.stock.radius))
+  var before = fresh_stock(survey.work)
   for stage in [Use.roughing, Use.finishing, Use.grooving] {
     steps = survey.plan.steps.filter(step => tools_of(survey, stage).has(step.tool))
     check(stage, before, steps)

@@ -1,4 +1,4 @@
-import ./model { model_step }
+import ./models/step_model { fresh_stock, model_step }
 import ./samples { AnyJob, AnyRivals, pin_by_chuck }
 
 test "a report of two steps that each have a warning, worked out by hand" {
@@ -66,7 +66,7 @@ test "each tool's row is its own" (job: AnyJob) {
 
 // Follows the bar through the steps, and warns of each that changes what's no longer joined to it.
 fn fallen_piece_warnings(survey: Survey) -> List<Text> {
-  var lines = List<Text>(), before = survey.work.radii.map(_ => Int(survey.work.stock.radius))
+  var lines = List<Text>(), before = fresh_stock(survey.work)
   for at, step in survey.plan.steps {
     (expected, after) = model_step(survey, step.tool, before)
     if expected.parted_at is some(z) {

@@ -1,4 +1,4 @@
-import ./model { model_next, model_step }
+import ./models/step_model { fresh_stock, model_next, model_step }
 import ./samples { AnyComb, AnyJob, bar, blade, box, tool }
 import ./survey { Survey }
 import ./tools { Tool, Use }
@@ -6,7 +6,7 @@ import ./tools { Tool, Use }
 // Each tool's warnings, if they're used in this order.
 fn rubs(rack: [Tool]) -> List<List<Span>> {
   work = bar(20, 12, [(0, 2), (12, 2)])
-  var found = List<List<Span>>(), surface = List.filled(12, 20)
+  var found = List<List<Span>>(), surface = fresh_stock(work)
   for each in rack {
     reach = each.reach(work)
     found.push(find(work, reach, surface, 0))
@@ -33,7 +33,6 @@ test "a holder that only touches a steep, finished wall isn't reported" {
   expect path_over(work, reaches[1], reaches[0].surface) == reaches[1].path
 }
 
-fn fresh(survey: Survey) -> List<Int> { survey.work.radii.map(_ => Int(survey.work.stock.radius)) }
 fn chosen(survey: Survey) -> List<Size> { survey.plan.steps.map(step => step.tool).sorted() }
 
 // The unused tools whose stage comes first.
@@ -47,7 +46,7 @@ fn due(survey: Survey, unused: [Size]) -> List<Size> {
 }
 
 fn expect_model_steps(survey: Survey) {
-  var before = fresh(survey), unused = chosen(survey)
+  var before = fresh_stock(survey.work), unused = chosen(survey)
   for step in survey.plan.steps {
     expect model_next(survey, due(survey, unused), before) == step
 
@@ -77,11 +76,11 @@ fn has_clear_order(survey: Survey, unused: [Size], before: [Int]) -> Bool {
 test "there's a warning only if every order of the chosen tools has one" (job: AnyComb) {
   survey = job.survey()
   expect survey.plan.steps.all(step => step.rubs.is_empty())
-    == has_clear_order(survey, chosen(survey), fresh(survey))
+    == has_clear_order(survey, chosen(survey), fresh_stock(survey.work))
 }
 
 test "with stages, only the orders that keep them count" (job: AnyComb, rack_uses: [Use?; 4]) {
   survey = job.survey(rack_uses)
   expect survey.plan.steps.all(step => step.rubs.is_empty())
-    == has_clear_order(survey, chosen(survey), fresh(survey))
+    == has_clear_order(survey, chosen(survey), fresh_stock(survey.work))
 }

@@ -1,6 +1,6 @@
-import ./samples {
-  AnyTool, AnyWork, bar, blade, box, heights_in, model_roughed, tool, used_for, with_allowance,
-}
+import ./models/shape_model { heights_in, model_roughed }
+import ./models/step_model { fresh_stock }
+import ./samples { AnyTool, AnyWork, bar, blade, box, tool, used_for, with_allowance }
 
 fn surface(work: Workpiece, cutter: Tool) -> List<Int> { cutter.reach(work).surface }
 
@@ -115,7 +115,7 @@ test "the path and the surface agree with a slow model" (any_work: AnyWork, any_
   path = cutter.deepest_path(work)
   positions = cutter.positions(work)
   top = any_tool.cutter.map(corner => corner.1).max() else panic("a cutter has corners")
-  var left = List.filled(work.stock.length, Int(work.stock.radius))
+  var left = fresh_stock(work)
 
   for z in -8..work.stock.length + 8 {
     var r = 32

@@ -1,4 +1,5 @@
-import ./samples { AnyWork, Small, bar, model_roughed, points, with_allowance }
+import ./models/shape_model { model_roughed }
+import ./samples { AnyWork, Small, bar, points, with_allowance }
 
 test "a shoulder is exact, and there's no part past the profile's end" {
   expect bar(9, 6, [(0, 5), (2, 5), (2, 3), (4, 3)]).radii == [5, 5, 3, 3, 0, 0]

@@ -1,10 +1,17 @@
 // A slow model of a step, which backs the tool out a micron at a time until its holder is free.
-import ./leftovers
-import ./plan { Step }
-import ./samples { heights_in }
-import ./survey { Survey }
-import ./tools { Reach, Tool }
-import ./workpiece { Workpiece }
+import ../leftovers
+import ../plan { Step }
+import ./shape_model { heights_in }
+import ../survey { Survey }
+import ../tools { Reach, Tool }
+import ../workpiece { Workpiece }
+
+pub fn fresh_stock(work: Workpiece) -> List<Int> { work.radii.map(_ => Int(work.stock.radius)) }
+
+// What's left of the surface `before` once a tool has cut down to `reached`.
+pub fn after_cut(before: [Int], reached: [Int]) -> List<Int> {
+  List.filled_by(before.size, column => min(before[column], reached[column]))
+}
 
 fn holder_meets(work: Workpiece, metal: [Int], tool: Tool, z: Int, r: Int) -> Bool {
   for column, radius in metal {
@@ -51,7 +58,7 @@ fn cut_freely(work: Workpiece, reach: Reach, before: [Int], after: [Int]) -> Lis
 // The tool's step, if it starts from `before`, and the surface that it leaves.
 pub fn model_step(survey: Survey, tool: Size, before: [Int]) -> (Step, List<Int>) {
   reach = survey.reaches[tool]
-  after = List.filled_by(before.size, column => min(before[column], reach.surface[column]))
+  after = after_cut(before, reach.surface)
   left = cut_freely(survey.work, reach, before, after)
 
   // Finding the stretches is proved.
