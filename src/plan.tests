@@ -1,6 +1,9 @@
-import ./models/step_model { fresh_stock, model_next, model_step }
+import ./models/plan_model {
+  can_do_stage, does_the_job, has_clear_order, left_by, model_steps, stages, tools_of,
+}
+import ./models/step_model { fresh_stock, model_step }
 import ./samples {
-  AnyJob, AnyRivals, AnyTool, AnyWork, Small, bar, blade, used_for, with_allowance,
+  AnyComb, AnyJob, AnyRivals, AnyTool, AnyWork, Small, bar, blade, used_for, with_allowance,
 }
 import ./survey { Survey }
 import ./tools { Tool }
@@ -90,19 +93,6 @@ test "a tool isn't kept for metal that an earlier stage has removed" {
     == [Step { tool: 2, removed: 41 }, Step { tool: 0, removed: 2 }]
 }
 
-fn left_by(surfaces: [List<Int>], column: Int) -> Int {
-  surfaces.map(surface => surface[column]).min() else 9  // This is the generated stock's radius.
-}
-
-fn does_the_job(work: Workpiece, all: [List<Int>], used: [List<Int>], tolerance: Int) -> Bool {
-  for column, finished in work.radii {
-    (best, left) = (left_by(all, column), left_by(used, column))
-    if left > best + tolerance or best <= finished + tolerance < left { return false }
-  }
-
-  true
-}
-
 test "a plan does the job, needs each tool in its stage, and adds up" (
   any_work: AnyWork,
   rack: [AnyTool; 5],
@@ -114,11 +104,11 @@ test "a plan does the job, needs each tool in its stage, and adds up" (
   all = reaches.map(reach => reach.surface)
   used = plan.steps.map(step => all[step.tool])
   area_after = List.filled_by(used.size + 1, count => {
-    List.filled_by(work.radii.size, column => left_by(used[..count], column)).sum()
+    List.filled_by(work.radii.size, column => left_by(work, used[..count], column)).sum()
   })
 
   expect does_the_job(work, all, used, tolerance)
-  expect plan.surface == List.filled_by(work.radii.size, column => left_by(used, column))
+  expect plan.surface == List.filled_by(work.radii.size, column => left_by(work, used, column))
   for at, step in plan.steps {
     expect 0 < step.removed == area_after[at] - area_after[at + 1]
 
@@ -131,79 +121,52 @@ test "a plan does the job, needs each tool in its stage, and adds up" (
   }
 }
 
-// The rest is a slow model of a stage, which starts from the surface `before`.
+fn expect_model_steps(survey: Survey) { expect survey.plan.steps == model_steps(survey) }
 
-fn tools_of(survey: Survey, stage: Use) -> List<Size> {
-  List
-    .filled_by(survey.reaches.size, tool => Size(tool))
-    .filter(tool => (survey.reaches[tool].tool.use else :finishing) == stage)
+test "the steps agree with a slow model, for tools of any shape" (job: AnyJob) {
+  expect_model_steps(job.survey())
 }
 
-fn can_do_stage(survey: Survey, stage: Use, before: [Int], used: [Size]) -> Bool {
-  all = tools_of(survey, stage).map(tool => survey.reaches[tool].surface) + [copy before]
-  surfaces = used.map(tool => survey.reaches[tool].surface) + [copy before]
-  does_the_job(survey.work, all, surfaces, survey.tolerance)
+test "the steps agree with a slow model where several tools can do one job" (job: AnyRivals) {
+  expect_model_steps(job.survey())
 }
 
-// Tries to drop each tool in this order, and then takes the rest a step at a time.
-fn model_choice(survey: Survey, stage: Use, before: [Int], order: [Step]) -> List<Step> {
-  var kept = tools_of(survey, stage)
-  for option in order {
-    rest = kept.filter(other => other != option.tool)
-    if can_do_stage(survey, stage, before, rest) { kept = rest }
-  }
-
-  var steps = List<Step>(), surface = copy before
-  while model_next(survey, kept, surface) is some(step) {
-    surface = model_step(survey, step.tool, surface).1
-    kept.retain(tool => tool != step.tool)
-    steps.push(step)
-  }
-
-  steps
+test "the steps agree with a slow model where their order matters" (job: AnyComb) {
+  expect_model_steps(job.survey())
 }
 
-fn model_stage(survey: Survey, stage: Use, before: [Int]) -> List<Step> {
-  options = tools_of(survey, stage).map(tool => model_step(survey, tool, before).0)
-  weakest_first = options.reversed().sorted_by(option => option.removed)
-  warned = weakest_first.filter(option => not option.rubs.is_empty())
-  clear = weakest_first.filter(option => option.rubs.is_empty())
-  first = model_choice(survey, stage, before, weakest_first)
-  second = model_choice(survey, stage, before, warned + clear)
-  is_better =
-    second.count(step => not step.rubs.is_empty()) < first.count(step => not step.rubs.is_empty())
-  if is_better { second } else { first }
-}
-
-// Gives `check` each stage, the surface that it starts from, and its steps.
-fn for_each_stage(survey: Survey, check: fn(Use, [Int], [Step])) {
-  var before = fresh_stock(survey.work)
-  for stage in [Use.roughing, Use.finishing, Use.grooving] {
-    steps = survey.plan.steps.filter(step => tools_of(survey, stage).has(step.tool))
-    check(stage, before, steps)
-    for step in steps { before = model_step(survey, step.tool, before).1 }
-  }
-}
-
-fn expect_model_stages(survey: Survey) {
-  for_each_stage(survey, (stage, before, steps) => {
-    expect steps == model_stage(survey, stage, before)
-  })
-}
-
-test "the tools that are kept agree with a slow model" (job: AnyJob) {
-  expect_model_stages(job.survey())
-}
-
-test "they agree where several tools can do one job" (job: AnyRivals) {
-  expect_model_stages(job.survey())
+test "the steps agree with a slow model where stages limit their order" (
+  job: AnyComb,
+  rack_uses: [Use?; 4],
+) {
+  expect_model_steps(job.survey(rack_uses))
 }
 
 test "a stage has no warning if its tools that are safe from the start can do it" (job: AnyRivals) {
   survey = job.survey()
-  for_each_stage(survey, (stage, before, steps) => {
-    safe =
-      tools_of(survey, stage).filter(tool => model_step(survey, tool, before).0.rubs.is_empty())
+  var before = fresh_stock(survey.work)
+  for stage in stages {
+    rack = tools_of(survey, stage)
+    steps = survey.plan.steps.filter(step => rack.has(step.tool))
+    safe = rack.filter(tool => model_step(survey, tool, before).0.rubs.is_empty())
     if can_do_stage(survey, stage, before, safe) { expect steps.all(step => step.rubs.is_empty()) }
-  })
+    for step in steps { before = model_step(survey, step.tool, before).1 }
+  }
+}
+
+fn expect_warning_only_if_unavoidable(survey: Survey) {
+  chosen = survey.plan.steps.map(step => step.tool)
+  expect survey.plan.steps.all(step => step.rubs.is_empty())
+    == has_clear_order(survey, chosen, fresh_stock(survey.work))
+}
+
+test "there's a holder warning only if every order of the chosen tools has one" (job: AnyComb) {
+  expect_warning_only_if_unavoidable(job.survey())
+}
+
+test "there's a holder warning only if every order that keeps the stages has one" (
+  job: AnyComb,
+  rack_uses: [Use?; 4],
+) {
+  expect_warning_only_if_unavoidable(job.survey(rack_uses))
 }

@@ -1,7 +1,6 @@
-import ./models/step_model { fresh_stock, model_next, model_step }
-import ./samples { AnyComb, AnyJob, bar, blade, box, tool }
-import ./survey { Survey }
-import ./tools { Tool, Use }
+import ./models/step_model { fresh_stock }
+import ./samples { bar, blade, box, tool }
+import ./tools { Tool }
 
 // Each tool's warnings, if they're used in this order.
 fn rubs(rack: [Tool]) -> List<List<Span>> {
@@ -31,56 +30,4 @@ test "a holder that only touches a steep, finished wall isn't reported" {
   rack = [blade("slim", 1, 30, 0), tool("snug", box(2, 0, 4, 10), [(0, 20), (2, 0), (2, 20)])]
   reaches = rack.map(each => each.reach(work))
   expect path_over(work, reaches[1], reaches[0].surface) == reaches[1].path
-}
-
-fn chosen(survey: Survey) -> List<Size> { survey.plan.steps.map(step => step.tool).sorted() }
-
-// The unused tools whose stage comes first.
-fn due(survey: Survey, unused: [Size]) -> List<Size> {
-  for stage in [Use.roughing, Use.finishing, Use.grooving] {
-    found = unused.filter(tool => (survey.reaches[tool].tool.use else :finishing) == stage)
-    if not found.is_empty() { return found }
-  }
-
-  []
-}
-
-fn expect_model_steps(survey: Survey) {
-  var before = fresh_stock(survey.work), unused = chosen(survey)
-  for step in survey.plan.steps {
-    expect model_next(survey, due(survey, unused), before) == step
-
-    before = model_step(survey, step.tool, before).1
-    unused.retain(tool => tool != step.tool)
-  }
-}
-
-test "a survey's order and warnings agree with a slow model" (job: AnyJob) {
-  expect_model_steps(job.survey())
-}
-
-test "they agree where the order matters" (job: AnyComb) { expect_model_steps(job.survey()) }
-
-test "they agree where stages limit the order" (job: AnyComb, rack_uses: [Use?; 4]) {
-  expect_model_steps(job.survey(rack_uses))
-}
-
-// Tries every order of the unused tools that keeps the stages.
-fn has_clear_order(survey: Survey, unused: [Size], before: [Int]) -> Bool {
-  unused.is_empty() or due(survey, unused).any(tool => {
-    (step, after) = model_step(survey, tool, before)
-    step.rubs.is_empty() and has_clear_order(survey, unused.filter(other => other != tool), after)
-  })
-}
-
-test "there's a warning only if every order of the chosen tools has one" (job: AnyComb) {
-  survey = job.survey()
-  expect survey.plan.steps.all(step => step.rubs.is_empty())
-    == has_clear_order(survey, chosen(survey), fresh_stock(survey.work))
-}
-
-test "with stages, only the orders that keep them count" (job: AnyComb, rack_uses: [Use?; 4]) {
-  survey = job.survey(rack_uses)
-  expect survey.plan.steps.all(step => step.rubs.is_empty())
-    == has_clear_order(survey, chosen(survey), fresh_stock(survey.work))
 }

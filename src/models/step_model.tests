@@ -1,4 +1,5 @@
-// A slow model of a step, which backs the tool out a micron at a time until its holder is free.
+// A slow model of one step: what it removes, and which warnings it gets. It backs the tool out a
+// micron at a time until its holder is free.
 import ../leftovers
 import ../plan { Step }
 import ./shape_model { heights_in }
@@ -69,22 +70,10 @@ pub fn model_step(survey: Survey, tool: Size, before: [Int]) -> (Step, List<Int>
 }
 
 // Where a bar with this surface is cut through, so that some of the part falls off.
-fn break_in(work: Workpiece, surface: [Int]) -> Int? {
+pub fn break_in(work: Workpiece, surface: [Int]) -> Int? {
   for column, left in surface {
     if left == 0 and work.radii[column + 1..].sum() > 0 { return column }
   }
 
   none
-}
-
-// The step that goes next, of these tools, which are in the rack's order.
-pub fn model_next(survey: Survey, unused: [Size], before: [Int]) -> Step? {
-  options = unused.map(tool => model_step(survey, tool, before).0)
-  clear = options.filter(option => option.rubs.is_empty())
-  safest = if clear.is_empty() { options } else { clear }
-  whole =
-    safest.filter(option => break_in(survey.work, survey.reaches[option.tool].surface) is none)
-  allowed = if whole.is_empty() { safest } else { whole }
-  most = allowed.map(option => option.removed).max()
-  allowed.first_where(option => option.removed == most)
 }
