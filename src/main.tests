@@ -2,7 +2,8 @@
 import json
 import server/scenarios { CommandResult, read_file, run_command, start_command, write_file }
 import ./geometry { Point }
-import ./models/step_model { fresh_stock, holder_depth, plunge }
+import ./models/path_model { run_rows, warning_line }
+import ./models/step_model { fresh_stock }
 import ./samples { AnyComb, AnyJob, Small }
 import ./sketch
 import ./tools { Use }
@@ -714,11 +715,6 @@ fn square_without_use(name: Str, width: Int, stickout: Int, holder: (Int, Int)) 
   square(name, "finishing", width, stickout, holder).replace(`"use": "finishing",`, "")
 }
 
-fn path_warning(first_z: Int, last_z: Int, depth: Int) -> Text {
-  place = "from z {first_z} to {last_z}"
-  "lathe: warning: {place}, the holder is up to {depth} microns into uncut stock\n"
-}
-
 test "--path warns of a row that goes deeper than the cut needs" with scenarios {
   overhung = square_without_use("blade", 2000, 12_000, (-6000, 2000))
   with_files(() => {
@@ -726,7 +722,7 @@ test "--path warns of a row that goes deeper than the cut needs" with scenarios 
     expect printed_steps() == ["1 blade 128.000000"]
     expect run_command("part rack --path blade") == CommandResult {
       stdout: "z,r\n-2000,22000\n0,10000\n6000,3000\n10000,-9000\n16000,-12000\n19999,-12000\n",
-      stderr: path_warning(10_000, 11_999, 7000),
+      stderr: warning_line(10_000, 11_999, 7000),
     }
   })
 }
@@ -737,7 +733,7 @@ test "a reader that goes away doesn't lose the warning" with scenarios {
     process = start_command("part rack --path groover")
     process.close_output()
     expect process.wait_for_exit(1m) == 141
-    expect process.stderr() == path_warning(24_000, 25_000, 500)
+    expect process.stderr() == warning_line(24_000, 25_000, 500)
   })
 }
 
@@ -755,7 +751,7 @@ test "--path warns of metal that --every leaves in the holder's way" with scenar
     expect run_command("part rack --path groover").stderr == ""
     expect run_command("part rack --path groover --every 1000") == CommandResult {
       stdout: "z,r\n-2000,22000\n0,18500\n4000,10000\n7000,6500\n10000,3000\n11000,5000\n19999,5000\n",
-      stderr: path_warning(10_000, 10_499, 3500),
+      stderr: warning_line(10_000, 10_499, 3500),
     }
   })
 }
@@ -767,7 +763,7 @@ test "--path starts a tool that has no step from fresh stock" with scenarios {
     write_job(shaft(24_000, 38_000), [groover, turner, groover.replace("groover", "spare")])
     expect run_command("part rack --path groover") == CommandResult { stdout: rows }
     expect run_command("part rack --path spare")
-      == CommandResult { stdout: rows, stderr: path_warning(24_000, 25_000, 500) }
+      == CommandResult { stdout: rows, stderr: warning_line(24_000, 25_000, 500) }
   })
 }
 
@@ -796,35 +792,11 @@ fn write_job_of(survey: Survey) {
   write_job(part, [entries.join(",")])
 }
 
-// Each (z, r) that a control would take the tool to, if it was given these rows.
-fn followed(csv: Str) -> List<(Int, Int)> {
-  var visited = List<(Int, Int)>()
-  for row in csv.lines()[1..] {
-    [z, r] = row.split(',').filter_map(cell => cell.to_int()) else panic("a row has two numbers")
-    while visited.last() is some((last_z, held)) and last_z + 1 < z {
-      visited.push((last_z + 1, held))
-    }
-
-    visited.push((z, r))
-  }
-
-  visited
-}
-
 // Runs a tool's printed rows on the metal, and expects a warning just where its holder is too deep.
-fn run_rows(survey: Survey, index: Size, spacing: Int, edit metal: [Int]) {
-  (work, tool) = (survey.work, survey.reaches[index].tool)
+fn expect_model_warnings(survey: Survey, index: Size, spacing: Int, edit metal: [Int]) {
+  tool = survey.reaches[index].tool
   result = run_command("part rack --path {tool.name} --every {spacing}")
-  visited = followed(result.stdout)
-  for (z, r) in visited { plunge(work, edit metal, tool, z, r) }
-
-  depths = visited.map(((z, r)) => (z, holder_depth(work, metal, tool, z, r)))
-  var expected = ""
-  for run in depths.split_where(((_, depth)) => depth <= survey.tolerance) {
-    deepest = run.map(((_, depth)) => depth).max() else continue
-    expected.add(path_warning(run[0].0, run[run.size - 1].0, deepest))
-  }
-
+  expected = run_rows(survey.work, edit metal, tool, result.stdout, survey.tolerance)
   expect result.exit_code == 0 and result.stderr == expected
 }
 
@@ -832,11 +804,14 @@ fn run_every_tool(survey: Survey, spacing: Int) {
   write_job_of(survey)
   fresh = fresh_stock(survey.work)
   var metal = copy fresh
-  for step in survey.plan.steps { run_rows(survey, step.tool, spacing, edit metal) }
+  for step in survey.plan.steps {
+    expect_model_warnings(survey, step.tool, spacing, edit metal)
+  }
+
   for index in 0..survey.reaches.size {
     metal = copy fresh
     if survey.plan.steps.all(step => step.tool != index) {
-      run_rows(survey, index, spacing, edit metal)
+      expect_model_warnings(survey, index, spacing, edit metal)
     }
   }
 }

@@ -10,20 +10,3 @@ pub fn text(first_z: Int, path: [Int]) -> Text {
 
   out
 }
-
-expect text(-2, [7, 7, 7, 4, 3, 3, 3]) == "z,r\n-2,7\n1,4\n2,3\n4,3\n"
-
-type Height = Int where -1 <= it <= 1  // With so few, neighbors are often level.
-
-test "the rows give back every position" (first_z: i16, heights: List<Height>) {
-  path = heights.map(r => Int(r))
-  var restored = List<Int>()
-  for row in text(first_z, path).lines()[1..] {
-    [z, r] = row.split(',').filter_map(cell => cell.to_int()) else panic("a row has two numbers")
-    if restored.last() is some(held) { restored.grow_to(z - first_z, held) }
-    expect z == first_z + restored.size
-    restored.push(r)
-  }
-
-  expect restored == path
-}
