@@ -1,12 +1,31 @@
 // These tests run the real main on a simulated machine.
 import json
 import server/scenarios { CommandResult, read_file, run_command, start_command, write_file }
+import ./cases/jobs { Entry, Part, part_file, tools_file }
 import ./geometry { Point }
 import ./models/path_model { run_rows, warning_line }
 import ./models/step_model { fresh_stock }
 import ./samples { AnyComb, AnyJob, Small }
-import ./sketch
 import ./tools { Use }
+
+// Plays a scene on a machine that has the job in two files, named part and rack.
+pub fn with_job(part: Part, rack: [Entry], scene: fn()) {
+  (part_json, rack_json) = (part_file(part), tools_file(rack))
+  scenarios.run(main, autostart: false, files: [("part", part_json), ("rack", rack_json)], scene)
+}
+
+// The report, as far as its areas.
+pub fn printed_tables() -> Text {
+  result = run_command("part rack")
+  expect result.exit_code == 0
+  result.stdout.cut_text("\n\nAreas").0
+}
+
+// The report's sequence, without its headings.
+pub fn printed_steps() -> List<Text> {
+  sequence = printed_tables().split_text("\n\n").list()[1]
+  sequence.lines()[2..].map(line => line.words().list().join(" "))
+}
 
 // A 10 mm pin from a bar of radius 5 mm, with a groove that's 2 mm wide and one that's 0.5 mm wide.
 const pin = """
@@ -29,71 +48,6 @@ fn with_files(scene: fn()) {
   scenarios.run(main, autostart: false, files: [("pin", pin), ("blades", blades)], scene)
 }
 
-test "the report on a pin, whose areas were worked out by hand" with scenarios {
-  expected = """
-    Each tool by itself
-      tool    removes mm²  leaves uncut mm²
-      wide      10.000000          4.500000
-      narrow    14.000000          0.500000
-
-    Sequence
-      step  tool    removes mm²
-         1  narrow    14.000000
-
-    Out of every tool's reach, by more than 0.001 mm
-         place   from z mm  to z mm  thickest mm  uncut mm²
-      A  groove      7.000    7.500        1.000   0.500000
-
-    Areas of the half section, in mm²
-      stock            50.000000
-      removed          14.000000
-      remaining        36.000000
-        finished part  35.500000
-        uncut           0.500000
-
-    """
-
-  job = input.read_job(pin)
-  drawing = sketch.draw(Survey(job.work, input.read_tools(blades), job.tolerance))
-  with_files(() => {
-    expect run_command("pin blades") == CommandResult { stdout: "{expected}\n{drawing}" }
-  })
-}
-
-test "a part that can be finished says so" with scenarios {
-  with_files(() => {
-    write_file("easy", pin.replace("7500", "8000"))
-    expect run_command("easy blades").stdout
-      .contains("The whole part is reached, to within 0.001 mm.")
-  })
-}
-
-test "with no tools, all of the stock remains" with scenarios {
-  with_files(() => {
-    write_file("empty", `{"tools": []}`)
-    expect run_command("pin empty").stdout.contains("remaining        50.000000")
-  })
-}
-
-test "bad input is named, and exits with 2" with scenarios {
-  with_files(() => {
-    write_file("fat", pin.replace("[0, 4000]", "[0, 5001]"))
-    expect run_command("fat blades")
-      == CommandResult { exit_code: 2, stderr: "lathe: fat: profile[0]: is outside the stock\n" }
-    expect run_command("pin x")
-      == CommandResult { exit_code: 2, stderr: "lathe: x: no such file or folder\n" }
-    expect run_command("pin").exit_code == 2
-  })
-}
-
-test "a reader that goes away ends the tool with 141" with scenarios {
-  with_files(() => {
-    process = start_command("pin blades")
-    process.close_output()
-    expect process.wait_for_exit(1m) == 141
-  })
-}
-
 test "the report warns of a holder that would meet uncut stock" with scenarios {
   overhung = """
     \{"tools": [\{"name": "overhung", "cutter": [[0, 0], [1000, 0], [1000, 500], [0, 500]],
@@ -110,63 +64,6 @@ test "the report warns of a holder that would meet uncut stock" with scenarios {
     expect run_command("pin overhung").stdout.contains("while cutting from z 2.300 to 2.600 mm.")
     write_file("plain", pin.replace("2000, 2000], [4000, 2000", "2000, 4000], [4000, 4000"))
     expect not run_command("plain overhung").stdout.contains("Warning")
-  })
-}
-
-test "--svg saves a picture, but never over an input" with scenarios {
-  with_files(() => {
-    expect run_command("pin blades --svg out.svg") == run_command("pin blades")
-    expect read_file("out.svg") is some(picture)
-      and picture.contains("A: at z 7.000, 1.000 mm thick")
-    expect run_command("pin blades --svg ./pin").exit_code == 2
-    expect read_file("pin") == pin
-    expect run_command("pin blades --svg missing/out.svg").exit_code == 3
-  })
-}
-
-test "neither input is overwritten" with scenarios {
-  target = each("pin", "blades")
-  with_files(() => {
-    message = "lathe: {target}: is an input, so it won't be overwritten\n"
-    expect run_command("pin blades --svg {target}")
-      == CommandResult { exit_code: 2, stderr: message }
-    expect read_file("pin") == pin and read_file("blades") == blades
-  })
-}
-
-test "the report and the picture are of the files' part, tools and tolerance" with scenarios {
-  loose = pin.replace(`"profile"`, `"tolerance": 1000, "profile"`)
-  survey = Survey(input.read_job(pin).work, input.read_tools(blades), 1000)
-  with_files(() => {
-    write_file("loose", loose)
-    expect run_command("loose blades --svg out.svg")
-      == CommandResult { stdout: report.text(survey) }
-    expect read_file("out.svg") == drawing.svg(survey)
-  })
-}
-
-// Each groove is as deep as it's wide, and so is each blade, so only its own blade can finish it.
-test "a sequence can need more tools than the picture has listed colors" with scenarios {
-  var profile = "[0, 10]", entries = List<Text>()
-  for size in 1..=8 {
-    (start, end, floor) = (10 * size, 11 * size, 10 - size)
-    profile.add(", [{start}, 10], [{start}, {floor}], [{end}, {floor}], [{end}, 10]")
-    cutter = "[[0, 0], [{size}, 0], [{size}, {size}], [0, {size}]]"
-    holder = "[[-20, {size}], [20, {size}], [0, 20]]"
-    entries.push("\{\"name\": \"blade {size}\", \"cutter\": {cutter}, \"holder\": {holder}}")
-  }
-
-  comb = """
-    \{"stock": \{"radius": 10, "length": 90}, "tolerance": 0, "profile": [{profile}, [90, 10]],
-     "chuck": \{"jaw_radius": 10, "jaw_length": 0, "body_radius": 10}}
-    """
-
-  with_files(() => {
-    write_file("comb", comb)
-    write_file("rack", "\{\"tools\": [{entries.join(",")}]}")
-    printed = run_command("comb rack --svg out.svg").stdout
-    expect printed.contains("The whole part is reached") and printed.contains("     8  blade")
-    expect read_file("out.svg") is some(picture) and picture.contains("step 8, blade")
   })
 }
 
@@ -215,13 +112,6 @@ fn shaft(groove: Int, length: Int) -> Text {
 fn write_job(part: Str, entries: [Str]) {
   write_file("part", part)
   write_file("rack", "\{\"tools\": [{entries.join(",")}]}")
-}
-
-// The report's sequence, without its headings.
-fn printed_steps() -> List<Text> {
-  result = run_command("part rack")
-  expect result.exit_code == 0
-  result.stdout.split_text("\n\n").list()[1].lines()[2..].map(line => line.words().list().join(" "))
 }
 
 test "a groover waits until the turner has cleared the way for its holder" with scenarios {
@@ -299,58 +189,6 @@ test "a profile may touch the axis before its end, for a parting cut" with scena
   })
 }
 
-// A bar with a groove that's 0.5 mm wide, and a 2 mm groover that can't enter it.
-
-const slotted = """
-  \{"stock": \{"radius": 5000, "length": 12000}, "tolerance": 10,
-   "chuck": \{"jaw_radius": 6000, "jaw_length": 8000, "body_radius": 8000},
-   "profile": [[0, 5000], [6000, 5000], [6000, 3000], [6500, 3000], [6500, 5000], [12000, 5000]]}
-  """
-
-const blunt = """
-  \{"name": "groover", "cutter": [[0, 0], [2000, 0], [2000, 3500], [0, 3500]],
-   "holder": [[0, 3500], [9000, 3500], [9000, 40000], [0, 40000]]}
-  """
-
-test "a cutter with a slanted line of no thickness is refused" with scenarios {
-  with_files(() => {
-    write_job(slotted, [blunt.replace("[0, 0],", "[0, 0], [1000, 0], [1001, -3000], [1000, 0],")])
-    message = "lathe: rack: tools[0].cutter: doubles back at [1000, 0]\n"
-    expect run_command(each("part rack", "part rack --svg out.svg"))
-      == CommandResult { exit_code: 2, stderr: message }
-    expect read_file("out.svg") is none
-  })
-}
-
-test "a holder with an upright one is refused, whichever tool --path names" with scenarios {
-  pinned = blunt.replace("groover", "pinned").replace("[9000, 3500]", "[9000, 3500], [9000, -1000]")
-  with_files(() => {
-    write_job(slotted, [blunt, pinned])
-    message = "lathe: rack: tools[1].holder: doubles back at [9000, -1000]\n"
-    expect run_command("part rack --path {each("pinned", "groover")}")
-      == CommandResult { exit_code: 2, stderr: message }
-  })
-}
-
-test "repeated corners, a corner midway along a side and sides that cross are fine" with scenarios {
-  small = """
-    \{"stock": \{"radius": 10, "length": 12}, "tolerance": 0,
-     "chuck": \{"jaw_radius": 12, "jaw_length": 8, "body_radius": 20},
-     "profile": [[0, 10], [4, 10], [4, 6], [8, 6], [8, 10], [12, 10]]}
-    """
-
-  odd = """
-    \{"name": "odd", "cutter": [[0, 0], [1, 0], [3, 0], [3, 0], [3, 5], [0, 5], [0, 0]],
-     "holder": [[0, 5], [6, 5], [0, 15], [6, 15]]}
-    """
-
-  with_files(() => {
-    write_job(small, [odd])
-    expect run_command("part rack --path odd")
-      == CommandResult { stdout: "z,r\n-3,12\n0,10\n4,6\n6,10\n11,10\n" }
-  })
-}
-
 // The owner's jobs for tools with uses. Most of the tools are square, with a holder to one side.
 
 fn square(name: Str, use: Str, width: Int, stickout: Int, holder: (Int, Int)) -> Text {
@@ -381,13 +219,6 @@ const stepped = turned(12_000, 40_000, (300, 100), """
   [0, 12000], [6000, 12000], [6000, 10000], [15000, 10000], [15000, 7000], [17500, 7000],
   [17500, 10000], [24000, 10000], [24000, 6000], [38000, 6000]
   """)
-
-// The report, as far as its areas.
-fn printed_tables() -> Text {
-  result = run_command("part rack")
-  expect result.exit_code == 0
-  result.stdout.cut_text("\n\nAreas").0
-}
 
 test "a shaft is roughed, finished and then grooved" with scenarios {
   with_files(() => {
@@ -581,14 +412,6 @@ test "a cut of metal that was within the tolerance isn't listed" with scenarios 
 
       The whole part is reached, to within 0.010 mm.
       """
-  })
-}
-
-test "an unknown use is refused" with scenarios {
-  with_files(() => {
-    write_job(stepped, [finisher, rougher.replace("roughing", "rough")])
-    message = "lathe: rack: tools[1].use: must be roughing, finishing or grooving\n"
-    expect run_command("part rack") == CommandResult { exit_code: 2, stderr: message }
   })
 }
 
