@@ -48,25 +48,6 @@ fn with_files(scene: fn()) {
   scenarios.run(main, autostart: false, files: [("pin", pin), ("blades", blades)], scene)
 }
 
-test "the report warns of a holder that would meet uncut stock" with scenarios {
-  overhung = """
-    \{"tools": [\{"name": "overhung", "cutter": [[0, 0], [1000, 0], [1000, 500], [0, 500]],
-      "holder": [[-300, 500], [1000, 500], [1000, 9000], [-300, 9000]]}]}
-    """
-
-  with_files(() => {
-    write_file("overhung", overhung)
-    warning = "in step 1, the holder meets uncut stock while cutting from z 0.300 to 0.600 mm."
-    write_file("thick", pin.replace("5000", "6000"))
-    expect run_command("thick overhung").stdout.contains(warning)
-
-    // The holder fits into the wide groove, over a ledge that the blade can't get to.
-    expect run_command("pin overhung").stdout.contains("while cutting from z 2.300 to 2.600 mm.")
-    write_file("plain", pin.replace("2000, 2000], [4000, 2000", "2000, 4000], [4000, 4000"))
-    expect not run_command("plain overhung").stdout.contains("Warning")
-  })
-}
-
 test "--path lists one tool's deepest positions" with scenarios {
   with_files(() => {
     // The blade rides on the chuck, drops to the pin, and fits the wide groove from 2000 to 3000.
@@ -92,11 +73,6 @@ const turner = """
    "holder": [[0, 6000], [12000, 6000], [12000, 40000], [0, 40000]]}
   """
 
-const narrow = """
-  \{"name": "narrow", "cutter": [[0, 0], [1000, 0], [1000, 2000], [0, 2000]],
-   "holder": [[-3000, 2000], [4000, 2000], [4000, 40000], [-3000, 40000]]}
-  """
-
 fn shaft(groove: Int, length: Int) -> Text {
   end = groove + 3000
   deep = "[{groove}, 7000], [{groove}, 3500], [{end}, 3500], [{end}, 7000],"
@@ -112,81 +88,6 @@ fn shaft(groove: Int, length: Int) -> Text {
 fn write_job(part: Str, entries: [Str]) {
   write_file("part", part)
   write_file("rack", "\{\"tools\": [{entries.join(",")}]}")
-}
-
-test "a groover waits until the turner has cleared the way for its holder" with scenarios {
-  with_files(() => {
-    write_job(shaft(24_000, 38_000), [groover, turner])
-    expect run_command("part rack --svg out.svg").stdout.cut_text("What remains").0 == """
-      Each tool by itself
-        tool     removes mm²  leaves uncut mm²
-        groover   133.500000          7.000000
-        turner    130.000000         10.500000
-
-      Sequence
-        step  tool     removes mm²
-           1  turner    130.000000
-           2  groover    10.500000
-
-      The whole part is reached, to within 0.000 mm.
-
-      Areas of the half section, in mm²
-        stock            456.000000
-        removed          140.500000
-        remaining        315.500000
-          finished part  315.500000
-          uncut            0.000000
-
-
-      """
-    expect read_file("out.svg") is some(picture)
-      and picture.contains("step 1, turner: 130.000000 mm²")
-      and picture.contains("step 2, groover: 10.500000 mm²")
-  })
-}
-
-test "of the tools that get no warning, the one that removes most goes next" with scenarios {
-  with_files(() => {
-    write_job(shaft(24_000, 44_000), [narrow, groover, turner])
-    expect printed_steps() == ["1 turner 160.000000", "2 groover 10.500000", "3 narrow 1.000000"]
-  })
-}
-
-test "if every tool would get a warning, the one that removes most goes next" with scenarios {
-  with_files(() => {
-    write_job(shaft(24_000, 44_000), [groover, narrow])
-    expect printed_steps() == [
-      "1 groover 163.500000",
-      "2 narrow 5.000000",
-      "Warning: in step 1, the holder meets uncut stock while cutting from z 24.000 to 27.000 mm.",
-    ]
-  })
-}
-
-test "a tool that gets a warning in any order goes after one that gets none" with scenarios {
-  longer = narrow.replace("-3000", "-4000").replace("2000", "3000")
-  with_files(() => {
-    write_job(shaft(20_000, 44_000), [groover, longer])
-    expect printed_steps() == [
-      "1 narrow 162.000000",
-      "2 groover 5.500000",
-      "Warning: in step 2, the holder meets uncut stock while cutting from z 20.000 to 23.000 mm.",
-    ]
-  })
-}
-
-test "a profile may touch the axis before its end, for a parting cut" with scenarios {
-  parted = """
-    \{"stock": \{"radius": 5000, "length": 20000}, "tolerance": 0,
-     "chuck": \{"jaw_radius": 13000, "jaw_length": 15000, "body_radius": 60000},
-     "profile": [[0, 5000], [10000, 5000], [10000, 0], [14000, 0], [14000, 4000], [20000, 4000]]}
-    """
-
-  with_files(() => {
-    write_job(parted, [turner])
-    expect printed_steps() == ["1 turner 26.000000"]
-    expect run_command("part rack").stdout.contains("The whole part is reached")
-  })
 }
 
 // The owner's jobs for tools with uses. Most of the tools are square, with a holder to one side.
@@ -650,64 +551,4 @@ test "it does so where earlier steps clear the way" (
   extra: Small,
 ) with scenarios {
   with_files(() => run_every_tool(job.survey(rack_uses), 1 + extra / 2))
-}
-
-const stubby = square_without_use("stubby", 2000, 3000, (-3000, 2000))
-const long = square_without_use("long", 2000, 8000, (-3000, 2000))
-
-test "a tool that gets no warning is chosen over one that does the same job" with scenarios {
-  rack = each([stubby, long], [long, stubby])
-  with_files(() => {
-    write_job(short_bar(20_000, "[0, 3000], [20000, 3000]"), [rack.join(",")])
-    expect printed_steps() == ["1 long 119.000000"]
-  })
-}
-
-test "the second choice is used if it has fewer warnings, though it has some" with scenarios {
-  profile = "[0, 3000], [4000, 3000], [4000, 2000], [5000, 2000], [5000, 3000], [20000, 3000]"
-  slim = square_without_use("narrow", 1000, 2000, (-4000, 1000))
-  with_files(() => {
-    write_job(short_bar(20_000, profile), [stubby, long, slim])
-    expect printed_steps() == [
-      "1 long 119.000000",
-      "2 narrow 1.000000",
-      "Warning: in step 2, the holder meets uncut stock while cutting from z 4.000 to 5.000 mm.",
-    ]
-  })
-}
-
-const parted_bar = short_bar(30_000, """
-  [0, 10000], [4000, 10000], [4000, 0], [7000, 0], [7000, 8000], [15000, 8000], [15000, 6000],
-  [17000, 6000], [17000, 8000], [28000, 8000]
-  """)
-
-const short_groover = square("groover", "grooving", 2000, 3500, (0, 9000))
-
-test "the tool that parts the bar goes last in its stage" with scenarios {
-  with_files(() => {
-    write_job(parted_bar, [
-      square("turner", "finishing", 4000, 14_000, (0, 9000)),
-      square("parting blade", "grooving", 3000, 12_000, (0, 9000)),
-      short_groover,
-    ])
-    expect printed_steps() == [
-      "1 turner finishing 68.000000",
-      "2 groover grooving 14.500000",
-      "3 parting blade grooving 13.500000",
-    ]
-  })
-}
-
-test "a step that cuts a piece that has been parted off gets a warning" with scenarios {
-  with_files(() => {
-    write_job(parted_bar, [
-      square("parting blade", "finishing", 3000, 12_000, (0, 9000)),
-      short_groover,
-    ])
-    expect printed_steps() == [
-      "1 parting blade finishing 92.000000",
-      "2 groover grooving 4.000000",
-      "Warning: step 2 cuts metal that has been parted off at z 4.000 mm.",
-    ]
-  })
 }

@@ -85,3 +85,20 @@ pub const blades: List<Entry> = [
   square("wide", 3000, 4000, (0, 6000), top: 9000),
   square("narrow", 1000, 4000, (0, 6000), top: 9000),
 ]
+
+// A shaft that's turned down to a radius of 7 mm beyond a shoulder, with these grooves.
+pub fn shaft(length: Int, grooves: [(Int, Int)]) -> Part {
+  shoulder: List<(Int, Int)> = [(0, 12_000), (12_000, 12_000), (12_000, 7000)]
+  Part { radius: 12_000, length, tolerance: 0, profile: shoulder + grooves + [(length, 7000)] }
+}
+
+pub const grooved_shaft = shaft(38_000, groove(24_000, 27_000, 7000, 3500))
+
+// Only the groover fits that groove, and only the turner's holder clears the shoulder.
+pub const groover = square("groover", 2000, 4000, (-7000, 2000))
+pub const turner = square("turner", 4000, 6000, (0, 12_000))
+
+// A bar with a radius of 10 mm, in jaws that stand 12 mm above it.
+pub fn in_wide_jaws(length: Int, profile: [(Int, Int)]) -> Part {
+  Part { radius: 10_000, length, chuck: big_chuck(22_000), profile }
+}
