@@ -102,8 +102,6 @@ fn square(name: Str, use: Str, width: Int, stickout: Int, holder: (Int, Int)) ->
 }
 
 const rougher = square("rougher", "roughing", 6000, 13_000, (0, 16_000))
-const finisher = square("finisher", "finishing", 3000, 13_000, (0, 12_000))
-const long_blade = square("2 mm blade", "grooving", 2000, 14_000, (0, 9000))
 
 fn turned(radius: Int, length: Int, allowance: (Int, Int)?, profile: Str) -> Text {
   field = allowance.map(
@@ -114,216 +112,6 @@ fn turned(radius: Int, length: Int, allowance: (Int, Int)?, profile: Str) -> Tex
      "chuck": \{"jaw_radius": 20000, "jaw_length": 15000, "body_radius": 60000},
      "profile": [{profile}]}
     """
-}
-
-const stepped = turned(12_000, 40_000, (300, 100), """
-  [0, 12000], [6000, 12000], [6000, 10000], [15000, 10000], [15000, 7000], [17500, 7000],
-  [17500, 10000], [24000, 10000], [24000, 6000], [38000, 6000]
-  """)
-
-test "a shaft is roughed, finished and then grooved" with scenarios {
-  with_files(() => {
-    write_job(stepped, [long_blade, finisher, rougher])
-    expect printed_tables() == """
-      Each tool by itself
-        tool        removes mm²  leaves uncut mm²
-        2 mm blade   151.500000          0.000000
-        finisher     144.000000          7.500000
-        rougher      133.200000         18.300000
-
-      Sequence
-        step  tool        use        removes mm²
-           1  rougher     roughing    133.200000
-           2  finisher    finishing    10.800000
-           3  2 mm blade  grooving      7.500000
-
-      Where each step cuts
-        step  from z mm  to z mm  down to r mm  removes mm²
-           1      6.100   40.000         0.000   133.200000
-           2      6.000   38.100         0.000    10.800000
-           3     15.000   17.500         7.000     7.500000
-
-      The whole part is reached, to within 0.000 mm.
-      """
-  })
-}
-
-test "a rougher's path and its panel follow the roughed shape" with scenarios {
-  with_files(() => {
-    write_job(stepped, [long_blade, finisher, rougher])
-    path = "z,r\n-6000,20000\n0,12000\n6100,10300\n24100,6300\n38100,-13000\n39999,-13000\n"
-    expect run_command("part rack --path rougher") == CommandResult { stdout: path }
-    expect run_command("part rack --svg out.svg").exit_code == 0
-    expect read_file("out.svg") is some(picture)
-      and picture.contains("rougher: leaves 18.300000 mm² uncut")
-  })
-}
-
-test "allowance that no tool removes is reported as uncut" with scenarios {
-  profile = """
-    [0, 12000], [5000, 12000], [5000, 8000], [12000, 8000], [12000, 5000], [18400, 5000],
-    [18400, 8000], [28000, 8000]
-    """
-
-  with_files(() => {
-    write_job(turned(12_000, 30_000, (500, 200), profile), [rougher])
-    expect printed_tables() == """
-      Each tool by itself
-        tool     removes mm²  leaves uncut mm²
-        rougher   120.100000         15.100000
-
-      Sequence
-        step  tool     use       removes mm²
-           1  rougher  roughing   120.100000
-
-      Where each step cuts
-        step  from z mm  to z mm  down to r mm  removes mm²
-           1      5.200   30.000         0.000   120.100000
-
-      Out of every tool's reach, by more than 0.000 mm
-           place   from z mm  to z mm  thickest mm  uncut mm²
-        A  corner      5.000   28.200        8.500  15.100000
-      """
-  })
-}
-
-test "only stages with work have steps, and a tool with no use finishes" with scenarios {
-  profile = "[0, 10000], [5000, 10000], [5000, 9800], [20000, 9800]"
-  plain = finisher.replace(`"use": "finishing",`, "")
-  with_files(() => {
-    write_job(turned(10_000, 20_000, (300, 100), profile), [rougher, long_blade, plain])
-    expect printed_tables() == """
-      Each tool by itself
-        tool        removes mm²  leaves uncut mm²
-        rougher        0.000000          3.000000
-        2 mm blade     3.000000          0.000000
-        finisher       3.000000          0.000000
-
-      Sequence
-        step  tool      use        removes mm²
-           1  finisher  finishing     3.000000
-
-      Where each step cuts
-        step  from z mm  to z mm  down to r mm  removes mm²
-           1      5.000   20.000         9.800     3.000000
-
-      The whole part is reached, to within 0.000 mm.
-      """
-  })
-}
-
-test "groovers are compared by the metal that's still there" with scenarios {
-  profile = """
-    [0, 12000], [5000, 12000], [5000, 6000], [15000, 6000], [15000, 4000], [17000, 4000],
-    [17000, 6000], [30000, 6000]
-    """
-
-  stub = square("stub groover", "grooving", 2000, 3500, (-4000, 6000))
-  with_files(() => {
-    write_job(turned(12_000, 30_000, none, profile), [stub, long_blade, finisher])
-    expect printed_tables() == """
-      Each tool by itself
-        tool          removes mm²  leaves uncut mm²
-        stub groover   144.000000         10.000000
-        2 mm blade     154.000000          0.000000
-        finisher       150.000000          4.000000
-
-      Sequence
-        step  tool          use        removes mm²
-           1  finisher      finishing   150.000000
-           2  stub groover  grooving      4.000000
-
-      Where each step cuts
-        step  from z mm  to z mm  down to r mm  removes mm²
-           1      5.000   30.000         6.000   150.000000
-           2     15.000   17.000         4.000     4.000000
-
-      The whole part is reached, to within 0.000 mm.
-      """
-  })
-}
-
-test "stages don't mix, even to avoid a warning" with scenarios {
-  wide = square("wide groover", "grooving", 4000, 6000, (0, 12_000))
-  slim = square("narrow finisher", "finishing", 2000, 4000, (-7000, 2000))
-  with_files(() => {
-    write_job(shaft(24_000, 38_000), [wide, slim])
-    expect printed_tables() == """
-      Each tool by itself
-        tool             removes mm²  leaves uncut mm²
-        wide groover      130.000000         10.500000
-        narrow finisher   133.500000          7.000000
-
-      Sequence
-        step  tool             use        removes mm²
-           1  narrow finisher  finishing   133.500000
-           2  wide groover     grooving      7.000000
-        Warning: in step 1, the holder meets uncut stock while cutting from z 24.000 to 27.000 mm.
-
-      Where each step cuts
-        step  from z mm  to z mm  down to r mm  removes mm²
-           1     12.000   38.000         3.500   133.500000
-           2     12.000   19.000         7.000     7.000000
-
-      The whole part is reached, to within 0.000 mm.
-      """
-  })
-}
-
-test "a cut of metal that was within the tolerance isn't listed" with scenarios {
-  tapered = """
-    \{"stock": \{"radius": 600, "length": 1200}, "tolerance": 10,
-     "chuck": \{"jaw_radius": 900, "jaw_length": 500, "body_radius": 2000},
-     "allowance": \{"radial": 40, "axial": 15},
-     "profile": [[0, 600], [150, 600], [150, 450], [400, 450], [400, 330], [500, 330], [500, 450],
-                 [650, 450], [950, 250], [1100, 250]]}
-    """
-
-  entries = """
-    \{"name": "rougher", "use": "roughing",
-     "cutter": [[0, 20], [20, 0], [240, 20], [240, 700], [0, 700]],
-     "holder": [[0, 700], [400, 700], [400, 1500], [0, 1500]]},
-    \{"name": "finisher", "use": "finishing",
-     "cutter": [[0, 6], [6, 0], [12, 0], [200, 300], [200, 700], [0, 700]],
-     "holder": [[0, 700], [300, 700], [300, 1500], [0, 1500]]},
-    \{"name": "groover", "use": "grooving", "cutter": [[0, 0], [80, 0], [80, 400], [0, 400]],
-     "holder": [[0, 400], [200, 400], [200, 1500], [0, 1500]]}
-    """
-
-  with_files(() => {
-    write_job(tapered, [entries])
-    expect printed_tables() == """
-      Each tool by itself
-        tool      removes mm²  leaves uncut mm²
-        rougher      0.215340          0.058960
-        finisher     0.269852          0.004448
-        groover      0.274300          0.000000
-
-      Sequence
-        step  tool      use        removes mm²
-           1  rougher   roughing      0.215340
-           2  finisher  finishing     0.054512
-           3  groover   grooving      0.004448
-
-      Where each step cuts
-        step  from z mm  to z mm  down to r mm  removes mm²
-           1      0.165    1.200         0.000     0.215340
-           2      0.150    1.115         0.000     0.054512
-           3      0.425    0.500         0.330     0.004418
-
-      The whole part is reached, to within 0.010 mm.
-      """
-  })
-}
-
-test "if no tool has a use, an allowance changes nothing" with scenarios {
-  with_files(() => {
-    write_file(
-      "spare",
-      pin.replace(`"profile"`, `"allowance": {"radial": 300, "axial": 100}, "profile"`),
-    )
-    expect run_command("spare blades") == run_command("pin blades")
-  })
 }
 
 // The owner's jobs for --every.

@@ -102,3 +102,6 @@ pub const turner = square("turner", 4000, 6000, (0, 12_000))
 pub fn in_wide_jaws(length: Int, profile: [(Int, Int)]) -> Part {
   Part { radius: 10_000, length, chuck: big_chuck(22_000), profile }
 }
+
+pub const rougher = square("rougher", 6000, 13_000, (0, 16_000), use: "roughing")
+pub const usual_allowance = Allowance { radial: 300, axial: 100 }
