@@ -1,7 +1,7 @@
 // Which input files are refused, and how. input.tests has more of the messages.
 import server/scenarios { CommandResult, read_file, run_command }
 import ../main { with_job }
-import ./jobs { Entry, Part, blades, chuck, groove, pin, square }
+import ./jobs { Entry, Part, blades, chuck, groove, in_wide_jaws, pin, square }
 
 fn refusal(message: Str) -> CommandResult {
   CommandResult { exit_code: 2, stderr: "lathe: {message}\n" }
@@ -12,6 +12,14 @@ test "a mistake in a part is named, and exits with 2" with scenarios {
   fat.profile[0] = (0, 5001)
   with_job(fat, blades, () => {
     expect run_command("part rack") == refusal("part: profile[0]: is outside the stock")
+  })
+}
+
+test "a profile that runs backward by a micron is refused" with scenarios {
+  profile: List<(Int, Int)> = [(0, 10_000), (4000, 10_000), (3999, 6000), (18_000, 6000)]
+  with_job(in_wide_jaws(20_000, profile), blades, () => {
+    expect run_command("part rack")
+      == refusal("part: profile[2]: z is less than at the point before")
   })
 }
 

@@ -16,6 +16,13 @@ test "--path lists one tool's deepest positions" with scenarios {
   })
 }
 
+test "--path needs a tool's name in the right case" with scenarios {
+  with_job(pin, blades, () => {
+    expect run_command("part rack --path Narrow")
+      == CommandResult { exit_code: 2, stderr: "lathe: rack: has no tool named Narrow\n" }
+  })
+}
+
 // `rows` has a space between each row and the next.
 fn expect_path(options: Str, rows: Str) {
   expect run_command("part rack --path {options}")

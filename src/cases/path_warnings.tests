@@ -7,7 +7,7 @@ import ../models/step_model { fresh_stock }
 import ../samples { AnyComb, AnyJob, Small }
 import ../survey { Survey }
 import ../tools { Use }
-import ./jobs { Entry, Part, groove, grooved_shaft, groover, in_wide_jaws, square, turner }
+import ./jobs { Entry, Part, chuck, groove, grooved_shaft, groover, in_wide_jaws, square, turner }
 
 test "--path warns of a row that goes deeper than the cut needs" with scenarios {
   overhung = square("blade", 2000, 12_000, (-6000, 2000))
@@ -17,6 +17,27 @@ test "--path warns of a row that goes deeper than the cut needs" with scenarios 
       stdout: "z,r\n-2000,22000\n0,10000\n6000,3000\n10000,-9000\n16000,-12000\n19999,-12000\n",
       stderr: warning_line(10_000, 11_999, 7000),
     }
+  })
+}
+
+test "--path warns once for each groove where its holder is beyond the tolerance" with scenarios {
+  part = Part {
+    radius: 600,
+    length: 2000,
+    chuck: chuck(1100, 400, 2000),
+    tolerance: 10,
+    profile: [(0, 200)]
+      + groove(650, 780, 200, 150)
+      + groove(850, 950, 200, 190)
+      + groove(1000, 1150, 200, 80)
+      + [(2000, 200)],
+  }
+
+  rows = "z,r\n-100,1600\n200,700\n600,200\n650,150\n681,200\n850,190\n851,200\n1000,80\n"
+    + "1051,200\n1999,200\n"
+  warnings = warning_line(650, 680, 50) + warning_line(1000, 1050, 120)
+  with_job(part, [square("blade", 100, 400, (-600, 100), top: 1500)], () => {
+    expect run_command("part rack --path blade") == CommandResult { stdout: rows, stderr: warnings }
   })
 }
 

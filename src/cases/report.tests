@@ -4,7 +4,7 @@ import ../input
 import ../main { printed_tables, with_job }
 import ../sketch
 import ../survey { Survey }
-import ./jobs { Part, big_chuck, blades, groove, part_file, pin, square, tools_file }
+import ./jobs { Part, big_chuck, blades, groove, in_wide_jaws, part_file, pin, square, tools_file }
 
 test "the report on a pin, whose areas were worked out by hand" with scenarios {
   expected = """
@@ -55,5 +55,53 @@ test "a reader that goes away ends the tool with 141" with scenarios {
     process = start_command("part rack")
     process.close_output()
     expect process.wait_for_exit(1m) == 141
+  })
+}
+
+test "with no tools, every place that needs cutting is listed" with scenarios {
+  profile = [(0, 10_000)]
+    + groove(4000, 7000, 10_000, 6000)
+    + [(12_000, 10_000), (12_000, 7000), (18_000, 7000)]
+  with_job(Part { ..in_wide_jaws(20_000, profile), tolerance: 0 }, [], () => {
+    expect printed_tables() == """
+      There are no tools.
+
+      No tool removes more than the tolerance.
+
+      Out of every tool's reach, by more than 0.000 mm
+           place   from z mm  to z mm  thickest mm  uncut mm²
+        A  groove      4.000    7.000        4.000  12.000000
+        B  corner     12.000   20.000       10.000  38.000000
+      """
+  })
+}
+
+test "metal within the tolerance joins two grooves into one place" with scenarios {
+  part = Part {
+    radius: 8000,
+    length: 20_000,
+    chuck: big_chuck(22_000),
+    tolerance: 100,
+    profile: [(0, 8000), (3000, 8000), (3000, 6000), (4000, 6000), (4000, 7900)]
+      + [(4500, 7900), (4500, 6500), (5500, 6500), (5500, 8000)]
+      + groove(9000, 10_000, 8000, 7000)
+      + [(14_000, 8000), (14_000, 5000), (20_000, 5000)],
+  }
+
+  with_job(part, [square("blade", 3000, 6000, (0, 9000))], () => {
+    expect printed_tables() == """
+      Each tool by itself
+        tool   removes mm²  leaves uncut mm²
+        blade    18.000000          4.550000
+
+      Sequence
+        step  tool   removes mm²
+           1  blade    18.000000
+
+      Out of every tool's reach, by more than 0.100 mm
+           place   from z mm  to z mm  thickest mm  uncut mm²
+        A  groove      3.000    5.500        2.000   3.550000
+        B  groove      9.000   10.000        1.000   1.000000
+      """
   })
 }
