@@ -107,7 +107,7 @@ test "a surface is drawn as steps, with the axis at the bottom" {
   expect doubled.surface([4, 4, 1], "red").text().contains("M2.0 10.0H2.0V2.0H6.0V8.0H8.0V10.0")
 }
 
-test "a sliver that's narrower than a pixel still shows" {
+test "a surface is as high as the highest column in each half pixel" {
   view = View { ..doubled, columns: Span { start: 0, end: 60 } }
   var radii = List.filled(60, 1)
   radii[each(30..33)] = 4

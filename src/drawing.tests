@@ -13,7 +13,7 @@ test "a tool's name can't break the picture" {
     and not picture.contains("<b>")
 }
 
-test "a name with a character that XML forbids can't break it either" {
+test "a character that XML forbids in a tool's name can't break the picture" {
   name = each("a\u{FFFE}", "a\u{FFFF}")
   picture = svg(Survey(bar(8, 4, [(0, 7), (4, 7)]), [blade(name, 2, 9, 0)], 0))
   expect picture.contains("step 1, a\u{FFFD}: ") and not picture.contains(name)
@@ -178,7 +178,7 @@ test "each leftover is ringed, and its close-up shows all of it to scale" (job: 
   check_leftovers(job.survey(), 1)
 }
 
-test "the same holds where a pixel covers many microns" {
+test "the overview and the close-ups are right where a pixel covers many microns" {
   check_overview(pin_by_chuck(), 500)
   check_leftovers(pin_by_chuck(), 500)
 }

@@ -110,7 +110,7 @@ test "a tool may have a use, and one without is a finishing tool" {
   expect rack[1].use == use and rack[1].stage() == use
 }
 
-test "any other use is refused" {
+test "a use that isn't roughing, finishing or grooving is refused" {
   use = each(
     `"rough"`,
     `"Roughing"`,
@@ -156,7 +156,9 @@ test "a polygon is accepted just when it isn't all in a line, and doesn't double
 }
 
 // These axes are meters long, and so nearly parallel that rounding would confuse different slopes.
-test "so is one that's large and thin" (corners: [(Nearby, Nearby); 6]) {
+test "a large, thin polygon is accepted just when it isn't in a line and doesn't double back" (
+  corners: [(Nearby, Nearby); 6],
+) {
   expect_right_verdict(corners[..].map(((z, r)) => (Int(z), Int(r))), ((z, r)) => {
     "[{1_600_001 * z + 1_600_000 * r}, {7 - 1_600_000 * z - 1_599_999 * r}]"
   })

@@ -49,7 +49,7 @@ fn block(survey: Survey, index: Size) -> List<Text> {
   blocks(survey)[if index >= 2 and lists_cuts(survey) { index + 1 } else { index }]
 }
 
-test "each tool's row is its own" (job: AnyJob) {
+test "the report's row for each tool has that tool's own areas" (job: AnyJob) {
   survey = job.survey()
   rows = List.filled_by(survey.reaches.size, at => {
     surface = survey.reaches[at].surface

@@ -21,7 +21,7 @@ test "a holder that overhangs stock which its blade can't reach is reported" {
   expect rubs([blade("stubby", 1, 4, 2)]) == [[Span { start: 2, end: 4 }]]
 }
 
-test "there's no warning once an earlier step has cleared the way" {
+test "there's no holder warning once an earlier step has cleared the way" {
   expect rubs([blade("slim", 1, 4, 0), blade("stubby", 1, 4, 2)]) == [[], []]
 }
 

@@ -28,7 +28,10 @@ test "a spacing of 1 changes nothing" (path: List<Int>, first_z: i16) {
   expect leveled(path, first_z, 1) == path
 }
 
-test "each r agrees with a search between the stations" (path: List<Int>, first_z: i8) {
+test "each r of a leveled path agrees with a search between the stations" (
+  path: List<Int>,
+  first_z: i8,
+) {
   spacing = each(2, 3, 7, max_microns)
   listed = List
     .filled_by(path.size, at => at)

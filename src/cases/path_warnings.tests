@@ -41,7 +41,7 @@ test "--path warns once for each groove where its holder is beyond the tolerance
   })
 }
 
-test "a reader that goes away doesn't lose the warning" with scenarios {
+test "a reader that goes away doesn't lose --path's warning" with scenarios {
   with_job(grooved_shaft, [groover], () => {
     process = start_command("part rack --path groover")
     process.close_output()
