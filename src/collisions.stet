@@ -3,9 +3,9 @@
 import parallel
 import ./geometry { Length, Span }
 import ./leftovers
-import ./plan
 import ./rubbing { is_over }
 import ./stations { Spacing }
+import ./surfaces
 import ./survey { Survey }
 import ./tools { Reach, Tool, fits_path, holds_part }
 import ./workpiece { Workpiece }
@@ -105,18 +105,18 @@ fn metal_left(survey: Survey, index: Size, spacing: Spacing, own: [Int]) -> List
 
   (work, steps) = (survey.work, survey.plan.steps)
   earlier = steps[..steps.find_where(step => step.tool == index) else 0]
-  surfaces =
+  left_by_each =
     parallel.map(earlier, step => stations.held_surface(work, survey.reaches[step.tool], spacing))
   var metal = copy own
-  for done, surface in surfaces {
+  for done, surface in left_by_each {
     invariant holds_part(work, metal)
     invariant every column, left in metal {
       left <= own[column]
-        and (every at in 0..done { left <= surfaces[at][column] })
-        and (left == own[column] or any at in 0..done { left == surfaces[at][column] })
+        and (every at in 0..done { left <= left_by_each[at][column] })
+        and (left == own[column] or any at in 0..done { left == left_by_each[at][column] })
     }
 
-    plan.cut(edit metal, surface)
+    surfaces.cut(edit metal, surface)
   }
 
   metal

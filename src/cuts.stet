@@ -20,7 +20,7 @@ pub spec fn are_listed(
     and (every cut in cuts {
       is_whole_run(before, after, cut.span)
         and is_measured(before, after, cut)
-        and has_excess(work, before, cut.span, tolerance)
+        and has_metal_to_remove(work, before, cut.span, tolerance)
     })
     and (every column, finished in work.radii {
       if before[column] > max(after[column], finished + tolerance) {
@@ -37,7 +37,7 @@ spec fn is_whole_run(before: [Int], after: [Int], span: Span) -> Bool {
     and (span.end == min(before.size, after.size) or before[span.end] <= after[span.end])
 }
 
-spec fn has_excess(work: Workpiece, before: [Int], span: Span, tolerance: Int) -> Bool {
+spec fn has_metal_to_remove(work: Workpiece, before: [Int], span: Span, tolerance: Int) -> Bool {
   any column in span.start..span.end { before[column] > work.radii[column] + tolerance }
 }
 
@@ -59,7 +59,7 @@ pub fn find(work: Workpiece, before: [Int], after: [Int], tolerance: Length) -> 
   var found = List<Cut>()
   for done, span in runs {
     invariant every run in runs[..done] {
-      not has_excess(work, before, run, tolerance) or any cut in found { cut.span == run }
+      not has_metal_to_remove(work, before, run, tolerance) or any cut in found { cut.span == run }
     }
 
     invariant found.is_empty()
@@ -75,7 +75,7 @@ pub fn find(work: Workpiece, before: [Int], after: [Int], tolerance: Length) -> 
 
 fn is_beyond_tolerance(work: Workpiece, before: [Int], span: Span, tolerance: Length) -> Bool {
   proved require 0 <= span.start < span.end <= min(before.size, work.radii.size)
-  claim result == has_excess(work, before, span, tolerance)
+  claim result == has_metal_to_remove(work, before, span, tolerance)
 
   for column in span.start..span.end {
     if before[column] > work.radii[column] + tolerance { return true }

@@ -4,7 +4,7 @@ import markup
 import ./canvas { View, px }
 import ./geometry { Span }
 import ./leftovers { Leftover, letters }
-import ./plan
+import ./surfaces
 import ./survey { Survey }
 import ./tools { Reach }
 import ./units { mm, square_mm }
@@ -45,10 +45,10 @@ fn Page.add_overview(edit self, survey: Survey) {
   @add_heading("What remains")
 
   // Each step's color goes on the surface before it, and later ones cover all but what it removes.
-  var shapes = chuck(view, work), surface = List.filled(work.stock.length, Int(work.stock.radius))
+  var shapes = chuck(view, work), surface = work.stock.fresh_surface()
   for at, step in survey.plan.steps {
     shapes.push(view.surface(surface, step_color(at)))
-    plan.cut(edit surface, survey.reaches[step.tool].surface)
+    surfaces.cut(edit surface, survey.reaches[step.tool].surface)
   }
 
   shapes.append(metal(view, survey, survey.plan.surface))

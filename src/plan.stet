@@ -3,6 +3,7 @@ import parallel
 import ./geometry { Length, Span }
 import ./parting
 import ./rubbing
+import ./surfaces { is_nowhere_above }
 import ./tools { Reach, Use, fits_path, holds_part }
 import ./workpiece { Workpiece }
 
@@ -202,7 +203,7 @@ pub fn choose(work: Workpiece, reaches: [Reach], tolerance: Length) -> Plan {
     }
   }
 
-  var plan = Plan { steps: [], surface: List.filled(work.stock.length, Int(work.stock.radius)) }
+  var plan = Plan { steps: [], surface: work.stock.fresh_surface() }
   for done, stage in Use.all {
     // Between stages, the plan is a whole one for the tools of the stages so far.
     invariant adds_up(work, reaches, plan.steps, plan.surface)
@@ -243,7 +244,7 @@ fn add_stage(
   goals = List.filled_by(best.size, at => allowed_radius(work.radii[at], best[at], tolerance))
 
   // Those that remove the least are dropped first, and of two that remove the same, the later one.
-  removed_by = reaches.map(reach => area_above(earlier.surface, reach.surface))
+  removed_by = reaches.map(reach => surfaces.area_above(earlier.surface, reach.surface))
   order = rack.sorted_by(tool => (removed_by[tool], -tool))
   needed = needed_tools(reaches, rack, order, earlier.surface, goals)
   spec before = earlier
@@ -297,8 +298,8 @@ fn best_surface(work: Workpiece, reaches: [Reach], rack: [Size]) -> List<Int> {
       or any tool in rack { result[column] == reaches[tool].surface[column] }
   }
 
-  var best = List.filled(work.stock.length, Int(work.stock.radius))
-  for tool in rack { cut(edit best, reaches[tool].surface) }
+  var best = work.stock.fresh_surface()
+  for tool in rack { surfaces.cut(edit best, reaches[tool].surface) }
 
   best
 }
@@ -420,7 +421,7 @@ fn sequence(
     proof one_more_step(work, reaches, chosen, tolerance, steps, first.size, surface, step)
     prove surface == surface_after(work, reaches, steps)
     prove step.removed == new_area(work, reaches, steps, step.tool)
-    cut(edit surface, reaches[step.tool].surface)
+    surfaces.cut(edit surface, reaches[step.tool].surface)
     steps.push(step)
   }
 
@@ -453,7 +454,7 @@ fn next_step(
     step.tool < reaches.size
       and chosen.has(step.tool)
       and step.removed > 0
-      and step.removed == excess(surface, reaches[step.tool].surface)
+      and step.removed == surfaces.area_between(surface, reaches[step.tool].surface)
   }
 
   claim if result is none {
@@ -461,7 +462,7 @@ fn next_step(
   }
 
   var options = chosen
-    .map(tool => Step { tool, removed: area_above(surface, reaches[tool].surface) })
+    .map(tool => Step { tool, removed: surfaces.area_above(surface, reaches[tool].surface) })
     .filter(step => step.removed > 0)
     .sorted_by(step => (parters.has(step.tool), -step.removed, step.tool))
 
@@ -472,36 +473,4 @@ fn next_step(
   }
 
   options.first()
-}
-
-spec fn is_nowhere_above(surface: [Int], other: [Int]) -> Bool {
-  every column in 0..surface.size { surface[column] <= other[column] }
-}
-
-spec fn excess(upper: [Int], lower: [Int]) -> Int {
-  range_list(0, upper.size).sum(column => max(upper[column] - lower[column], 0))
-}
-
-// The area that's under `upper` and over `lower`.
-pub fn area_above(upper: [Int], lower: [Int]) -> Int {
-  require upper.size == lower.size
-  claim result >= 0
-  claim (result == 0) == is_nowhere_above(upper, lower)
-  claim result == excess(upper, lower)
-
-  var area = 0
-  for column, radius in upper { area += max(radius - lower[column], 0) }
-  area
-}
-
-// Takes a surface down to a tool's, wherever that's lower.
-pub fn cut(edit surface: [Int], reached: [Int]) {
-  require surface.size == reached.size
-  claim every column in 0..surface.size {
-    surface[column] == min((old surface)[column], reached[column])
-  }
-
-  claim surface.sum() == (old surface).sum() - excess(old surface, reached)
-
-  for column in 0..surface.size { surface[column] = min(surface[column], reached[column]) }
 }

@@ -2,8 +2,8 @@
 // matters too. This finds the cuts that a step can't make without running its holder into some.
 import ./geometry { Length, Span, all_stay_above, max_microns, span_of }
 import ./leftovers
-import ./plan
 import ./slide { Ground }
+import ./surfaces
 import ./tools { Reach, Tool, air, holds_part, spares }
 import ./workpiece { Workpiece }
 
@@ -57,12 +57,12 @@ pub fn find(work: Workpiece, reach: Reach, before: [Int], tolerance: Length) -> 
   claim result.is_empty() == is_clear(work, reach, before, tolerance)
 
   var after = copy before, without_rubbing = copy before
-  plan.cut(edit after, reach.surface)
+  surfaces.cut(edit after, reach.surface)
 
   // Metal that outlasts the step is in the holder's way, whatever order the cuts are made in.
   path = path_over(work, reach, after)
   freely_cut = reach.tool.surface_after(work, path)
-  plan.cut(edit without_rubbing, freely_cut)
+  surfaces.cut(edit without_rubbing, freely_cut)
   prove every column, reached in reach.surface {
     if before[column] > reached + tolerance {
       (freely_cut[column] <= reached + tolerance)

@@ -1,5 +1,6 @@
 import ./models/step_model { fresh_stock }
 import ./samples { bar, blade, box, tool }
+import ./surfaces
 import ./tools { Tool }
 
 // Each tool's warnings, if they're used in this order.
@@ -9,7 +10,7 @@ fn rubs(rack: [Tool]) -> List<List<Span>> {
   for each in rack {
     reach = each.reach(work)
     found.push(find(work, reach, surface, 0))
-    plan.cut(edit surface, reach.surface)
+    surfaces.cut(edit surface, reach.surface)
   }
 
   found

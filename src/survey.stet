@@ -5,6 +5,7 @@ import ./geometry { Length }
 import ./leftovers { Leftover }
 import ./parting
 import ./plan { Plan, Step }
+import ./surfaces
 import ./tools { Reach, Tool, holds_allowance, holds_part }
 import ./workpiece { Workpiece, roughed_radius }
 
@@ -167,13 +168,13 @@ pub fn Survey.cuts(self) -> List<List<Cut>> {
   claim result.size == @plan.steps.size
   claim every at, listed in result { are_cuts_of(self, at, listed) }
 
-  var found = List<List<Cut>>(), before = List.filled(@work.stock.length, Int(@work.stock.radius))
+  var found = List<List<Cut>>(), before = @work.stock.fresh_surface()
   for done, step in @plan.steps {
     invariant before == plan.surface_after(@work, @reaches, @plan.steps[..done])
     invariant found.size == done and every at, listed in found { are_cuts_of(self, at, listed) }
 
     var after = copy before
-    plan.cut(edit after, @reaches[step.tool].surface)
+    surfaces.cut(edit after, @reaches[step.tool].surface)
     found.push(cuts.find(@work, before, after, @tolerance))
     before = after
   }

@@ -89,6 +89,9 @@ fn Stock.holds(self, point: Point) -> Bool { 0 <= point.z <= @length and 0 <= po
 
 pub fn Stock.area(self) -> Int { @radius * @length }
 
+// The radius in each column, before anything is cut.
+pub fn Stock.fresh_surface(self) -> List<Int> { List.filled(@length, Int(@radius)) }
+
 fn column_radii(profile: [Point], stock: Stock) -> List<Int> {
   require profile.size > 0, every point in profile { stock.holds(point) }
   claim result.size == stock.length

@@ -2,10 +2,10 @@
 // micron at a time until its holder is free.
 import ../leftovers
 import ../plan { Step }
-import ./shape_model { heights_in }
 import ../survey { Survey }
 import ../tools { Reach, Tool }
 import ../workpiece { Workpiece }
+import ./shape_model { heights_in }
 
 pub fn fresh_stock(work: Workpiece) -> List<Int> { work.radii.map(_ => Int(work.stock.radius)) }
 
