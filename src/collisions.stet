@@ -2,9 +2,9 @@
 // metal than the report counts on, so a step with no warning can still put its holder into stock.
 import parallel
 import ./geometry { Length, Span }
-import ./leftovers
 import ./rubbing { is_over }
 import ./stations { Spacing }
+import ./stretches
 import ./surfaces
 import ./survey { Survey }
 import ./tools { Reach, Tool, fits_path, holds_part }
@@ -129,7 +129,7 @@ fn with_metal(work: Workpiece, reach: Reach, metal: [Int], tolerance: Length) ->
   raised = rubbing.path_over(work, reach, metal)
   depths = List.filled_by(raised.size, at => raised[at] - reach.path[at])
   first = reach.tool.positions(work).start
-  runs = leftovers.stretches(depths, List.filled(depths.size, Int(tolerance)), 0)
+  runs = stretches.runs_above(depths, tolerance)
   found = runs.map(run => Collision {
     span: Span { start: first + run.start, end: first + run.end },
     depth: depths[run.start..run.end].max() else panic("a run isn't empty"),

@@ -1,6 +1,6 @@
 // Finds where along the bar one step cuts.
 import ./geometry { Length, Span }
-import ./leftovers
+import ./stretches
 import ./workpiece { Workpiece }
 
 // `lowest` is the lowest radius that the step leaves in the span, and `area` is what it removes.
@@ -52,7 +52,7 @@ pub fn find(work: Workpiece, before: [Int], after: [Int], tolerance: Length) -> 
   require before.size == work.radii.size, after.size == work.radii.size
   claim are_listed(work, before, after, tolerance, result)
 
-  runs = leftovers.stretches(before, after, 0)
+  runs = stretches.find(before, after, 0)
   proof are_in_order(runs, runs.size)
   prove every span in runs { is_whole_run(before, after, span) }
 

@@ -1,58 +1,7 @@
-// Finds the places where one surface stands above another by more than the tolerance.
+// Finds the places where metal is left on the part, beyond the tolerance.
 import ./geometry { Length, Span }
+import ./stretches { are_apart, is_stretch }
 import ./workpiece { Workpiece }
-
-// Each stretch begins and ends with a column that's out of tolerance. Thinner metal between such
-// columns joins them, so that rounding on a taper doesn't break one stretch into many.
-pub fn stretches(upper: [Int], lower: [Int], tolerance: Length) -> List<Span> {
-  require upper.size == lower.size
-  claim every column in 0..upper.size {
-    if upper[column] > lower[column] + tolerance {
-      any span in result { span.start <= column < span.end }
-    }
-  }
-
-  claim every span in result { is_stretch(upper, lower, tolerance, span) }
-  claim every at in 1..result.size { are_apart(upper, lower, result[at - 1], result[at]) }
-
-  var spans = List<Span>(), is_open = false
-  for column in 0..upper.size {
-    invariant if is_open {
-      spans.size > 0
-        and spans[spans.size - 1].end <= column
-        and every at in spans[spans.size - 1].start..column { upper[at] > lower[at] }
-    }
-
-    invariant if not is_open and spans.size > 0 {
-      any at in spans[spans.size - 1].end..column { upper[at] <= lower[at] }
-    }
-
-    thickness = upper[column] - lower[column]
-    if thickness <= 0 { is_open = false }
-    if thickness <= tolerance { continue }
-
-    if is_open {
-      spans[spans.size - 1].end = column + 1
-    } else {
-      spans.push(Span { start: column, end: column + 1 })
-      is_open = true
-    }
-  }
-
-  spans
-}
-
-pub spec fn is_stretch(upper: [Int], lower: [Int], tolerance: Int, span: Span) -> Bool {
-  0 <= span.start < span.end <= min(upper.size, lower.size)
-    and upper[span.start] > lower[span.start] + tolerance
-    and upper[span.end - 1] > lower[span.end - 1] + tolerance
-    and every column in span.start..span.end { upper[column] > lower[column] }
-}
-
-// The second comes after the first, with a bare column between them.
-pub spec fn are_apart(upper: [Int], lower: [Int], first: Span, second: Span) -> Bool {
-  any column in first.end..second.start { upper[column] <= lower[column] }
-}
 
 pub table Kind | label: Str {
   groove       | "groove"
@@ -88,7 +37,7 @@ pub fn find(work: Workpiece, surface: [Int], tolerance: Length) -> List<Leftover
     are_apart(surface, work.radii, result[at - 1].span, result[at].span)
   }
 
-  spans = stretches(surface, work.radii, tolerance)
+  spans = stretches.find(surface, work.radii, tolerance)
   var found = List<Leftover>()
   for span in spans { found.push(measure(work, surface, span)) }
 

@@ -1,10 +1,5 @@
 import ./samples { bar }
 
-test "thin metal joins a stretch, and bare metal ends it" {
-  expect stretches([1, 2, 1, 3, 1, 0, 2, 0, 1], List.filled(9, 0), 1)
-    == [Span { start: 1, end: 4 }, Span { start: 6, end: 7 }]
-}
-
 test "leftovers are measured and named" {
   work = bar(9, 9, [(0, 6), (3, 6), (3, 2), (5, 2), (5, 6), (6, 6), (6, 3), (9, 3)])
   expect find(work, [9, 6, 6, 6, 5, 6, 5, 4, 3], 0) == [

@@ -1,8 +1,8 @@
 // Stock that's to be removed doesn't stop a tool, but a holder can't cut, so any that's in its way
 // matters too. This finds the cuts that a step can't make without running its holder into some.
 import ./geometry { Length, Span, all_stay_above, max_microns, span_of }
-import ./leftovers
 import ./slide { Ground }
+import ./stretches
 import ./surfaces
 import ./tools { Reach, Tool, air, holds_part, spares }
 import ./workpiece { Workpiece }
@@ -72,7 +72,7 @@ pub fn find(work: Workpiece, reach: Reach, before: [Int], tolerance: Length) -> 
     cut_from_path(work, reach, before, after, path, column, freely_cut[column], reached + tolerance)
   }
 
-  rubs = leftovers.stretches(without_rubbing, after, tolerance)
+  rubs = stretches.find(without_rubbing, after, tolerance)
 
   // A rub starts at a column that can't be cut freely.
   prove every rub in rubs {

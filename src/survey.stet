@@ -5,6 +5,7 @@ import ./geometry { Length }
 import ./leftovers { Leftover }
 import ./parting
 import ./plan { Plan, Step }
+import ./stretches
 import ./surfaces
 import ./tools { Reach, Tool, holds_allowance, holds_part }
 import ./workpiece { Workpiece, roughed_radius }
@@ -76,12 +77,12 @@ pub type Survey {
 
   // Each place is listed once, in order, with its true size.
   claim every leftover in @leftovers {
-    leftovers.is_stretch(@plan.surface, @work.radii, @tolerance, leftover.span)
+    stretches.is_stretch(@plan.surface, @work.radii, @tolerance, leftover.span)
       and leftovers.is_measured(@work, @plan.surface, leftover)
   }
 
   claim every at in 1..@leftovers.size {
-    leftovers.are_apart(@plan.surface, @work.radii, @leftovers[at - 1].span, @leftovers[at].span)
+    stretches.are_apart(@plan.surface, @work.radii, @leftovers[at - 1].span, @leftovers[at].span)
   }
 
 pub fn Survey.new(take work: Workpiece, rack: [Tool], tolerance: Length) -> Survey {

@@ -1,7 +1,7 @@
 // A slow model of one step: what it removes, and which warnings it gets. It backs the tool out a
 // micron at a time until its holder is free.
-import ../leftovers
 import ../plan { Step }
+import ../stretches
 import ../survey { Survey }
 import ../tools { Reach, Tool }
 import ../workpiece { Workpiece }
@@ -63,7 +63,7 @@ pub fn model_step(survey: Survey, tool: Size, before: [Int]) -> (Step, List<Int>
   left = cut_freely(survey.work, reach, before, after)
 
   // Finding the stretches is proved.
-  spans = leftovers.stretches(left, after, survey.tolerance)
+  spans = stretches.find(left, after, survey.tolerance)
   var step = Step { tool, removed: before.sum() - after.sum(), rubs: spans }
   if break_in(survey.work, before) is some(z) and after[z..] != before[z..] { step.parted_at = z }
   (step, after)
