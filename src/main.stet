@@ -4,10 +4,10 @@
 import cli
 import io
 import system
-import ./collisions
 import ./drawing
 import ./input
 import ./path_csv
+import ./path_warnings
 import ./report
 import ./stations { Spacing }
 import ./survey { Survey }
@@ -69,8 +69,8 @@ fn run(options: Options) {
     path = stations.held_path(job.work, rack[index], spacing)
 
     // The warnings go first, since a reader that stops early ends the program.
-    for collision in collisions.find(job.work, rack, job.tolerance, index, spacing, path) {
-      io.print_error("lathe: warning: {collision.warning()}")
+    for warning in path_warnings.find(job.work, rack, job.tolerance, index, spacing, path) {
+      io.print_error("lathe: warning: {warning.message()}")
     }
 
     return print(path_csv.text(rack[index].positions(job.work).start, path))

@@ -2,17 +2,17 @@
 import parallel
 import ./geometry { Length, Span }
 import ./parting
-import ./rubbing
+import ./step_warnings
 import ./surfaces { is_nowhere_above }
 import ./tools { Reach, Use, fits_path, holds_part }
 import ./workpiece { Workpiece }
 
 part proofs/plan
 
-// `tool` is a position in the list of reaches, and `removed` is in square microns. The report warns
-// of each of the `rubs`, where the holder meets uncut stock. It also warns of a step that cuts a
-// piece that has dropped off, and `parted_at` is then the lowest z where the bar was parted.
-pub data Step { tool: Size, removed: Int, rubs: List<Span> = [], parted_at: Int? = none }
+// `tool` is a position in the list of reaches, and `removed` is in square microns. Each of the
+// `holder_warnings` is a span that the tool can't cut without its holder meeting uncut stock. If
+// the step cuts a piece that has dropped off, `parted_at` is the lowest z where the bar was parted.
+pub data Step { tool: Size, removed: Int, holder_warnings: List<Span> = [], parted_at: Int? = none }
 
 // `surface` is the radius that's left in each column after the last step.
 pub data Plan { steps: List<Step>, surface: List<Int> }
@@ -68,7 +68,7 @@ pub spec fn is_clear_after(
   earlier: [Step],
   tool: Int,
 ) -> Bool {
-  rubbing.is_clear(work, reaches[tool], surface_after(work, reaches, earlier), tolerance)
+  step_warnings.is_clear(work, reaches[tool], surface_after(work, reaches, earlier), tolerance)
 }
 
 pub spec fn surface_after(work: Workpiece, reaches: [Reach], steps: [Step]) -> [Int] {
@@ -87,8 +87,8 @@ pub spec fn keeps_stages(reaches: [Reach], steps: [Step]) -> Bool {
   }
 }
 
-// A step has rubs just when its holder would meet uncut stock, and only has some if the tool of
-// each later step in its stage would have had some in its place.
+// A step has holder warnings just when its holder would meet uncut stock, and only has some if the
+// tool of each later step in its stage would have had some in its place.
 pub spec fn warns_only_if_stuck(
   work: Workpiece,
   reaches: [Reach],
@@ -96,8 +96,9 @@ pub spec fn warns_only_if_stuck(
   steps: [Step],
 ) -> Bool {
   every at, step in steps {
-    step.rubs.is_empty() == is_clear_after(work, reaches, tolerance, steps[..at], step.tool)
-      and (step.rubs.is_empty() or every later in at..steps.size {
+    step.holder_warnings.is_empty()
+        == is_clear_after(work, reaches, tolerance, steps[..at], step.tool)
+      and (step.holder_warnings.is_empty() or every later in at..steps.size {
         rank(reaches, steps[later].tool) != rank(reaches, step.tool)
           or not is_clear_after(work, reaches, tolerance, steps[..at], steps[later].tool)
       })
@@ -250,22 +251,22 @@ fn add_stage(
   spec before = earlier
   plan = sequence(work, reaches, needed, tolerance, earlier)
   proof one_more_stage(work, reaches, tolerance, before, Int(stage), best, goals, needed, plan)
-  if plan.rubbing_steps() == earlier.rubbing_steps() or needed == rack { return plan }
+  if plan.warned_steps() == earlier.warned_steps() or needed == rack { return plan }
 
   // Other tools may do the same job with fewer holder warnings.
-  second_order = rubbing_first(work, reaches, order, earlier.surface, tolerance)
+  second_order = warned_first(work, reaches, order, earlier.surface, tolerance)
   others = needed_tools(reaches, rack, second_order, earlier.surface, goals)
   if others == needed { return plan }
 
   second = sequence(work, reaches, others, tolerance, earlier)
   proof one_more_stage(work, reaches, tolerance, before, Int(stage), best, goals, others, second)
-  if second.rubbing_steps() < plan.rubbing_steps() { second } else { plan }
+  if second.warned_steps() < plan.warned_steps() { second } else { plan }
 }
 
-fn Plan.rubbing_steps(self) -> Int { @steps.count(step => not step.rubs.is_empty()) }
+fn Plan.warned_steps(self) -> Int { @steps.count(step => not step.holder_warnings.is_empty()) }
 
 // Moves the tools that would get a holder warning on the surface `before` ahead of the rest.
-fn rubbing_first(
+fn warned_first(
   work: Workpiece,
   reaches: [Reach],
   order: [Size],
@@ -280,7 +281,10 @@ fn rubbing_first(
   claim every tool in order { result.has(tool) }
 
   parallel
-    .map(order, tool => (tool, rubbing.find(work, reaches[tool], before, tolerance).is_empty()))
+    .map(
+      order,
+      tool => (tool, step_warnings.find(work, reaches[tool], before, tolerance).is_empty()),
+    )
     .sorted_by(((_, is_clear)) => is_clear)
     .map(((tool, _)) => tool)
 }
@@ -466,10 +470,10 @@ fn next_step(
     .filter(step => step.removed > 0)
     .sorted_by(step => (parters.has(step.tool), -step.removed, step.tool))
 
-  // Finding rubs is slow, so it stops at the first tool that has none.
+  // Finding holder warnings is slow, so it stops at the first tool that has none.
   for edit step in options {
-    step.rubs = rubbing.find(work, reaches[step.tool], surface, tolerance)
-    if step.rubs.is_empty() { return step }
+    step.holder_warnings = step_warnings.find(work, reaches[step.tool], surface, tolerance)
+    if step.holder_warnings.is_empty() { return step }
   }
 
   options.first()

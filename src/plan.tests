@@ -148,15 +148,18 @@ test "a stage has no warning if its tools that are safe from the start can do it
   for stage in stages {
     rack = tools_of(survey, stage)
     steps = survey.plan.steps.filter(step => rack.has(step.tool))
-    safe = rack.filter(tool => model_step(survey, tool, before).0.rubs.is_empty())
-    if can_do_stage(survey, stage, before, safe) { expect steps.all(step => step.rubs.is_empty()) }
+    safe = rack.filter(tool => model_step(survey, tool, before).0.holder_warnings.is_empty())
+    if can_do_stage(survey, stage, before, safe) {
+      expect steps.all(step => step.holder_warnings.is_empty())
+    }
+
     for step in steps { before = model_step(survey, step.tool, before).1 }
   }
 }
 
 fn expect_warning_only_if_unavoidable(survey: Survey) {
   chosen = survey.plan.steps.map(step => step.tool)
-  expect survey.plan.steps.all(step => step.rubs.is_empty())
+  expect survey.plan.steps.all(step => step.holder_warnings.is_empty())
     == has_clear_order(survey, chosen, fresh_stock(survey.work))
 }
 

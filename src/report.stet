@@ -42,8 +42,8 @@ fn sequence(survey: Survey) -> Text {
 
   var out = section("Sequence", rows, alignments)
   for at, step in survey.plan.steps {
-    for rub in step.rubs {
-      place = "from z {mm(rub.start)} to {mm(rub.end)} mm"
+    for span in step.holder_warnings {
+      place = "from z {mm(span.start)} to {mm(span.end)} mm"
       out.add("  Warning: in step {at + 1}, the holder meets uncut stock while cutting {place}.\n")
     }
   }

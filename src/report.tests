@@ -88,8 +88,8 @@ fn expect_sequence(survey: Survey) {
   }
 
   for at, step in survey.plan.steps {
-    for rub in step.rubs {
-      place = "from z {length(rub.start)} to {length(rub.end)} mm"
+    for span in step.holder_warnings {
+      place = "from z {length(span.start)} to {length(span.end)} mm"
       rows.push("Warning: in step {at + 1}, the holder meets uncut stock while cutting {place}.")
     }
   }

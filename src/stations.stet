@@ -23,7 +23,7 @@ pub fn held_path(work: Workpiece, tool: Tool, spacing: Spacing) -> List<Int> {
   claim result.size == deepest.size
   claim if spacing == 1 { result == deepest }
 
-  // It's never below its deepest safe position, so clearance.never_enters covers it.
+  // It's never below its deepest safe position, so safety.never_enters covers it.
   claim every at, r in result { r >= deepest[at] and is_safe(work, tool, first_z + at, r) }
 
   // It moves only at stations, and is no higher than some position under that station needs.

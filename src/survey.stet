@@ -123,11 +123,11 @@ pub proof fn no_warning_is_avoidable(survey: Survey, order: [Step]) {
     plan.is_clear_after(survey.work, survey.reaches, survey.tolerance, order[..at], other.tool)
   }
 
-  claim every step in survey.plan.steps { step.rubs.is_empty() }
+  claim every step in survey.plan.steps { step.holder_warnings.is_empty() }
 
   spec steps = survey.plan.steps
-  prove every at in 0..steps.size { steps[at].rubs.is_empty() } by {
-    if not steps[at].rubs.is_empty() {
+  prove every at in 0..steps.size { steps[at].holder_warnings.is_empty() } by {
+    if not steps[at].holder_warnings.is_empty() {
       spec place = order.find_where(other => other.tool == steps[at].tool) else 0
       plan.clear_tools_come_first(
         survey.work,

@@ -38,7 +38,7 @@ pub fn can_do_stage(survey: Survey, stage: Use, before: [Int], used: [Size]) -> 
 // The step that goes next, of these tools, which are in the rack's order.
 fn model_next(survey: Survey, unused: [Size], before: [Int]) -> Step? {
   options = unused.map(tool => model_step(survey, tool, before).0)
-  clear = options.filter(option => option.rubs.is_empty())
+  clear = options.filter(option => option.holder_warnings.is_empty())
   safest = if clear.is_empty() { options } else { clear }
   whole =
     safest.filter(option => break_in(survey.work, survey.reaches[option.tool].surface) is none)
@@ -68,12 +68,12 @@ fn model_choice(survey: Survey, stage: Use, before: [Int], order: [Step]) -> Lis
 fn model_stage(survey: Survey, stage: Use, before: [Int]) -> List<Step> {
   options = tools_of(survey, stage).map(tool => model_step(survey, tool, before).0)
   weakest_first = options.reversed().sorted_by(option => option.removed)
-  warned = weakest_first.filter(option => not option.rubs.is_empty())
-  clear = weakest_first.filter(option => option.rubs.is_empty())
+  warned = weakest_first.filter(option => not option.holder_warnings.is_empty())
+  clear = weakest_first.filter(option => option.holder_warnings.is_empty())
   first = model_choice(survey, stage, before, weakest_first)
   second = model_choice(survey, stage, before, warned + clear)
-  is_better =
-    second.count(step => not step.rubs.is_empty()) < first.count(step => not step.rubs.is_empty())
+  is_better = second.count(step => not step.holder_warnings.is_empty())
+    < first.count(step => not step.holder_warnings.is_empty())
   if is_better { second } else { first }
 }
 
@@ -94,6 +94,7 @@ pub fn has_clear_order(survey: Survey, unused: [Size], before: [Int]) -> Bool {
   due = by_stage.first_where(tools_left => not tools_left.is_empty()) else return true
   due.any(tool => {
     (step, after) = model_step(survey, tool, before)
-    step.rubs.is_empty() and has_clear_order(survey, unused.filter(other => other != tool), after)
+    step.holder_warnings.is_empty()
+      and has_clear_order(survey, unused.filter(other => other != tool), after)
   })
 }

@@ -64,7 +64,7 @@ pub fn model_step(survey: Survey, tool: Size, before: [Int]) -> (Step, List<Int>
 
   // Finding the stretches is proved.
   spans = stretches.find(left, after, survey.tolerance)
-  var step = Step { tool, removed: before.sum() - after.sum(), rubs: spans }
+  var step = Step { tool, removed: before.sum() - after.sum(), holder_warnings: spans }
   if break_in(survey.work, before) is some(z) and after[z..] != before[z..] { step.parted_at = z }
   (step, after)
 }

@@ -114,10 +114,11 @@ spec fn is_clear_if_any_is(
   surface: [Int],
   step: Step,
 ) -> Bool {
-  step.rubs.is_empty() == rubbing.is_clear(work, reaches[step.tool], surface, tolerance)
-    and (step.rubs.is_empty() or every tool in chosen {
+  step.holder_warnings.is_empty()
+      == step_warnings.is_clear(work, reaches[step.tool], surface, tolerance)
+    and (step.holder_warnings.is_empty() or every tool in chosen {
       is_nowhere_above(surface, reaches[tool].surface)
-        or not rubbing.is_clear(work, reaches[tool], surface, tolerance)
+        or not step_warnings.is_clear(work, reaches[tool], surface, tolerance)
     })
 }
 
@@ -133,7 +134,7 @@ spec fn were_stuck(
   surface: [Int],
 ) -> Bool {
   every at, step in steps {
-    at < first or step.rubs.is_empty() or every tool in chosen {
+    at < first or step.holder_warnings.is_empty() or every tool in chosen {
       is_nowhere_above(surface, reaches[tool].surface)
         or not is_clear_after(work, reaches, tolerance, steps[..at], tool)
     }
@@ -224,7 +225,7 @@ pub proof fn clear_tools_come_first(
       radius_is_lowest(work, reaches, fewer, column)
     }
 
-    rubbing.stays_clear(
+    step_warnings.stays_clear(
       work,
       reaches[order[count - 1].tool],
       surface_after(work, reaches, fewer),

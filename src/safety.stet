@@ -7,7 +7,7 @@ import ./overlap
 import ./tools { Tool, is_safe, side_is_safe, spares_roughed }
 import ./workpiece { Workpiece, roughed_radius }
 
-part proofs/clearance
+part proofs/safety
 
 // The point (z / scale, r / scale), in microns.
 pub spec data Spot { z: Int, r: Int, scale: Int }

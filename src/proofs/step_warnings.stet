@@ -1,4 +1,4 @@
-part of rubbing
+part of step_warnings
 
 // Less metal is never more in the way.
 pub proof fn stays_clear(

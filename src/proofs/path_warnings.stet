@@ -1,4 +1,4 @@
-part of collisions
+part of path_warnings
 
 // Less metal is never more in the way.
 proof fn stays_clear(work: Workpiece, reach: Reach, tolerance: Int) {
@@ -22,14 +22,14 @@ proof fn depths_are_exact(
 ) {
   spec first = reach.tool.positions(work).start
 
-  require metal.size == work.radii.size, rubbing.is_lowest_over(work, reach, metal, raised)
+  require metal.size == work.radii.size, step_warnings.is_lowest_over(work, reach, metal, raised)
   require depths.size == raised.size, distance >= 0
   require every at, depth in depths { depth == raised[at] - reach.path[at] }
 
   claim every at, r in reach.path {
     is_over(work, reach.tool, metal, first + at, r + distance) == (depths[at] <= distance)
   } by {
-    rubbing.over_higher(work, reach.tool, metal, first + at, raised[at], r + distance)
-    rubbing.over_higher(work, reach.tool, metal, first + at, r + distance, raised[at] - 1)
+    step_warnings.over_higher(work, reach.tool, metal, first + at, raised[at], r + distance)
+    step_warnings.over_higher(work, reach.tool, metal, first + at, r + distance, raised[at] - 1)
   }
 }

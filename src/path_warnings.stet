@@ -1,20 +1,21 @@
-// Checks the rows of `--path`. A row can go deeper than its cut needs, and `--every` leaves more
-// metal than the report counts on, so a step with no warning can still put its holder into stock.
+// The warnings of `--path`, which are about its rows. A row can go deeper than its cut needs, and
+// `--every` leaves more metal than the report counts on. So a tool whose step has no warning in the
+// report (step_warnings.stet) can still put its holder into stock.
 import parallel
 import ./geometry { Length, Span }
-import ./rubbing { is_over }
 import ./stations { Spacing }
+import ./step_warnings { is_over }
 import ./stretches
 import ./surfaces
 import ./survey { Survey }
 import ./tools { Reach, Tool, fits_path, holds_part }
 import ./workpiece { Workpiece }
 
-part proofs/collisions
+part proofs/path_warnings
 
 // At each z in the span, the tool would have to come out by more than the tolerance for its holder
 // to clear uncut stock. `depth` is the most that it would have to.
-pub data Collision { span: Span, depth: Int }
+pub data PathWarning { span: Span, depth: Int }
 
 // These are just the unbroken runs of positions on the path where the tool would have to come out
 // by more than the tolerance for its holder to clear `metal`, in order, with their greatest depths.
@@ -24,7 +25,7 @@ spec fn are_listed(
   path: [Int],
   metal: [Int],
   tolerance: Int,
-  found: [Collision],
+  found: [PathWarning],
 ) -> Bool {
   first = tool.positions(work).start
   metal.size == work.radii.size
@@ -41,7 +42,7 @@ spec fn is_measured(
   tool: Tool,
   path: [Int],
   metal: [Int],
-  found: Collision,
+  found: PathWarning,
 ) -> Bool {
   first = tool.positions(work).start
   (start, end) = (found.span.start - first, found.span.end - first)
@@ -62,7 +63,7 @@ pub fn find(
   index: Size,
   spacing: Spacing,
   path: [Int],
-) -> List<Collision> {
+) -> List<PathWarning> {
   proved require index < rack.size, path == stations.held_path(work, rack[index], spacing)
 
   spec own = rack[index].surface_after(work, path)
@@ -122,15 +123,15 @@ fn metal_left(survey: Survey, index: Size, spacing: Spacing, own: [Int]) -> List
   metal
 }
 
-fn with_metal(work: Workpiece, reach: Reach, metal: [Int], tolerance: Length) -> List<Collision> {
+fn with_metal(work: Workpiece, reach: Reach, metal: [Int], tolerance: Length) -> List<PathWarning> {
   proved require holds_part(work, metal), fits_path(work, reach)
   claim are_listed(work, reach.tool, reach.path, metal, tolerance, result)
 
-  raised = rubbing.path_over(work, reach, metal)
+  raised = step_warnings.path_over(work, reach, metal)
   depths = List.filled_by(raised.size, at => raised[at] - reach.path[at])
   first = reach.tool.positions(work).start
   runs = stretches.runs_above(depths, tolerance)
-  found = runs.map(run => Collision {
+  found = runs.map(run => PathWarning {
     span: Span { start: first + run.start, end: first + run.end },
     depth: depths[run.start..run.end].max() else panic("a run isn't empty"),
   })
@@ -148,7 +149,7 @@ fn with_metal(work: Workpiece, reach: Reach, metal: [Int], tolerance: Length) ->
   found
 }
 
-pub fn Collision.warning(self) -> Text {
+pub fn PathWarning.message(self) -> Text {
   place = "from z {@span.start} to {@span.end - 1}"
   "{place}, the holder is up to {@depth} microns into uncut stock"
 }

@@ -1,5 +1,6 @@
-// Stock that's to be removed doesn't stop a tool, but a holder can't cut, so any that's in its way
-// matters too. This finds the cuts that a step can't make without running its holder into some.
+// The report's holder warnings, which are about a step's cut. Stock doesn't stop a tool, but a
+// holder can't cut, so this finds the cuts that can't be made without running the holder into some.
+// The rows of `--path` are checked separately, in path_warnings.stet.
 import ./geometry { Length, Span, all_stay_above, max_microns, span_of }
 import ./slide { Ground }
 import ./stretches
@@ -7,7 +8,7 @@ import ./surfaces
 import ./tools { Reach, Tool, air, holds_part, spares }
 import ./workpiece { Workpiece }
 
-part proofs/rubbing
+part proofs/step_warnings
 
 // Starting from the surface `before`, the tool can make its cut, to within the tolerance, from
 // positions where its holder is free.
@@ -49,20 +50,20 @@ spec fn holder_is_free(work: Workpiece, reach: Reach, before: [Int], z: Int, r: 
   }
 }
 
-// Where the cutter is working while its holder rubs, if the step starts from the surface `before`.
+// Where the cutter is working while its holder meets stock, if the step starts from `before`.
 pub fn find(work: Workpiece, reach: Reach, before: [Int], tolerance: Length) -> List<Span> {
   proved require holds_part(work, reach.surface),
     holds_part(work, before),
     tools.fits_path(work, reach)
   claim result.is_empty() == is_clear(work, reach, before, tolerance)
 
-  var after = copy before, without_rubbing = copy before
+  var after = copy before, left_freely = copy before
   surfaces.cut(edit after, reach.surface)
 
   // Metal that outlasts the step is in the holder's way, whatever order the cuts are made in.
   path = path_over(work, reach, after)
   freely_cut = reach.tool.surface_after(work, path)
-  surfaces.cut(edit without_rubbing, freely_cut)
+  surfaces.cut(edit left_freely, freely_cut)
   prove every column, reached in reach.surface {
     if before[column] > reached + tolerance {
       (freely_cut[column] <= reached + tolerance)
@@ -72,15 +73,15 @@ pub fn find(work: Workpiece, reach: Reach, before: [Int], tolerance: Length) -> 
     cut_from_path(work, reach, before, after, path, column, freely_cut[column], reached + tolerance)
   }
 
-  rubs = stretches.find(without_rubbing, after, tolerance)
+  found = stretches.find(left_freely, after, tolerance)
 
-  // A rub starts at a column that can't be cut freely.
-  prove every rub in rubs {
-    before[rub.start] > reach.surface[rub.start] + tolerance
-      and not can_cut(work, reach, before, rub.start, reach.surface[rub.start] + tolerance)
+  // A warning starts at a column that can't be cut freely.
+  prove every span in found {
+    before[span.start] > reach.surface[span.start] + tolerance
+      and not can_cut(work, reach, before, span.start, reach.surface[span.start] + tolerance)
   }
 
-  rubs
+  found
 }
 
 // The tool's path, raised wherever its holder would be inside `metal`. Finished columns are left

@@ -1,4 +1,4 @@
-part of clearance
+part of safety
 
 proof fn safe_is_outside(
   work: Workpiece,
