@@ -3,8 +3,8 @@
 // report (step_warnings.stet) can still put its holder into stock.
 import parallel
 import ./geometry { Length, Span }
+import ./holders { misses_stock }
 import ./stations { Spacing }
-import ./step_warnings { is_over }
 import ./stretches
 import ./surfaces
 import ./survey { Survey }
@@ -30,7 +30,7 @@ spec fn are_listed(
   first = tool.positions(work).start
   metal.size == work.radii.size
     and (every at, r in path {
-      is_over(work, tool, metal, first + at, r + tolerance)
+      misses_stock(work, tool, metal, first + at, r + tolerance)
         != any each in found { each.span.start <= first + at < each.span.end }
     })
     and (every each in found { is_measured(work, tool, path, metal, each) })
@@ -48,10 +48,10 @@ spec fn is_measured(
   (start, end) = (found.span.start - first, found.span.end - first)
   0 <= start < end <= path.size
     and (every at in start..end {
-      is_over(work, tool, metal, first + at, path[at] + found.depth)
+      misses_stock(work, tool, metal, first + at, path[at] + found.depth)
     })
     and any at in start..end {
-      not is_over(work, tool, metal, first + at, path[at] + found.depth - 1)
+      not misses_stock(work, tool, metal, first + at, path[at] + found.depth - 1)
     }
 }
 
@@ -127,7 +127,7 @@ fn with_metal(work: Workpiece, reach: Reach, metal: [Int], tolerance: Length) ->
   proved require holds_part(work, metal), fits_path(work, reach)
   claim are_listed(work, reach.tool, reach.path, metal, tolerance, result)
 
-  raised = step_warnings.path_over(work, reach, metal)
+  raised = holders.raised_path(work, reach, metal)
   depths = List.filled_by(raised.size, at => raised[at] - reach.path[at])
   first = reach.tool.positions(work).start
   runs = stretches.runs_above(depths, tolerance)

@@ -1,11 +1,11 @@
 // The report's holder warnings, which are about a step's cut. Stock doesn't stop a tool, but a
 // holder can't cut, so this finds the cuts that can't be made without running the holder into some.
 // The rows of `--path` are checked separately, in path_warnings.stet.
-import ./geometry { Length, Span, all_stay_above, max_microns, span_of }
-import ./slide { Ground }
+import ./geometry { Length, Span, all_stay_above }
+import ./holders
 import ./stretches
 import ./surfaces
-import ./tools { Reach, Tool, air, holds_part, spares }
+import ./tools { Reach, holds_part, spares }
 import ./workpiece { Workpiece }
 
 part proofs/step_warnings
@@ -61,7 +61,7 @@ pub fn find(work: Workpiece, reach: Reach, before: [Int], tolerance: Length) -> 
   surfaces.cut(edit after, reach.surface)
 
   // Metal that outlasts the step is in the holder's way, whatever order the cuts are made in.
-  path = path_over(work, reach, after)
+  path = holders.raised_path(work, reach, after)
   freely_cut = reach.tool.surface_after(work, path)
   surfaces.cut(edit left_freely, freely_cut)
   prove every column, reached in reach.surface {
@@ -82,40 +82,4 @@ pub fn find(work: Workpiece, reach: Reach, before: [Int], tolerance: Length) -> 
   }
 
   found
-}
-
-// The tool's path, raised wherever its holder would be inside `metal`. Finished columns are left
-// out, since the path clears the part already, and may touch it below their rounded radii.
-pub fn path_over(work: Workpiece, reach: Reach, metal: [Int]) -> List<Int> {
-  proved require holds_part(work, metal), tools.fits_path(work, reach)
-  claim is_lowest_over(work, reach, metal, result)
-
-  (tool, count) = (reach.tool, reach.path.size)
-  span = span_of(tool.holder.sides)
-  first = tool.positions(work).start
-  start = first + span.start
-  levels = List.filled_by(count + span.size(), at => {
-    column = start + at
-    if 0 <= column < metal.size and metal[column] > work.radii[column] {
-      metal[column]
-    } else {
-      air
-    }
-  })
-
-  ground = Ground { start, levels }
-  heights = slide.resting_heights(tool.holder.sides, ground, first, count, tool.full_plunge())
-  path = List.filled_by(count, at => max(heights[at], reach.path[at]))
-  prove every at in 0..count {
-    is_over(work, tool, metal, first + at, path[at])
-      and (path[at] == reach.path[at] or not is_over(work, tool, metal, first + at, path[at] - 1))
-  } by {
-    over_is_clear(work, tool, metal, ground, first + at, heights[at])
-    over_higher(work, tool, metal, first + at, heights[at], path[at])
-    if path[at] != reach.path[at] {
-      over_is_clear(work, tool, metal, ground, first + at, path[at] - 1)
-    }
-  }
-
-  path
 }

@@ -1,5 +1,5 @@
 import ./models/step_model { fresh_stock }
-import ./samples { bar, blade, box, tool }
+import ./samples { bar, blade }
 import ./surfaces
 import ./tools { Tool }
 
@@ -24,11 +24,4 @@ test "a holder that overhangs stock which its blade can't reach is reported" {
 
 test "there's no holder warning once an earlier step has cleared the way" {
   expect warnings_for([blade("slim", 1, 4, 0), blade("stubby", 1, 4, 2)]) == [[], []]
-}
-
-test "a holder that only touches a steep, finished wall isn't reported" {
-  work = bar(20, 6, [(0, 20), (2, 0), (4, 0), (6, 20)])
-  rack = [blade("slim", 1, 30, 0), tool("snug", box(2, 0, 4, 10), [(0, 20), (2, 0), (2, 20)])]
-  reaches = rack.map(each => each.reach(work))
-  expect path_over(work, reaches[1], reaches[0].surface) == reaches[1].path
 }

@@ -22,14 +22,14 @@ proof fn depths_are_exact(
 ) {
   spec first = reach.tool.positions(work).start
 
-  require metal.size == work.radii.size, step_warnings.is_lowest_over(work, reach, metal, raised)
+  require metal.size == work.radii.size, holders.is_raised_path(work, reach, metal, raised)
   require depths.size == raised.size, distance >= 0
   require every at, depth in depths { depth == raised[at] - reach.path[at] }
 
   claim every at, r in reach.path {
-    is_over(work, reach.tool, metal, first + at, r + distance) == (depths[at] <= distance)
+    misses_stock(work, reach.tool, metal, first + at, r + distance) == (depths[at] <= distance)
   } by {
-    step_warnings.over_higher(work, reach.tool, metal, first + at, raised[at], r + distance)
-    step_warnings.over_higher(work, reach.tool, metal, first + at, r + distance, raised[at] - 1)
+    holders.misses_higher(work, reach.tool, metal, first + at, raised[at], r + distance)
+    holders.misses_higher(work, reach.tool, metal, first + at, r + distance, raised[at] - 1)
   }
 }

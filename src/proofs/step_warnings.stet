@@ -17,49 +17,6 @@ pub proof fn stays_clear(
   }
 }
 
-// With the tool's origin at (z, r), its holder is outside what `metal` has above the part.
-pub spec fn is_over(work: Workpiece, tool: Tool, metal: [Int], z: Int, r: Int) -> Bool {
-  every column, finished in work.radii {
-    metal[column] <= finished or all_stay_above(tool.holder.sides, column - z, metal[column] - r)
-  }
-}
-
-pub spec fn is_lowest_over(work: Workpiece, reach: Reach, metal: [Int], path: [Int]) -> Bool {
-  first = reach.tool.positions(work).start
-  path.size == reach.path.size and every at in 0..path.size {
-    path[at] >= reach.path[at]
-      and is_over(work, reach.tool, metal, first + at, path[at])
-      and (path[at] == reach.path[at]
-        or not is_over(work, reach.tool, metal, first + at, path[at] - 1))
-  }
-}
-
-pub proof fn over_higher(work: Workpiece, tool: Tool, metal: [Int], z: Int, r: Int, higher: Int) {
-  require metal.size == work.radii.size
-  claim if is_over(work, tool, metal, z, r) and r <= higher {
-    is_over(work, tool, metal, z, higher)
-  }
-}
-
-proof fn over_is_clear(work: Workpiece, tool: Tool, metal: [Int], ground: Ground, z: Int, r: Int) {
-  require metal.size == work.radii.size, r >= -max_microns, ground.slopes.is_empty()
-  require every side in tool.holder.sides {
-    ground.start <= z + side.left.z and z + side.right.z <= ground.start + ground.levels.size
-  }
-
-  require every at, level in ground.levels {
-    column = ground.start + at
-    level
-      == if 0 <= column < metal.size and metal[column] > work.radii[column] {
-        metal[column]
-      } else {
-        air
-      }
-  }
-
-  claim is_over(work, tool, metal, z, r) == slide.clears(tool.holder.sides, ground, z, r)
-}
-
 // `left` is what the cutter leaves in this column from the raised path.
 proof fn cut_from_path(
   work: Workpiece,
@@ -73,7 +30,7 @@ proof fn cut_from_path(
 ) {
   require holds_part(work, reach.surface), before.size == work.radii.size, after.size == before.size
   require every each in 0..after.size { after[each] == min(before[each], reach.surface[each]) }
-  require is_lowest_over(work, reach, after, path)
+  require holders.is_raised_path(work, reach, after, path)
   require 0 <= column < work.radii.size, work.radii[column] <= level < work.stock.radius
   require left == work.radii[column] or spares(work, reach.tool, path, column, left)
   require left == work.stock.radius or not spares(work, reach.tool, path, column, left + 1)
@@ -91,7 +48,7 @@ proof fn cut_from_path(
     prove every at in 0..path.size {
       every r: Int { not cuts_freely(work, reach, before, at, r, column, level) }
     } by {
-      over_higher(work, reach.tool, after, first + at, r, path[at] - 1)
+      holders.misses_higher(work, reach.tool, after, first + at, r, path[at] - 1)
     }
   }
 }
