@@ -1,7 +1,7 @@
 part of plan
 
 // The surface is what the steps leave, and each is credited with the new metal that it removes.
-spec fn adds_up(work: Workpiece, reaches: [Reach], steps: [Step], surface: [Int]) -> Bool {
+pub spec fn adds_up(work: Workpiece, reaches: [Reach], steps: [Step], surface: [Int]) -> Bool {
   holds_part(work, surface)
     and (every reach in reaches { holds_part(work, reach.surface) })
     and (every step in steps { step.tool < reaches.size and step.removed > 0 })
@@ -28,15 +28,6 @@ spec fn has_stages(
     and (every at in 0..steps.size { is_needed(work, reaches, tolerance, steps, at) })
     and every reach in reaches {
       Int(reach.tool.stage()) >= count or is_matched(work, reaches, tolerance, steps, reach)
-    }
-}
-
-// The earlier steps are followed by some of the chosen tools, with none used twice.
-spec fn extends(earlier: [Step], chosen: [Size], steps: [Step]) -> Bool {
-  earlier.size <= steps.size
-    and (every at, step in earlier { steps[at] == step })
-    and every at in earlier.size..steps.size {
-      chosen.has(steps[at].tool) and every other in 0..at { steps[other].tool != steps[at].tool }
     }
 }
 
@@ -104,68 +95,6 @@ proof fn one_more_stage(
       needed.has(steps[other].tool) and (other == at or steps[other].tool != steps[at].tool)
     }
   }
-}
-
-spec fn is_clear_if_any_is(
-  work: Workpiece,
-  reaches: [Reach],
-  chosen: [Size],
-  tolerance: Int,
-  surface: [Int],
-  step: Step,
-) -> Bool {
-  step.holder_warnings.is_empty()
-      == step_warnings.is_clear(work, reaches[step.tool], surface, tolerance)
-    and (step.holder_warnings.is_empty() or every tool in chosen {
-      is_nowhere_above(surface, reaches[tool].surface)
-        or not step_warnings.is_clear(work, reaches[tool], surface, tolerance)
-    })
-}
-
-// At each step from `first` on with a warning, no chosen tool was clear that still has something to
-// take from `surface`.
-spec fn were_stuck(
-  work: Workpiece,
-  reaches: [Reach],
-  chosen: [Size],
-  tolerance: Int,
-  steps: [Step],
-  first: Int,
-  surface: [Int],
-) -> Bool {
-  every at, step in steps {
-    at < first or step.holder_warnings.is_empty() or every tool in chosen {
-      is_nowhere_above(surface, reaches[tool].surface)
-        or not is_clear_after(work, reaches, tolerance, steps[..at], tool)
-    }
-  }
-}
-
-proof fn one_more_step(
-  work: Workpiece,
-  reaches: [Reach],
-  chosen: [Size],
-  tolerance: Int,
-  steps: [Step],
-  first: Int,
-  surface: [Int],
-  step: Step,
-) {
-  require every reach in reaches { holds_part(work, reach.surface) }
-  require every tool in chosen { tool < reaches.size }
-  require every done in steps { done.tool < reaches.size }
-  require surface.size == work.radii.size
-  require every column, left in surface { left == radius_after(work, reaches, steps, column) }
-  require chosen.has(step.tool), not is_nowhere_above(surface, reaches[step.tool].surface)
-  require is_clear_if_any_is(work, reaches, chosen, tolerance, surface, step)
-  require warns_only_if_stuck(work, reaches, tolerance, steps)
-  require were_stuck(work, reaches, chosen, tolerance, steps, first, surface)
-  require 0 <= first <= steps.size
-  require every at in 0..first { rank(reaches, steps[at].tool) < rank(reaches, step.tool) }
-  claim warns_only_if_stuck(work, reaches, tolerance, steps + [step])
-  claim were_stuck(work, reaches, chosen, tolerance, steps + [step], first, surface)
-
-  prove surface == surface_after(work, reaches, steps)
 }
 
 pub proof fn radius_is_lowest(work: Workpiece, reaches: [Reach], steps: [Step], column: Int) {
