@@ -1,13 +1,8 @@
-// Chooses a short sequence of tools, one stage after another, and adds up what each removes.
-import ./geometry { Length, Span }
-import ./ordering { extends }
+// What a sequence of steps is, and the rules that it has to follow. planner.stet makes one.
+import ./geometry { Span }
 import ./parting
-import ./selection {
-  allowed_radius, are_enough, best_surface, is_essential, needed_tools, warned_first,
-}
 import ./step_warnings
-import ./surfaces { is_nowhere_above }
-import ./tools { Reach, Use, fits_path, holds_part }
+import ./tools { Reach, holds_part }
 import ./workpiece { Workpiece }
 
 part proofs/plan
@@ -172,98 +167,16 @@ spec fn falls_short(left: Int, finished: Int, reachable: Int, tolerance: Int) ->
   left > reachable + tolerance or reachable <= finished + tolerance < left
 }
 
-pub fn choose(work: Workpiece, reaches: [Reach], tolerance: Length) -> Plan {
-  proved require every reach in reaches {
-    holds_part(work, reach.surface) and fits_path(work, reach)
-  }
-
-  claim warns_only_if_stuck(work, reaches, tolerance, result.steps)
-  claim warns_if_parted(work, reaches, result.steps)
-  claim holds_part(work, result.surface)
-  claim every step in result.steps { step.tool < reaches.size and step.removed > 0 }
-  claim is_what_remains(work, reaches, result.steps, result.surface)
-  claim result.steps.sum(step => step.removed) + result.surface.sum()
-    == work.stock.radius * work.stock.length
-  claim every at in 0..result.steps.size {
-    removes_new(work, reaches, result.steps[..at], result.steps[at].tool)
-  }
-
-  claim every at, step in result.steps {
-    step.removed == new_area(work, reaches, result.steps[..at], step.tool)
-  }
-
-  claim keeps_stages(reaches, result.steps)
-  claim every at in 0..result.steps.size { is_needed(work, reaches, tolerance, result.steps, at) }
-  claim every reach in reaches { is_matched(work, reaches, tolerance, result.steps, reach) }
-
-  // No tool, used or not, would do better by more than the tolerance, or finish what the plan
-  // doesn't.
-  claim every reach in reaches {
-    every column, finished in work.radii {
-      result.surface[column] <= reach.surface[column] + tolerance
-        and if reach.surface[column] <= finished + tolerance {
-          result.surface[column] <= finished + tolerance
-        }
+// The surface is what the steps leave, and each is credited with the new metal that it removes.
+pub spec fn adds_up(work: Workpiece, reaches: [Reach], steps: [Step], surface: [Int]) -> Bool {
+  holds_part(work, surface)
+    and (every reach in reaches { holds_part(work, reach.surface) })
+    and (every step in steps { step.tool < reaches.size and step.removed > 0 })
+    and is_what_remains(work, reaches, steps, surface)
+    and steps.sum(step => step.removed) + surface.sum() == work.stock.radius * work.stock.length
+    and (every at in 0..steps.size { removes_new(work, reaches, steps[..at], steps[at].tool) })
+    and (every column, left in surface { left == radius_after(work, reaches, steps, column) })
+    and every at, step in steps {
+      step.removed == new_area(work, reaches, steps[..at], step.tool)
     }
-  }
-
-  var plan = Plan { steps: [], surface: work.stock.fresh_surface() }
-  for done, stage in Use.all {
-    // Between stages, the plan is a whole one for the tools of the stages so far.
-    invariant adds_up(work, reaches, plan.steps, plan.surface)
-    invariant has_stages(work, reaches, tolerance, plan.steps, done)
-    invariant warns_if_parted(work, reaches, plan.steps)
-
-    plan = add_stage(work, reaches, tolerance, plan, stage)
-  }
-
-  plan
 }
-
-// Chooses and orders one stage's tools, for the metal that the earlier stages have left.
-fn add_stage(
-  work: Workpiece,
-  reaches: [Reach],
-  tolerance: Length,
-  take earlier: Plan,
-  stage: Use,
-) -> Plan {
-  proved require every reach in reaches {
-    holds_part(work, reach.surface) and fits_path(work, reach)
-  }
-
-  proved require adds_up(work, reaches, earlier.steps, earlier.surface)
-  proved require has_stages(work, reaches, tolerance, earlier.steps, Int(stage))
-  proved require warns_if_parted(work, reaches, earlier.steps)
-  claim adds_up(work, reaches, result.steps, result.surface)
-  claim warns_if_parted(work, reaches, result.steps)
-  claim has_stages(work, reaches, tolerance, result.steps, Int(stage) + 1)
-
-  rack = List
-    .filled_by(reaches.size, tool => Size(tool))
-    .filter(tool => reaches[tool].tool.stage() == stage)
-  if rack.is_empty() { return earlier }
-
-  best = best_surface(work, reaches, rack)
-  goals = List.filled_by(best.size, at => allowed_radius(work.radii[at], best[at], tolerance))
-
-  // Those that remove the least are dropped first, and of two that remove the same, the later one.
-  removed_by = reaches.map(reach => surfaces.area_above(earlier.surface, reach.surface))
-  order = rack.sorted_by(tool => (removed_by[tool], -tool))
-  needed = needed_tools(reaches, rack, order, earlier.surface, goals)
-  spec before = earlier
-  plan = ordering.add_steps(work, reaches, needed, tolerance, earlier)
-  proof one_more_stage(work, reaches, tolerance, before, Int(stage), best, goals, needed, plan)
-  if plan.warned_steps() == earlier.warned_steps() or needed == rack { return plan }
-
-  // Other tools may do the same job with fewer holder warnings.
-  second_order = warned_first(work, reaches, order, earlier.surface, tolerance)
-  others = needed_tools(reaches, rack, second_order, earlier.surface, goals)
-  if others == needed { return plan }
-
-  second = ordering.add_steps(work, reaches, others, tolerance, earlier)
-  proof one_more_stage(work, reaches, tolerance, before, Int(stage), best, goals, others, second)
-  if second.warned_steps() < plan.warned_steps() { second } else { plan }
-}
-
-fn Plan.warned_steps(self) -> Int { @steps.count(step => not step.holder_warnings.is_empty()) }

@@ -5,6 +5,7 @@ import ./geometry { Length }
 import ./leftovers { Leftover }
 import ./parting
 import ./plan { Plan, Step }
+import ./planner
 import ./stretches
 import ./surfaces
 import ./tools { Reach, Tool, holds_allowance, holds_part }
@@ -91,7 +92,7 @@ pub fn Survey.new(take work: Workpiece, rack: [Tool], tolerance: Length) -> Surv
   claim every at, tool in rack { result.reaches[at] == tool.reach(result.work) }
 
   reaches = parallel.map(rack, tool => tool.reach(work))
-  chosen = plan.choose(work, reaches, tolerance)
+  chosen = planner.choose(work, reaches, tolerance)
   found = leftovers.find(work, chosen.surface, tolerance)
   Survey { work, tolerance, reaches, plan: chosen, leftovers: found }
 }

@@ -19,9 +19,9 @@ fn two_grooves() -> Workpiece {
 
 test "the tool that removes the most goes first, and a needless one is left out" {
   rack = [blade("fine", 1, 2, 3), blade("too wide", 5, 9, 0), blade("long", 3, 9, 0)]
-  plan = plan_for(two_grooves(), rack, 0)
-  expect plan.steps == [Step { tool: 2, removed: 41 }, Step { tool: 0, removed: 2 }]
-  expect plan.surface == two_grooves().radii
+  chosen = plan_for(two_grooves(), rack, 0)
+  expect chosen.steps == [Step { tool: 2, removed: 41 }, Step { tool: 0, removed: 2 }]
+  expect chosen.surface == two_grooves().radii
 }
 
 test "a tool isn't fetched for metal that's within the tolerance" {
@@ -100,22 +100,22 @@ test "a plan does the job, needs each tool in its stage, and adds up" (
 ) {
   (work, tolerance) = (any_work.build(), slack / 3)
   reaches = rack.map(tool => tool.build("any").reach(work))
-  plan = choose(work, reaches, tolerance)
+  chosen = choose(work, reaches, tolerance)
   all = reaches.map(reach => reach.surface)
-  used = plan.steps.map(step => all[step.tool])
+  used = chosen.steps.map(step => all[step.tool])
   area_after = List.filled_by(used.size + 1, count => {
     List.filled_by(work.radii.size, column => left_by(work, used[..count], column)).sum()
   })
 
   expect does_the_job(work, all, used, tolerance)
-  expect plan.surface == List.filled_by(work.radii.size, column => left_by(work, used, column))
-  for at, step in plan.steps {
+  expect chosen.surface == List.filled_by(work.radii.size, column => left_by(work, used, column))
+  for at, step in chosen.steps {
     expect 0 < step.removed == area_after[at] - area_after[at + 1]
 
     // The later stages' tools aren't in the rack yet.
     stage = Int(reaches[step.tool].tool.stage())
     so_far = reaches.filter(reach => Int(reach.tool.stage()) <= stage).map(reach => reach.surface)
-    end = plan.steps.count(other => Int(reaches[other.tool].tool.stage()) <= stage)
+    end = chosen.steps.count(other => Int(reaches[other.tool].tool.stage()) <= stage)
     expect does_the_job(work, so_far, used[..end], tolerance)
     expect not does_the_job(work, so_far, used[..at] + used[at + 1..end], tolerance)
   }
