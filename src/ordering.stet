@@ -58,8 +58,7 @@ pub fn add_steps(
     invariant warns_if_parted(work, reaches, steps)
     invariant were_stuck(work, reaches, chosen, tolerance, steps, first.size, surface)
 
-    var step = next_step(work, reaches, chosen, parters, surface, tolerance) else break
-    step.parted_at = parting.break_before_cut(work, surface, reaches[step.tool].surface)
+    step = next_step(work, reaches, chosen, parters, surface, tolerance) else break
     proof one_more_step(work, reaches, chosen, tolerance, steps, first.size, surface, step)
     prove surface == surface_after(work, reaches, steps)
     prove step.removed == new_area(work, reaches, steps, step.tool)
@@ -70,9 +69,8 @@ pub fn add_steps(
   Plan { steps, surface }
 }
 
-// Of the tools that would get no holder warning, or else of them all, takes the one that removes
-// the most, but the `parters`, which part the bar, come after the rest. A tie goes to the first in
-// the rack. Returns none if no tool would remove anything new.
+// Takes the first in order of preference that would get no holder warning, or the very first if
+// they all would. Returns none if no tool would remove anything new.
 fn next_step(
   work: Workpiece,
   reaches: [Reach],
@@ -97,22 +95,56 @@ fn next_step(
       and chosen.has(step.tool)
       and step.removed > 0
       and step.removed == surfaces.area_between(surface, reaches[step.tool].surface)
+      and parting.is_lowest_break(work, surface, reaches[step.tool].surface, step.parted_at)
   }
 
   claim if result is none {
     every tool in chosen { is_nowhere_above(surface, reaches[tool].surface) }
   }
 
-  var options = chosen
-    .map(tool => Step { tool, removed: surfaces.area_above(surface, reaches[tool].surface) })
-    .filter(step => step.removed > 0)
-    .sorted_by(step => (parters.has(step.tool), -step.removed, step.tool))
+  options = by_preference(reaches, chosen, parters, surface)
+  var next = try options.first()
+  var holder_warnings = step_warnings.find(work, reaches[next.tool], surface, tolerance)
 
-  // Finding holder warnings is slow, so it stops at the first tool that has none.
-  for edit step in options {
-    step.holder_warnings = step_warnings.find(work, reaches[step.tool], surface, tolerance)
-    if step.holder_warnings.is_empty() { return step }
+  // Finding holder warnings is slow, so this stops at the first tool that has none.
+  if not holder_warnings.is_empty() {
+    clear = options[1..].first_where(other => {
+      step_warnings.find(work, reaches[other.tool], surface, tolerance).is_empty()
+    })
+
+    if clear is some(other) { (next, holder_warnings) = (other, []) }
   }
 
-  options.first()
+  parted_at = parting.break_before_cut(work, surface, reaches[next.tool].surface)
+  Step { tool: next.tool, removed: next.removed, holder_warnings, parted_at }
+}
+
+data Candidate { tool: Size, removed: Int }
+
+// The tools that would remove something, beginning with the one that removes most. The `parters`,
+// which part the bar, come after the rest, and a tie goes to the first in the rack.
+fn by_preference(
+  reaches: [Reach],
+  chosen: [Size],
+  parters: [Size],
+  surface: [Int],
+) -> List<Candidate> {
+  proved require every tool in chosen {
+    tool < reaches.size and reaches[tool].surface.size == surface.size
+  }
+
+  claim every each in result {
+    chosen.has(each.tool)
+      and each.removed > 0
+      and each.removed == surfaces.area_between(surface, reaches[each.tool].surface)
+  }
+
+  claim every tool in chosen {
+    is_nowhere_above(surface, reaches[tool].surface) or any each in result { each.tool == tool }
+  }
+
+  chosen
+    .map(tool => Candidate { tool, removed: surfaces.area_above(surface, reaches[tool].surface) })
+    .filter(each => each.removed > 0)
+    .sorted_by(each => (parters.has(each.tool), -each.removed, each.tool))
 }
