@@ -6,9 +6,7 @@ import ./plan {
   Plan, Step, adds_up, is_matched, is_needed, is_what_remains, keeps_stages, new_area, rank,
   removes_new, warns_if_parted, warns_only_if_stuck,
 }
-import ./selection {
-  allowed_radius, are_enough, best_surface, is_essential, needed_tools, warned_first,
-}
+import ./selection { Selector }
 import ./surfaces { is_nowhere_above }
 import ./tools { Reach, Use, fits_path, holds_part }
 import ./workpiece { Workpiece }
@@ -82,31 +80,37 @@ fn add_stage(
   claim warns_if_parted(work, reaches, result.steps)
   claim has_stages(work, reaches, tolerance, result.steps, Int(stage) + 1)
 
-  rack = List
-    .filled_by(reaches.size, tool => Size(tool))
-    .filter(tool => reaches[tool].tool.stage() == stage)
-  if rack.is_empty() { return earlier }
+  if not reaches.any(reach => reach.tool.stage() == stage) { return earlier }
 
-  best = best_surface(work, reaches, rack)
-  goals = List.filled_by(best.size, at => allowed_radius(work.radii[at], best[at], tolerance))
+  selector = Selector(work, reaches, tolerance, earlier.surface, stage)
+  chosen = selector.first_choice()
+  first = with_choice(selector, chosen, earlier)
 
-  // Those that remove the least are dropped first, and of two that remove the same, the later one.
-  removed_by = reaches.map(reach => surfaces.area_above(earlier.surface, reach.surface))
-  order = rack.sorted_by(tool => (removed_by[tool], -tool))
-  needed = needed_tools(reaches, rack, order, earlier.surface, goals)
-  spec before = earlier
-  planned = ordering.add_steps(work, reaches, needed, tolerance, earlier)
-  proof one_more_stage(work, reaches, tolerance, before, Int(stage), best, goals, needed, planned)
-  if warned_steps(planned.steps) == warned_steps(earlier.steps) or needed == rack { return planned }
+  // A second choice is only there to avoid holder warnings, and has to get fewer to be used.
+  if warned_steps(first.steps) > warned_steps(earlier.steps)
+      and selector.second_choice(chosen) is some(others) {
+    second = with_choice(selector, others, earlier)
+    if warned_steps(second.steps) < warned_steps(first.steps) { return second }
+  }
 
-  // Other tools may do the same job with fewer holder warnings.
-  second_order = warned_first(work, reaches, order, earlier.surface, tolerance)
-  others = needed_tools(reaches, rack, second_order, earlier.surface, goals)
-  if others == needed { return planned }
+  first
+}
 
-  second = ordering.add_steps(work, reaches, others, tolerance, earlier)
-  proof one_more_stage(work, reaches, tolerance, before, Int(stage), best, goals, others, second)
-  if warned_steps(second.steps) < warned_steps(planned.steps) { second } else { planned }
+// The earlier stages' plan, followed by a step for each of the chosen tools.
+fn with_choice(selector: Selector, chosen: [Size], earlier: Plan) -> Plan {
+  spec work = selector.work
+  spec reaches = selector.reaches
+  proved require selection.is_choice(selector, chosen), selector.before == earlier.surface
+  proved require adds_up(work, reaches, earlier.steps, earlier.surface)
+  proved require has_stages(work, reaches, selector.tolerance, earlier.steps, Int(selector.stage))
+  proved require warns_if_parted(work, reaches, earlier.steps)
+  claim adds_up(work, reaches, result.steps, result.surface)
+  claim warns_if_parted(work, reaches, result.steps)
+  claim has_stages(work, reaches, selector.tolerance, result.steps, Int(selector.stage) + 1)
+
+  longer = ordering.add_steps(selector.work, selector.reaches, chosen, selector.tolerance, earlier)
+  proof one_more_stage(selector, earlier, chosen, longer)
+  longer
 }
 
 fn warned_steps(steps: [Step]) -> Int { steps.count(step => not step.holder_warnings.is_empty()) }

@@ -17,46 +17,19 @@ spec fn has_stages(
     }
 }
 
-proof fn one_more_stage(
-  work: Workpiece,
-  reaches: [Reach],
-  tolerance: Int,
-  earlier: Plan,
-  stage: Int,
-  best: [Int],
-  goals: [Int],
-  needed: [Size],
-  planned: Plan,
-) {
-  require tolerance >= 0, best.size == work.radii.size, goals.size == best.size
+proof fn one_more_stage(selector: Selector, earlier: Plan, chosen: [Size], planned: Plan) {
+  spec work = selector.work
+  spec reaches = selector.reaches
+  spec tolerance = selector.tolerance
+  spec stage = Int(selector.stage)
+
+  require selection.is_choice(selector, chosen), selector.before == earlier.surface
   require adds_up(work, reaches, earlier.steps, earlier.surface)
   require adds_up(work, reaches, planned.steps, planned.surface)
   require has_stages(work, reaches, tolerance, earlier.steps, stage)
   require warns_only_if_stuck(work, reaches, tolerance, planned.steps)
-  require extends(earlier.steps, needed, planned.steps)
-  require every tool in needed {
-    tool < reaches.size
-      and rank(reaches, tool) == stage
-      and is_essential(reaches, needed, earlier.surface, goals, tool)
-      and is_nowhere_above(planned.surface, reaches[tool].surface)
-  }
-
-  require are_enough(reaches, needed, earlier.surface, goals)
-  require every reach in reaches {
-    Int(reach.tool.stage()) != stage or is_nowhere_above(best, reach.surface)
-  }
-
-  require every column, finished in work.radii {
-    goals[column]
-        == if best[column] <= finished + tolerance {
-          finished + tolerance
-        } else {
-          best[column] + tolerance
-        }
-      and (best[column] == work.stock.radius or any reach in reaches {
-        Int(reach.tool.stage()) == stage and best[column] == reach.surface[column]
-      })
-  }
+  require extends(earlier.steps, chosen, planned.steps)
+  require every tool in chosen { is_nowhere_above(planned.surface, reaches[tool].surface) }
 
   claim has_stages(work, reaches, tolerance, planned.steps, stage + 1)
 
@@ -76,9 +49,9 @@ proof fn one_more_stage(
   prove every at in earlier.steps.size..steps.size {
     is_needed(work, reaches, tolerance, steps, at)
   } by {
-    prove is_essential(reaches, needed, earlier.surface, goals, steps[at].tool)
+    prove selection.is_essential(reaches, chosen, earlier.surface, selector.goals, steps[at].tool)
     prove every other in earlier.steps.size..steps.size {
-      needed.has(steps[other].tool) and (other == at or steps[other].tool != steps[at].tool)
+      chosen.has(steps[other].tool) and (other == at or steps[other].tool != steps[at].tool)
     }
   }
 }
