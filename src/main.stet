@@ -5,12 +5,13 @@ import cli
 import io
 import system
 import ./drawing
-import ./input
+import ./input { Job }
 import ./path_csv
 import ./path_warnings
 import ./report
 import ./stations { Spacing }
 import ./survey { Survey }
+import ./tools { Tool }
 
 // Finds what each lathe tool can remove from a turned part, and which grooves none can reach.
 data Options {
@@ -59,28 +60,31 @@ fn refuse_input(output: cli.File, options: Options) {
   }
 }
 
-fn run(options: Options) {
-  job = load(options.part, source => input.read_job(source))
-  rack = load(options.tools, source => input.read_tools(source))
-  if options.path is some(name) {
-    index = rack.find_where(each => each.name == name)
-      else fail Failure.bad_input("{options.tools.text()}: has no tool named {name}")
-    spacing = options.spacing else 1
-    path = stations.held_path(job.work, rack[index], spacing)
+fn print_path(job: Job, rack: [Tool], name: Str, options: Options) {
+  index = rack.find_where(each => each.name == name)
+    else fail Failure.bad_input("{options.tools.text()}: has no tool named {name}")
+  checked = path_warnings.checked_path(job, rack, index, options.spacing else 1)
 
-    // The warnings go first, since a reader that stops early ends the program.
-    for warning in path_warnings.find(job.work, rack, job.tolerance, index, spacing, path) {
-      io.print_error("lathe: warning: {warning.message()}")
-    }
+  // The warnings go first, since a reader that stops early ends the program.
+  for warning in checked.warnings { io.print_error("lathe: warning: {warning.message()}") }
+  print(path_csv.text(checked.first_z, checked.path))
+}
 
-    return print(path_csv.text(rack[index].positions(job.work).start, path))
-  }
-
+fn print_report(take job: Job, rack: [Tool], options: Options) {
   if options.svg is some(file) { refuse_input(file, options) }
 
   survey = Survey(job.work, rack, job.tolerance)
   if options.svg is some(file) { save(file, drawing.svg(survey)) }
   print(report.text(survey))
+}
+
+fn run(options: Options) {
+  job = load(options.part, source => input.read_job(source))
+  rack = load(options.tools, source => input.read_tools(source))
+  match options.path {
+    some(name) => print_path(job, rack, name, options)
+    none => print_report(job, rack, options)
+  }
 }
 
 fn report_error(exit_code: u8, message: Str) -> u8 {

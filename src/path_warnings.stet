@@ -4,6 +4,8 @@
 import parallel
 import ./geometry { Length, Span }
 import ./holders { misses_stock }
+import ./input { Job }
+import ./plan { Step }
 import ./stations { Spacing }
 import ./stretches
 import ./surfaces
@@ -55,62 +57,73 @@ spec fn is_measured(
     }
 }
 
-// `path` is what the tool at `index` in the rack follows at this spacing.
-pub fn find(
-  work: Workpiece,
-  rack: [Tool],
-  tolerance: Length,
-  index: Size,
-  spacing: Spacing,
-  path: [Int],
-) -> List<PathWarning> {
-  proved require index < rack.size, path == stations.held_path(work, rack[index], spacing)
+// A tool's r at each z from `first_z` on, and the warnings that go with it.
+pub data CheckedPath { first_z: Int, path: List<Int>, warnings: List<PathWarning> }
 
-  spec own = rack[index].surface_after(work, path)
-  claim if Survey(work, rack, tolerance) returns survey {
-    if metal_left(survey, index, spacing, own) returns left {
-      are_listed(work, rack[index], path, left, tolerance, result)
+// Works out the path that the tool at `index` in the rack follows at this spacing, and checks it.
+pub fn checked_path(job: Job, rack: [Tool], index: Size, spacing: Spacing) -> CheckedPath {
+  proved require index < rack.size
+
+  spec own = stations.held_reach(job.work, rack[index], spacing)
+  claim result.first_z == rack[index].positions(job.work).start and result.path == own.path
+  claim if Survey(job.work, rack, job.tolerance) returns survey {
+    if metal_left(survey, index, spacing, own.surface) returns left {
+      are_listed(job.work, rack[index], result.path, left, job.tolerance, result.warnings)
     }
   }
 
-  reach = Reach { tool: rack[index], path, surface: rack[index].surface_after(work, path) }
+  (work, tolerance) = (job.work, job.tolerance)
+  reach = stations.held_reach(work, rack[index], spacing)
 
   // Earlier steps only take metal away, so a path that's clear by itself needs no survey.
-  if with_metal(work, reach, reach.surface, tolerance).is_empty() {
+  var warnings = runs_in_stock(work, reach, reach.surface, tolerance)
+  if warnings.is_empty() {
     proof stays_clear(work, reach, tolerance)
-    return []
+  } else {
+    metal = metal_left(Survey(work, rack, tolerance), index, spacing, reach.surface)
+    warnings = runs_in_stock(work, reach, metal, tolerance)
   }
 
-  metal = metal_left(Survey(work, rack, tolerance), index, spacing, reach.surface)
-  with_metal(work, reach, metal, tolerance)
+  CheckedPath { first_z: rack[index].positions(work).start, path: take reach.path, warnings }
 }
 
-// What's left once the steps before this tool's, and then the tool, have each run their own rows.
-// It leaves `own` of fresh stock, which is where it starts from if it has no step.
+// The step at `at` comes before the tool's own. None does if the tool has no step.
+spec fn comes_before(steps: [Step], at: Int, tool: Int) -> Bool {
+  (any step in steps { step.tool == tool })
+    and every other, step in steps { other > at or step.tool != tool }
+}
+
+// The metal that can be in the holder's way. That's what is left once each earlier step, and then
+// the tool itself, has run its rows. `own` is what the tool's rows leave of fresh stock.
 fn metal_left(survey: Survey, index: Size, spacing: Spacing, own: [Int]) -> List<Int> {
   proved require holds_part(survey.work, own)
 
-  spec count = survey.plan.steps.find_where(step => step.tool == index) else 0
+  spec steps = survey.plan.steps
   claim holds_part(survey.work, result)
   claim every column, left in result {
-    left <= own[column] and every step in survey.plan.steps[..count] {
-      left <= stations.held_surface(survey.work, survey.reaches[step.tool], spacing)[column]
+    left <= own[column] and every at, step in steps {
+      if comes_before(steps, at, index) {
+        left <= stations.held_surface(survey.work, survey.reaches[step.tool], spacing)[column]
+      }
     }
   }
 
   claim every column, left in result {
-    left == own[column] or any step in survey.plan.steps[..count] {
-      left == stations.held_surface(survey.work, survey.reaches[step.tool], spacing)[column]
+    left == own[column] or any at, step in steps {
+      comes_before(steps, at, index)
+        and left == stations.held_surface(survey.work, survey.reaches[step.tool], spacing)[column]
     }
   }
 
-  (work, steps) = (survey.work, survey.plan.steps)
-  earlier = steps[..steps.find_where(step => step.tool == index) else 0]
-  left_by_each =
-    parallel.map(earlier, step => stations.held_surface(work, survey.reaches[step.tool], spacing))
+  // A tool with no step starts from fresh stock.
+  place = survey.plan.steps.find_where(step => step.tool == index) else return own
+  left_by_each = parallel.map(survey.plan.steps[..place], step => {
+    stations.held_surface(survey.work, survey.reaches[step.tool], spacing)
+  })
+
   var metal = copy own
   for done, surface in left_by_each {
-    invariant holds_part(work, metal)
+    invariant holds_part(survey.work, metal)
     invariant every column, left in metal {
       left <= own[column]
         and (every at in 0..done { left <= left_by_each[at][column] })
@@ -123,7 +136,13 @@ fn metal_left(survey: Survey, index: Size, spacing: Spacing, own: [Int]) -> List
   metal
 }
 
-fn with_metal(work: Workpiece, reach: Reach, metal: [Int], tolerance: Length) -> List<PathWarning> {
+// The runs of positions on the reach's path where its holder is in `metal`, beyond the tolerance.
+fn runs_in_stock(
+  work: Workpiece,
+  reach: Reach,
+  metal: [Int],
+  tolerance: Length,
+) -> List<PathWarning> {
   proved require holds_part(work, metal), fits_path(work, reach)
   claim are_listed(work, reach.tool, reach.path, metal, tolerance, result)
 

@@ -1,7 +1,7 @@
 // Coarsens a tool's path, so that it moves in or out only at stations: the first position, the
 // last, and each z between them that's a multiple of the spacing.
 import ./geometry { max_microns }
-import ./tools { Reach, Tool, holds_part, is_safe }
+import ./tools { Reach, Tool, fits_path, holds_part, is_safe }
 import ./workpiece { Workpiece }
 
 pub type Spacing = Int where 1 <= it <= max_microns
@@ -16,51 +16,59 @@ spec fn share_station(a: Int, b: Int, first_z: Int, count: Int, spacing: Int) ->
   every at in min(a, b) + 1..=max(a, b) { not is_station(at, first_z, count, spacing) }
 }
 
-// The r that the tool holds at each of its positions along the bar.
-pub fn held_path(work: Workpiece, tool: Tool, spacing: Spacing) -> List<Int> {
+// The r that the tool holds at each of its positions along the bar, and what that leaves of fresh
+// stock.
+pub fn held_reach(work: Workpiece, tool: Tool, spacing: Spacing) -> Reach {
   spec first_z = tool.positions(work).start
   spec deepest = tool.deepest_path(work)
-  claim result.size == deepest.size
-  claim if spacing == 1 { result == deepest }
+  claim result.tool == tool and result.surface == tool.surface_after(work, result.path)
+  claim holds_part(work, result.surface) and fits_path(work, result)
+  claim result.path.size == deepest.size
+  claim if spacing == 1 { result.path == deepest }
 
   // It's never below its deepest safe position, so safety.never_enters covers it.
-  claim every at, r in result { r >= deepest[at] and is_safe(work, tool, first_z + at, r) }
+  claim every at, r in result.path { r >= deepest[at] and is_safe(work, tool, first_z + at, r) }
 
   // It moves only at stations, and is no higher than some position under that station needs.
-  claim every at in 1..result.size {
-    result[at] == result[at - 1] or is_station(at, first_z, result.size, spacing)
+  claim every at in 1..deepest.size {
+    result.path[at] == result.path[at - 1] or is_station(at, first_z, deepest.size, spacing)
   }
 
-  claim every at, r in result {
-    any peak in 0..result.size {
-      deepest[peak] == r and share_station(at, peak, first_z, result.size, spacing)
+  claim every at, r in result.path {
+    any peak in 0..deepest.size {
+      deepest[peak] == r and share_station(at, peak, first_z, deepest.size, spacing)
     }
   }
 
-  var path = tool.deepest_path(work)
-  level(edit path, tool.positions(work).start, spacing)
-  prove every at, r in path { is_safe(work, tool, first_z + at, r) } by {
+  held = hold(work, tool, tool.deepest_path(work), spacing)
+  prove every at, r in held.path { is_safe(work, tool, first_z + at, r) } by {
     tools.safe_higher(work, tool, first_z + at, deepest[at], r)
   }
 
-  path
+  held
 }
 
-// What a tool's held path leaves of fresh stock, given what its deepest one does.
-pub fn held_surface(work: Workpiece, reach: Reach, spacing: Spacing) -> List<Int> {
-  proved require holds_part(work, reach.surface)
+// The surface of `held_reach`, for a tool whose `full` reach has been worked out already.
+pub fn held_surface(work: Workpiece, full: Reach, spacing: Spacing) -> List<Int> {
+  proved require holds_part(work, full.surface)
   claim holds_part(work, result)
-  claim if reach.tool.reach(work) returns full {
-    if held_path(work, reach.tool, spacing) returns held {
-      reach != full or result == reach.tool.surface_after(work, held)
+  claim if full.tool.reach(work) returns actual {
+    if held_reach(work, full.tool, spacing) returns held {
+      full != actual or result == held.surface
     }
   }
 
-  if spacing == 1 { return reach.surface }
+  // The path is then the full one, and working out its surface again would be slow.
+  if spacing == 1 { return full.surface }
 
-  var path = copy reach.path
-  level(edit path, reach.tool.positions(work).start, spacing)
-  reach.tool.surface_after(work, path)
+  hold(work, full.tool, full.path, spacing).surface
+}
+
+// Levels a tool's full path, and works out what that cuts.
+fn hold(work: Workpiece, tool: Tool, take path: List<Int>, spacing: Spacing) -> Reach {
+  level(edit path, tool.positions(work).start, spacing)
+  surface = tool.surface_after(work, path)
+  Reach { tool, path, surface }
 }
 
 // `path` has an r for each z from `first_z` on. The tool holds one r from each station until the
@@ -70,6 +78,7 @@ fn level(edit path: [Int], first_z: Int, spacing: Spacing) {
   claim if spacing == 1 { path == old path }
   claim every at in 0..path.size { is_leveled(path, old path, at, first_z, spacing) }
 
+  // Every position is then a station, so the loop would take time and change nothing.
   if spacing == 1 { return }
 
   // The last position is a stretch by itself.

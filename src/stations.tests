@@ -51,7 +51,7 @@ test "rows are in order, at stations, and never too deep while they hold" (
   (work, tool, spacing) = (any_work.build(), any_tool.build("any"), 1 + extra)
   (first, last) = (tool.positions(work).start, tool.positions(work).end - 1)
   deepest = tool.deepest_path(work)
-  rows = parse_rows(path_csv.text(first, held_path(work, tool, spacing)))
+  rows = parse_rows(path_csv.text(first, held_reach(work, tool, spacing).path))
   expect rows[0].0 == first and rows.last() == (last, deepest[last - first])
   for at, (z, r) in rows[..rows.size - 1] {
     next_z = rows[at + 1].0
