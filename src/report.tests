@@ -41,8 +41,8 @@ fn blocks(survey: Survey) -> List<List<Text>> {
     .map(part => part.lines().map(line => line.words().list().join(" ")))
 }
 
-fn has_uses(survey: Survey) -> Bool { not survey.reaches.all(reach => reach.tool.use is none) }
-fn lists_cuts(survey: Survey) -> Bool { has_uses(survey) and not survey.plan.steps.is_empty() }
+fn any_has_use(survey: Survey) -> Bool { not survey.reaches.all(reach => reach.tool.use is none) }
+fn lists_cuts(survey: Survey) -> Bool { any_has_use(survey) and not survey.plan.steps.is_empty() }
 
 // One of the blocks that every report has.
 fn block(survey: Survey, index: Size) -> List<Text> {
@@ -83,7 +83,7 @@ fn expect_sequence(survey: Survey) {
   var rows = List<Text>()
   for at, step in survey.plan.steps {
     use = survey.reaches[step.tool].tool.use else :finishing
-    named = if has_uses(survey) { "tool{step.tool} {use.name}" } else { "tool{step.tool}" }
+    named = if any_has_use(survey) { "tool{step.tool} {use.name}" } else { "tool{step.tool}" }
     rows.push("{at + 1} {named} {area(step.removed)}")
   }
 
@@ -113,8 +113,8 @@ test "just the steps that cut a fallen piece are warned of it" (job: AnyRivals) 
 test "each cut has a row, if there are steps and some tool has a use" (job: AnyJob) {
   survey = job.survey()
   var rows: List<Text> = ["Where each step cuts", "step from z mm to z mm down to r mm removes mm²"]
-  for at, cuts in survey.cuts() {
-    for cut in cuts {
+  for at, listed in survey.cuts() {
+    for cut in listed {
       place = "{length(cut.span.start)} {length(cut.span.end)}"
       rows.push("{at + 1} {place} {length(cut.lowest)} {area(cut.area)}")
     }
