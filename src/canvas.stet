@@ -43,7 +43,13 @@ pub fn View.surface(self, radii: [Int], color: Str) -> Html {
 
 // Fills the whole of each pixel that holds any metal between these two surfaces, in the columns
 // where that's thicker than the tolerance. To scale, it might be too thin to see.
-pub fn View.excess(self, upper: [Int], lower: [Int], tolerance: Int, color: Str) -> List<Html> {
+pub fn View.pixels_between(
+  self,
+  upper: [Int],
+  lower: [Int],
+  tolerance: Int,
+  color: Str,
+) -> List<Html> {
   require upper.size == lower.size
 
   var patches = List<Patch>()
@@ -72,7 +78,7 @@ pub fn View.excess(self, upper: [Int], lower: [Int], tolerance: Int, color: Str)
 }
 
 // Fills the one pixel that's just above (z, r).
-pub fn View.dot(self, z: Int, r: Int, color: Str) -> Html {
+pub fn View.pixel_at(self, z: Int, r: Int, color: Str) -> Html {
   (left, top) = (((z - @columns.start) * @width).floor_div(@columns.size()), @row_over(r))
   Patch { left, right: left + 1, top, bottom: top + 1 }.filled(color)
 }
@@ -119,7 +125,7 @@ test "metal beyond the tolerance fills just the pixels that it's in" {
   var upper = List.filled(60, 21)
   for column in [11, 12, 30] { upper[column] = 22 }
   upper[31] = 37
-  expect view.excess(upper, List.filled(60, 20), 1, "red").map(patch => patch.text())
+  expect view.pixels_between(upper, List.filled(60, 20), 1, "red").map(patch => patch.text())
     == ["<path d='M1 7V6H3V7' fill='red'/>\n", "<path d='M5 7V3H6V7' fill='red'/>\n"]
 }
 

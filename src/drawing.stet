@@ -51,15 +51,7 @@ fn Page.add_overview(edit self, survey: Survey) {
     surfaces.cut(edit surface, survey.reaches[step.tool].surface)
   }
 
-  shapes.append(metal(view, survey, survey.plan.surface))
-  for index, leftover in survey.leftovers { shapes.push(ring(view, survey, leftover, index)) }
-
-  // One place's letter may cover another place.
-  for leftover in survey.leftovers {
-    (z, r) = middle_of(survey, leftover)
-    shapes.push(view.dot(z, r, uncut_color))
-  }
-
+  shapes.append(lettered_metal(view, survey))
   @shapes.push(view.frame(margin, @bottom, shapes))
   @bottom += view.height + 18
   @add_text(
@@ -83,22 +75,6 @@ fn step_color(step: Size) -> Text {
   lightness = 0.52 + 0.1 * F64(step % 3)
   hue = F64(80 + step * 149 % 240).to_radians()
   "{colors.oklab(lightness, 0.11 * hue.cos(), 0.11 * hue.sin())}"
-}
-
-fn middle_of(survey: Survey, leftover: Leftover) -> (Int, Int) {
-  z = (leftover.span.start + leftover.span.end) / 2
-  (z, (survey.work.radii[z] + survey.plan.surface[z]) / 2)
-}
-
-fn ring(view: View, survey: Survey, leftover: Leftover, index: Size) -> Html {
-  (z, r) = middle_of(survey, leftover)
-  (x, y) = (view.x(z), view.y(r))
-  baseline = if y < 32.0 { y + 29.0 } else { y - 19.0 }
-  """
-    <circle cx="{px(x)}" cy="{px(y)}" r="15" fill="none" stroke="{uncut_color}"/>
-    <text x="{px(x)}" y="{px(baseline)}" text-anchor="middle" font-weight="bold">{letters(index)}</text>
-
-    """
 }
 
 fn Page.add_close_ups(edit self, survey: Survey) {
@@ -151,11 +127,46 @@ fn chuck(view: View, work: Workpiece) -> List<Html> {
   ]
 }
 
-// The part covers any uncut metal that's thinner than a pixel, so what matters is painted again.
+// Uncut metal is painted in three passes, since each can leave some of it hidden.
+// 1. `surface` draws all of it to scale, and then the finished part over that.
+// 2. Metal that's thinner than a pixel is then too faint, or lost under the part. So
+//    `pixels_between` fills each whole pixel that holds any beyond the tolerance.
+// 3. In the overview, one place's letter may cover another place. So after the letters, `pixel_at`
+//    paints the middle of each place again.
+//
+// This makes the first two passes, which every view has.
 fn metal(view: View, survey: Survey, surface: [Int]) -> List<Html> {
   part = survey.work.radii
   [view.surface(surface, uncut_color), view.surface(part, part_color)]
-    + view.excess(surface, part, survey.tolerance, uncut_color)
+    + view.pixels_between(surface, part, survey.tolerance, uncut_color)
+}
+
+// The overview's metal, with a ring and a letter at each place, and then the third pass.
+fn lettered_metal(view: View, survey: Survey) -> List<Html> {
+  var shapes = metal(view, survey, survey.plan.surface)
+  for index, leftover in survey.leftovers { shapes.push(ring(view, survey, leftover, index)) }
+  for leftover in survey.leftovers {
+    (z, r) = middle_of(survey, leftover)
+    shapes.push(view.pixel_at(z, r, uncut_color))
+  }
+
+  shapes
+}
+
+fn middle_of(survey: Survey, leftover: Leftover) -> (Int, Int) {
+  z = (leftover.span.start + leftover.span.end) / 2
+  (z, (survey.work.radii[z] + survey.plan.surface[z]) / 2)
+}
+
+fn ring(view: View, survey: Survey, leftover: Leftover, index: Size) -> Html {
+  (z, r) = middle_of(survey, leftover)
+  (x, y) = (view.x(z), view.y(r))
+  baseline = if y < 32.0 { y + 29.0 } else { y - 19.0 }
+  """
+    <circle cx="{px(x)}" cy="{px(y)}" r="15" fill="none" stroke="{uncut_color}"/>
+    <text x="{px(x)}" y="{px(baseline)}" text-anchor="middle" font-weight="bold">{letters(index)}</text>
+
+    """
 }
 
 // The stock, with a little of the chuck. It's to scale, unless it would be a sliver or a tower.
