@@ -5,6 +5,12 @@ set -eu
 examples="$(dirname "$0")/../examples"
 
 "$PROGRAM" "$examples/shaft.json" "$examples/tools.json" > report
+
+# README.md shows the example's part and its report, just as they are.
+shown() { sed -n "/^\`\`\`$1\$/,/^\`\`\`\$/p" "$examples/../README.md" | sed '1d; /^```$/,$d'; }
+shown json | diff - "$examples/shaft.json"
+shown text | diff - report
+
 # The circlip groove is 1.2 mm deep, and the threader's flank takes 2 µm from the column at each wall.
 grep -E 'groove +40\.000 +41\.100 +1\.198 ' report
 
