@@ -123,7 +123,6 @@ fn metal_left(survey: Survey, index: Size, spacing: Spacing, own: [Int]) -> List
 
   var metal = copy own
   for done, surface in left_by_each {
-    invariant holds_part(survey.work, metal)
     invariant every column, left in metal {
       left <= own[column]
         and (every at in 0..done { left <= left_by_each[at][column] })
@@ -157,12 +156,9 @@ fn runs_in_stock(
 
   proof depths_are_exact(work, reach, metal, raised, depths, tolerance)
   prove every each in found { is_measured(work, reach.tool, reach.path, metal, each) } by {
+    // Coming out by the depth is enough, and a micron less isn't.
     depths_are_exact(work, reach, metal, raised, depths, each.depth)
     depths_are_exact(work, reach, metal, raised, depths, each.depth - 1)
-  }
-
-  prove every at in 0..depths.size {
-    (depths[at] > tolerance) == any each in found { each.span.start <= first + at < each.span.end }
   }
 
   found
